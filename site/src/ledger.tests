@@ -1,0 +1,27 @@
+test "water that has warmed one floor goes on to warm the next" {
+  var ledger = Ledger([Kind.steam_room, Kind.greenhouse])
+  ledger.heat(7, 40)
+  ledger.leak(7)
+  ledger.deliver(7, 0)
+  ledger.deliver(7, 1)
+  ledger.radiate(0)
+
+  expect ledger.floors.map(floor => floor.heat) == [23, 14]
+  expect (ledger.added, ledger.held(), ledger.delivered, ledger.lost) == (40, 1, 38, 1)
+  expect ledger.enjoyed == 1
+}
+
+test "the furnace only adds what a parcel lacks" {
+  var ledger = Ledger([Kind.warm_pool])
+  ledger.heat(0, 60)
+  ledger.heat(0, 90)
+  ledger.heat(0, 50)
+  expect ledger.water[0] == 90 and ledger.added == 90
+}
+
+test "cold water and cold floors have nothing to lose" {
+  var ledger = Ledger([Kind.warm_pool])
+  ledger.leak(0)
+  ledger.radiate(0)
+  expect ledger == Ledger([Kind.warm_pool])
+}

@@ -1,0 +1,46 @@
+// The squares that the town is laid out on. x runs east and y runs south.
+
+pub data Cell { x: Int, y: Int }
+
+pub fn cell(x: Int, y: Int) -> Cell { Cell { x, y } }
+
+pub fn Cell.neighbors(self) -> [Cell; 4] {
+  [cell(@x + 1, @y), cell(@x, @y + 1), cell(@x - 1, @y), cell(@x, @y - 1)]
+}
+
+// The number of steps between two cells, if nothing is in the way.
+pub fn Cell.steps_to(self, other: Cell) -> Int { (@x - other.x).abs() + (@y - other.y).abs() }
+
+// Whether a path through these three cells bends at the middle one.
+pub fn is_bend(before: Cell, at: Cell, after: Cell) -> Bool {
+  at.x - before.x != after.x - at.x or at.y - before.y != after.y - at.y
+}
+
+// A rectangle of cells.
+pub data Lot { left: Int, top: Int, width: Int, height: Int }
+
+pub fn Lot.has(self, at: Cell) -> Bool {
+  @left <= at.x < @left + @width and @top <= at.y < @top + @height
+}
+
+pub fn Lot.middle(self) -> Cell { cell(@left + @width / 2, @top + @height / 2) }
+
+pub fn Lot.cells(self) -> List<Cell> {
+  var cells = List<Cell>()
+  for y in @top..@top + @height {
+    for x in @left..@left + @width { cells.push(cell(x, y)) }
+  }
+
+  cells
+}
+
+// The lot together with the ring of cells around it.
+pub fn Lot.with_margin(self) -> Lot {
+  Lot { left: @left - 1, top: @top - 1, width: @width + 2, height: @height + 2 }
+}
+
+expect Lot { left: 3, top: 5, width: 2, height: 1 }.cells() == [cell(3, 5), cell(4, 5)]
+expect Lot { left: 3, top: 5, width: 2, height: 1 }.with_margin().has(cell(5, 6))
+expect not Lot { left: 3, top: 5, width: 2, height: 1 }.has(cell(5, 5))
+expect is_bend(cell(0, 0), cell(1, 0), cell(1, 1))
+expect not is_bend(cell(0, 0), cell(1, 0), cell(2, 0))

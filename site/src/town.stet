@@ -1,0 +1,110 @@
+// The plan of a town, which a seed settles and nothing changes afterward.
+import random
+import ./floors { Kind }
+import ./grid { Cell, Lot, cell }
+
+// The town is divided into square plots, with at most one large building in each.
+const plot_size = 7
+
+const tenants: List<(Kind, Text)> = [
+  (:steam_room, "Vulcan's Steam Room"),
+  (:steam_room, "The Sun Rotunda"),
+  (:steam_room, "The Salamander"),
+  (:warm_pool, "Neptune's Pool"),
+  (:warm_pool, "The Nymphs' Pool"),
+  (:warm_pool, "The Sailors' Pool"),
+  (:warm_pool, "The Poets' Pool"),
+  (:greenhouse, "The Lemon House"),
+  (:greenhouse, "The Rose House"),
+  (:greenhouse, "The Orange House"),
+  (:greenhouse, "The Lily House"),
+  (:greenhouse, "The Violet House"),
+]
+
+// A tall town suits a phone.
+pub type Shape = wide | tall
+
+pub data Building { name: Text, kind: Kind, lot: Lot }
+
+// What stands on a cell. Pipes can go anywhere that isn't blocked.
+pub type Ground = street | furnace | building(Size) | blocked
+
+pub type Town {
+  pub readonly seed: u32,
+  pub readonly bounds: Lot,
+  pub readonly furnace: Lot,
+  pub readonly buildings: List<Building> = [],
+  pub readonly houses: List<Lot> = [],
+  pub readonly trees: List<Lot> = [],
+  taken: Map<Cell, Ground> = Map(),
+}
+
+pub fn Town.new(seed: u32, shape: Shape = :wide) -> Town {
+  (across, down) = if shape == :wide { (5, 3) } else { (3, 5) }
+  bounds = Lot { left: 0, top: 0, width: across * plot_size + 1, height: down * plot_size + 1 }
+  furnace = Lot { left: bounds.middle().x - 2, top: bounds.middle().y - 2, width: 4, height: 4 }
+  var town = Town { seed, bounds, furnace }, rng = random.new(seed)
+  town.occupy(furnace, :furnace)
+
+  var plots = Lot { left: 0, top: 0, width: across, height: down }.cells()
+  plots.retain(plot => plot != cell(across / 2, down / 2))
+  rng.shuffle(edit plots)
+  for index, (kind, name) in tenants {
+    lot = place_in_plot(plots[index], kind, edit rng)
+    town.buildings.push(Building { name, kind, lot })
+    town.occupy(lot, :building(index))
+  }
+
+  town.houses = town.scatter([(3, 2), (2, 3), (2, 2)], 12, edit rng)
+  town.trees = town.scatter([(1, 1)], 9, edit rng)
+  town
+}
+
+// A plot's first row and column are left clear, so a street runs between any two buildings.
+fn place_in_plot(plot: Cell, kind: Kind, edit rng: random.Rng) -> Lot {
+  (width, height) = match kind {
+    :steam_room => (4, 4)
+    :warm_pool => (5, 4)
+    :greenhouse => (4, 3)
+  }
+
+  left = plot.x * plot_size + 1 + rng.below(plot_size - width)
+  top = plot.y * plot_size + 1 + rng.below(plot_size - height)
+  Lot { left, top, width, height }
+}
+
+// Places up to `count` obstacles. Each has street on all sides, so none can wall off a part of
+// town.
+fn Town.scatter(edit self, sizes: [(Int, Int)], count: Int, edit rng: random.Rng) -> List<Lot> {
+  var placed = List<Lot>(), corners = @bounds.cells()
+  rng.shuffle(edit corners)
+  for corner in corners {
+    if placed.size == count { break }
+    (width, height) = sizes[placed.size % sizes.size]
+    lot = Lot { left: corner.x, top: corner.y, width, height }
+    if lot.with_margin().cells().all(at => @ground_at(at) == :street) {
+      @occupy(lot, :blocked)
+      placed.push(lot)
+    }
+  }
+
+  placed
+}
+
+fn Town.occupy(edit self, lot: Lot, ground: Ground) {
+  for at in lot.cells() { @taken[at] = ground }
+}
+
+pub fn Town.ground_at(self, at: Cell) -> Ground {
+  if @bounds.has(at) { @taken.get(at) else :street } else { :blocked }
+}
+
+// Where pipes meet. All the pipes of a building or of the furnace meet in its middle, and a cell of
+// street is a junction by itself.
+pub fn Town.junction_of(self, at: Cell) -> Cell {
+  match @ground_at(at) {
+    :furnace => @furnace.middle()
+    :building(index) => @buildings[index].lot.middle()
+    :street | :blocked => at
+  }
+}

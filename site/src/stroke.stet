@@ -1,0 +1,67 @@
+// Turns the wandering of a pointer into a closed circuit.
+import ./grid { Cell, cell, is_bend }
+import ./network { Network, Pipe }
+import ./router { Survey }
+import ./town { Town }
+
+// Moving back onto one of this many latest cells takes the stroke back to there.
+const retrace_reach = 4
+
+// The cells that have been drawn through so far.
+pub type Stroke { pub readonly path: List<Cell> } where path.size > 0
+
+// It's none if no pipe can start there.
+pub fn Stroke.start(town: Town, at: Cell) -> Stroke? {
+  if town.ground_at(at) == :blocked { none } else { Stroke { path: [at] } }
+}
+
+pub fn Stroke.tip(self) -> Cell { @path[@path.size - 1] }
+
+// Follows the pointer to a cell, going around whatever is in the way.
+pub fn Stroke.extend(edit self, town: Town, network: Network, to: Cell) {
+  if @path.find_last_where(at => at == to) is some(index) and index >= @path.size - retrace_reach {
+    @path.truncate(index + 1)
+    return
+  }
+
+  route = Survey(network, @path).route(town, @tip(), to) else return
+
+  // A pointer that runs up a pipe against its flow would weave in and out at every cell. So the
+  // stroke waits until the pointer has left that pipe.
+  is_detour = route.size - 1 > @tip().steps_to(to)
+  if is_detour and town.ground_at(to) == :street and network.reaches(to) { return }
+
+  @path.extend(route[1..])
+  @straighten(town, network)
+}
+
+// A slanting stroke would be a staircase of single steps. This merges them into longer ones.
+fn Stroke.straighten(edit self, town: Town, network: Network) {
+  [.., a, b, c, d] = @path else return
+  corner = cell(b.x + d.x - c.x, b.y + d.y - c.y)
+  is_stair = is_bend(a, b, c) and is_bend(b, c, d) and not is_bend(a, b, corner)
+  is_clear = [c, corner].all(at => town.ground_at(at) == :street and not network.reaches(at))
+  if is_stair and is_clear and not @path.has(corner) { @path[@path.size - 2] = corner }
+}
+
+// The stroke, led from the furnace and back to it wherever an end doesn't already meet the network.
+// It's none if there's no room for that.
+pub fn Stroke.closed(self, town: Town, network: Network) -> List<Cell>? {
+  furnace = town.furnace.middle()
+  var circuit = copy @path
+  if not is_connected(town, network, @path[0]) {
+    supply = try Survey(network, circuit).route(town, furnace, @path[0])
+    circuit = supply + circuit[1..]
+  }
+
+  if not is_connected(town, network, @tip()) {
+    drain = try Survey(network, circuit).route(town, @tip(), furnace)
+    circuit.extend(drain[1..])
+  }
+
+  circuit
+}
+
+fn is_connected(town: Town, network: Network, at: Cell) -> Bool {
+  town.ground_at(at) == :furnace or network.reaches(town.junction_of(at))
+}

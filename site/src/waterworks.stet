@@ -1,0 +1,233 @@
+// Moves the parcels through the pipes, one tick at a time.
+import ./floors { Degrees, mass }
+import ./grid { Cell }
+import ./ledger { Ledger, ParcelId, parcel_count }
+import ./network { Network, Pipe }
+import ./town { Town }
+import ./valve { Approach }
+
+pub const ticks_per_second = 60
+
+const ticks_between_parcels = 9
+const ticks_per_cell = 15
+const ticks_under_floor = 130
+
+// A parcel's temperature times the cold is added up for each cell that it crosses, and it loses a
+// unit whenever the sum passes this. So hot water leaks faster than cool. Floors work the same way.
+const pipe_insulation = 26_000
+const floor_insulation = 24_000
+
+// How hard the weather pulls heat away, as a percentage of an ordinary winter's day.
+pub type Cold = Int where 0 <= it <= 200
+
+// A parcel's way across one junction. `errand` is the building that it was last sent to, and it has
+// none on its way home. `gift` is what it gave to this junction's floor, if it went under it.
+pub data Leg {
+  junction: Cell,
+  entrance: Pipe,
+  exit: Pipe,
+  errand: Size?,
+  gift: Int = 0,
+  ticks: Int,
+  elapsed: Int = 0,
+}
+
+// A parcel with no leg is waiting in the furnace's cistern.
+pub data Parcel { leg: Leg? = none, chill: Int = 0 }
+
+// What happened during a tick, for whoever shows it.
+pub type Event =
+  | entered(pipe: Pipe, water: Degrees, is_returning: Bool)
+  | warmed(building: Size, gift: Int)
+  | came_home(water: Degrees)
+
+pub type Waterworks {
+  pub readonly ledger: Ledger,
+  pub readonly network: Network,
+  pub readonly parcels: List<Parcel>,
+  pub readonly ticks: Int = 0,
+  floor_chills: List<Int>,
+  next_out: ParcelId = 0,
+}
+  // Each parcel is in just one place, and none is ever made or dropped.
+  claim @parcels.size == parcel_count
+
+pub fn Waterworks.new(town: Town) -> Waterworks {
+  Waterworks {
+    ledger: Ledger(town.buildings.map(building => building.kind)),
+    network: Network(town),
+    parcels: List.filled(parcel_count, Parcel {}),
+    floor_chills: List.filled(town.buildings.size, 0),
+  }
+}
+
+// Parcels in pipes that have been taken up drain back to the cistern, and keep their heat.
+pub fn Waterworks.relay(edit self, take network: Network) {
+  claim identical(@ledger, old @ledger)
+
+  for edit parcel in @parcels {
+    if parcel.leg is some(leg)
+        and not (network.pipes.has(leg.entrance) and network.pipes.has(leg.exit)) {
+      parcel.leg = none
+    }
+  }
+
+  @network = network
+}
+
+pub fn Waterworks.tick(edit self, town: Town, fire: Degrees, cold: Cold) -> List<Event> {
+  var events = List<Event>()
+  @ticks += 1
+  if @ticks % ticks_between_parcels == 0 { @pump(town, fire, cold, edit events) }
+  for id in 0..parcel_count {
+    if edit @parcels[id].leg is some(leg) { leg.elapsed += 1 }
+    if @parcels[id].leg is some(leg) and leg.elapsed >= leg.ticks {
+      @enter(town, id, leg.exit, leg.errand, cold, edit events)
+    }
+  }
+
+  @cool_floors(cold)
+  events
+}
+
+// The furnace heats the next waiting parcel, and its valve sends it out. The pump never rests, so
+// water that can help nobody goes around each circuit in turn.
+fn Waterworks.pump(edit self, town: Town, fire: Degrees, cold: Cold, edit events: List<Event>) {
+  furnace = town.furnace.middle()
+  if not @network.reaches(furnace) { return }
+  id = @next_waiting() else return
+  @next_out = (id + 1) % parcel_count
+  @ledger.heat(id, fire)
+
+  errand = @choose_errand(id, furnace, here: none)
+  exits = @network.exits_from(furnace)
+  exit = if errand is none {
+    exits[@ticks / ticks_between_parcels % exits.size]
+  } else {
+    @exit_toward(errand, furnace)
+  }
+
+  @enter(town, id, exit, errand, cold, edit events)
+}
+
+fn Waterworks.next_waiting(self) -> ParcelId? {
+  for k in 0..parcel_count {
+    id = (@next_out + k) % parcel_count
+    if @parcels[id].leg is none { return id }
+  }
+
+  none
+}
+
+// A parcel goes through a pipe, and sets out across the junction at its end.
+fn Waterworks.enter(
+  edit self,
+  town: Town,
+  id: ParcelId,
+  pipe: Pipe,
+  errand: Size?,
+  cold: Cold,
+  edit events: List<Event>,
+) {
+  @chill(id, cold)
+  events.push(:entered(pipe, @ledger.water[id], errand is none))
+  @parcels[id].leg = match town.ground_at(pipe.to) {
+    :street => @cross_street(id, pipe, errand)
+    :building(index) => @cross_building(town, id, pipe, index, edit events)
+    :furnace => {
+      events.push(:came_home(@ledger.water[id]))
+      none
+    }
+    :blocked => panic("no pipe is laid on blocked ground")
+  }
+}
+
+// There's a valve wherever a pipe forks.
+fn Waterworks.cross_street(self, id: ParcelId, entrance: Pipe, errand_so_far: Size?) -> Leg {
+  junction = entrance.to
+  if @network.exits_from(junction) is [only] {
+    return Leg { junction, entrance, exit: only, errand: errand_so_far, ticks: ticks_per_cell }
+  }
+
+  errand = @choose_errand(id, junction, here: none)
+  Leg { junction, entrance, exit: @exit_toward(errand, junction), errand, ticks: ticks_per_cell }
+}
+
+// A building's valve sends the parcel under the floor, or straight past it to somewhere else.
+fn Waterworks.cross_building(
+  edit self,
+  town: Town,
+  id: ParcelId,
+  entrance: Pipe,
+  building: Size,
+  edit events: List<Event>,
+) -> Leg {
+  junction = town.junction_of(entrance.to)
+  before = @ledger.water[id]
+  if @choose_errand(id, junction, here: building) == building {
+    @ledger.deliver(id, building)
+    events.push(:warmed(building, before - @ledger.water[id]))
+  }
+
+  gift = before - @ledger.water[id]
+  errand = @choose_errand(id, junction, here: none)
+  exit = @exit_toward(errand, junction)
+  ticks = if gift > 0 { ticks_under_floor } else { entrance.to.steps_to(exit.to) * ticks_per_cell }
+  Leg { junction, entrance, exit, errand, gift, ticks }
+}
+
+// Every valve decides by this. It chooses among the buildings downstream of the junction, and the
+// one that it's `here` in, if any.
+fn Waterworks.choose_errand(self, id: ParcelId, junction: Cell, here: Size?) -> Size? {
+  claim if result is some(chosen) {
+    chosen < @ledger.floors.size and @ledger.floors[chosen].heat < @ledger.water[id] * mass
+  }
+
+  approaches: List<Approach?> = List.filled_by(@ledger.floors.size, building => {
+    if here == building { Approach { distance: 0 } } else { @approach(id, building, junction) }
+  })
+
+  valve.choose(@ledger.water[id], @ledger.floors, approaches)
+}
+
+fn Waterworks.approach(self, id: ParcelId, building: Size, junction: Cell) -> Approach? {
+  distance = (try @network.way_to(building, junction)).distance
+  var parcels_ahead = 0
+  for other, parcel in @parcels {
+    leg = parcel.leg else continue
+    if other == id or leg.errand != building { continue }
+    if @network.way_to(building, leg.junction) is some(way) and way.distance <= distance {
+      parcels_ahead += 1
+    }
+  }
+
+  Approach { distance, parcels_ahead }
+}
+
+fn Waterworks.exit_toward(self, errand: Size?, junction: Cell) -> Pipe {
+  way = if errand is some(building) {
+    @network.way_to(building, junction)
+  } else {
+    @network.way_home(junction)
+  }
+
+  (way else panic("valves only choose what the pipes lead to")).first
+}
+
+fn Waterworks.chill(edit self, id: ParcelId, cold: Cold) {
+  @parcels[id].chill += @ledger.water[id] * cold
+  if @parcels[id].chill >= pipe_insulation {
+    @parcels[id].chill -= pipe_insulation
+    @ledger.leak(id)
+  }
+}
+
+fn Waterworks.cool_floors(edit self, cold: Cold) {
+  for building in 0..@floor_chills.size {
+    @floor_chills[building] += @ledger.floors[building].degrees() * cold
+    if @floor_chills[building] >= floor_insulation {
+      @floor_chills[building] -= floor_insulation
+      @ledger.radiate(building)
+    }
+  }
+}

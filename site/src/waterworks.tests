@@ -1,0 +1,143 @@
+import ./grid { cell }
+import ./helpers {
+  east_circuit, near_steam_room, north_circuit, north_pool, path_through, south_greenhouse,
+}
+import ./stroke { Stroke }
+
+fn piped(town: Town, paths: [List<Cell>]) -> Waterworks {
+  var works = Waterworks(town)
+  for path in paths { works.relay(works.network.with_path(town, path)) }
+  works
+}
+
+fn run(edit works: Waterworks, town: Town, seconds: Int, fire: Degrees = 95) -> List<Event> {
+  var events = List<Event>()
+  for _ in 0..seconds * ticks_per_second { events.append(works.tick(town, fire, 100)) }
+  events
+}
+
+fn warm_floors(works: Waterworks) -> List<Int> {
+  List.filled_by(works.ledger.floors.size, b => b).filter(b => works.ledger.floors[b].is_warm())
+}
+
+fn unused_heat(events: [Event]) -> Int {
+  events.sum(event => if event is :came_home(water) { water } else { 0 })
+}
+
+test "with no pipes, nothing is heated" {
+  town = Town(1)
+  var works = Waterworks(town)
+  expect run(edit works, town, 5).is_empty() and works.ledger.added == 0
+}
+
+test "a circuit warms the floors on it, and no others" {
+  town = Town(1)
+  var works = piped(town, [east_circuit()])
+  _ = run(edit works, town, 40)
+  expect warm_floors(works) == [near_steam_room, south_greenhouse]
+  expect works.ledger.floors.count(floor => floor.heat > 0) == 2
+  expect works.ledger.lost > 0 and works.ledger.enjoyed > 0
+}
+
+test "water too cool to open a steam room still warms the greenhouse after it" {
+  town = Town(1)
+  var works = piped(town, [east_circuit()])
+  _ = run(edit works, town, 90, fire: 50)
+  expect warm_floors(works) == [south_greenhouse]
+  expect 40 < works.ledger.floors[near_steam_room].degrees() < 50
+}
+
+test "hot water passes a cold greenhouse on its way to a cold steam room" {
+  town = Town(1)
+  var works = piped(town, [east_circuit().reversed()])
+  _ = run(edit works, town, 10)
+  expect works.ledger.floors[near_steam_room].heat > 500
+  expect works.ledger.floors[south_greenhouse].heat == 0
+}
+
+test "the furnace's valve serves the steam room's circuit first, and the pool's after it" {
+  town = Town(1)
+  var works = piped(town, [north_circuit(), east_circuit()])
+  _ = run(edit works, town, 10)
+  expect works.ledger.floors[north_pool].heat == 0
+
+  _ = run(edit works, town, 50)
+  expect warm_floors(works) == [near_steam_room, north_pool, south_greenhouse]
+}
+
+test "a fork's valve sends water that can help nobody home by the short cut" {
+  town = Town(1)
+  short_cut = Pipe { from: cell(20, 11), to: cell(20, 12) }
+  var works = piped(town, [east_circuit(), path_through([(20, 11), (20, 12), (19, 12)])])
+  expect not run(edit works, town, 10)
+    .any(event => event is :entered(pipe, _, _) and pipe == short_cut)
+  expect run(edit works, town, 40)
+    .any(event => event is :entered(pipe, _, true) and pipe == short_cut)
+}
+
+test "more heat comes home unused once the floors are warm" {
+  town = Town(1)
+  var works = piped(town, [east_circuit()])
+  _ = run(edit works, town, 10)
+  while_cold = unused_heat(run(edit works, town, 5))
+  _ = run(edit works, town, 40)
+  expect 0 < while_cold and while_cold * 4 < unused_heat(run(edit works, town, 5)) * 3
+}
+
+test "when a circuit is cut, its water drains to the cistern and its floors cool" {
+  town = Town(1)
+  var works = piped(town, [east_circuit()])
+  _ = run(edit works, town, 40)
+  expect works.parcels.count(parcel => parcel.leg is not none) > 20
+
+  works.relay(works.network.cut_at(town, cell(22, 11)))
+  expect works.parcels.all(parcel => parcel.leg is none)
+  _ = run(edit works, town, 90)
+  expect warm_floors(works).is_empty()
+}
+
+type Column = Int where 0 <= it < 36
+type Row = Int where 0 <= it < 22
+type Turn = draw(Column, Row, Column, Row) | cut(u8) | stoke(Degrees)
+
+fn play(edit works: Waterworks, town: Town, turn: Turn) {
+  if turn is :draw(x, y, to_x, to_y) {
+    var stroke = Stroke.start(town, cell(x, y)) else return
+    stroke.extend(town, works.network, cell(to_x, to_y))
+    works.relay(works.network.with_path(town, stroke.closed(town, works.network) else []))
+  }
+
+  if turn is :cut(k) and not works.network.pipes.is_empty() {
+    works.relay(
+      works.network.cut_at(town, works.network.pipes.key_at(k % works.network.pipes.size).to)
+    )
+  }
+}
+
+test "however the pipes are changed, each parcel is in a pipe that's there, and comes home" (
+  seed: u32,
+  turns: [Turn; 5],
+  cold: Cold,
+) {
+  set_time_limit(120s)
+  town = Town(seed)
+  var works = Waterworks(town), fire: Degrees = 95
+  for turn in turns {
+    play(edit works, town, turn)
+    if turn is :stoke(heat) { fire = heat }
+    for _ in 0..300 { _ = works.tick(town, fire, cold) }
+    for leg in works.parcels.filter_map(parcel => parcel.leg) {
+      expect works.network.pipes.has(leg.entrance) and works.network.pipes.has(leg.exit)
+      expect town.junction_of(leg.entrance.to) == town.junction_of(leg.exit.from)
+    }
+  }
+
+  var away = Set.of(List.filled_by(parcel_count, id => id))
+  for _ in 0..600 * ticks_per_second {
+    away.retain(id => works.parcels[id].leg is not none)
+    if away.is_empty() { break }
+    _ = works.tick(town, fire, cold)
+  }
+
+  expect away.is_empty()
+}

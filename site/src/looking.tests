@@ -1,0 +1,52 @@
+// Helpers for the tests that open the page and look at its picture. Places are in cells of Town(1),
+// whose plan is 36 cells by 22.
+import test_tabs { BrowserTab, TestColor, css, open_blank_tab, wait }
+
+// The GPU is slow in tests, so the tab only draws when it's asked to look.
+pub fn open_town() -> BrowserTab {
+  tab = open_blank_tab()
+  tab.add_gpu()
+  tab.resize(1000, 720)
+  tab.set_frame_rate(5)
+  tab.set_gpu_drawing(false)
+  tab.visit("/")
+  wait(400ms)
+  tab
+}
+
+pub fn look(tab: BrowserTab) {
+  tab.set_gpu_drawing(true)
+  wait(400ms)
+  tab.set_gpu_drawing(false)
+}
+
+// This is worked out apart from the page's own camera, so that a mistake there shows.
+pub fn pixel_of(tab: BrowserTab, x: F64, y: F64) -> (F64, F64) {
+  canvas = tab.bounding_box(css("canvas"))
+  scale = min(canvas.width / 37.4, canvas.height / 23.4)
+  (canvas.width / 2 + (x - 18) * scale, canvas.height / 2 + (y - 11) * scale)
+}
+
+pub fn color(tab: BrowserTab, x: F64, y: F64) -> TestColor {
+  (across, down) = pixel_of(tab, x, y)
+  tab.color_at(css("canvas"), across, down)
+}
+
+// The colors at evenly spaced places on a line.
+pub fn colors_along(
+  tab: BrowserTab,
+  from: (F64, F64),
+  to: (F64, F64),
+  count: Size,
+) -> List<TestColor> {
+  List.filled_by(count, k => {
+    t = F64(k) / F64(count - 1)
+    color(tab, from.0 + (to.0 - from.0) * t, from.1 + (to.1 - from.1) * t)
+  })
+}
+
+pub fn brightness(color: TestColor) -> Int { (color.r + color.g + color.b) / 3 }
+
+pub fn is_snow(color: TestColor) -> Bool { color.b > color.r + 15 and color.b > 100 }
+
+pub fn is_fiery(color: TestColor) -> Bool { color.r > 200 and color.r > color.b + 50 }

@@ -1,0 +1,42 @@
+// The time of day and the snow, which follow from the clock alone.
+import math { tau }
+import shading { cos, smoothstep }
+import ./waterworks { Cold }
+
+pub const day_seconds = 200.0
+
+// The clock starts at sunset.
+const first_hour = 0.25
+
+// `night` and `storm` run from 0 to 1. `twilight` is 1 at sunrise and sunset.
+pub data Weather { day: Int, night: F32, twilight: F32, storm: F32 }
+
+pub fn Weather.at(seconds: F64) -> Weather {
+  // A whole number of days is a noon.
+  days = seconds / day_seconds + first_hour
+  sun = cos(F32((days - days.floor()) * tau))
+
+  // Every third night brings a blizzard, beginning with the second.
+  from_blizzard = F32((days / 3 - (days / 3).floor()) * 3 - 1.5).abs()
+  Weather {
+    day: (days + 0.25).to_int_clamped() + 1,
+    night: smoothstep(0.35, -0.45, sun),
+    twilight: smoothstep(0.6, 0.05, sun.abs()),
+    storm: smoothstep(0.26, 0.16, from_blizzard),
+  }
+}
+
+pub fn Weather.cold(self) -> Cold { (85 + @night * 30 + @storm * 50).to_int_clamped(0, 200) }
+
+pub fn Weather.describe(self) -> Text {
+  if @storm > 0.3 { return "Blizzard on night {@day}" }
+  if @twilight > 0.8 { return "Twilight, day {@day}" }
+  if @night > 0.5 { "Night {@day}" } else { "Day {@day}" }
+}
+
+expect Weather.at(0).describe() == "Twilight, day 1"
+expect Weather.at(50).describe() == "Night 1" and Weather.at(50).cold() == 115
+expect Weather.at(150).describe() == "Day 2" and Weather.at(150).cold() == 85
+expect Weather.at(250).describe() == "Blizzard on night 2" and Weather.at(250).cold() == 165
+expect Weather.at(450).describe() == "Night 3"
+expect Weather.at(850).describe() == "Blizzard on night 5"

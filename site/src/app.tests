@@ -1,5 +1,5 @@
 import test_tabs { open_tab, wait }
-import ./looking { brightness, color, colors_along, is_fiery, is_snow, look, open_town }
+import ./looking { brightness, color, colors_along, is_fiery, is_snow, is_violet, look, open_town }
 
 with test_tabs
 
@@ -27,4 +27,40 @@ test "night is darker than day, but isn't black" {
   wait(100s)
   look(tab)
   expect 25 < night < brightness(color(tab, 0.5, 20.5)) / 2
+}
+
+test "the furnace burns, and the floors on the first circuit glow while the others stay frozen" {
+  set_time_limit(2m)
+  tab = open_town()
+  wait(35s)
+  look(tab)
+  expect brightness(color(tab, 18, 11)) > 220
+    and colors_along(tab, (18, 11), (18.6, 11), 7).any(is_fiery)
+
+  (warm_sun, cold_sun) = (color(tab, 26.25, 10.83), color(tab, 11.25, 16.83))
+  expect is_fiery(warm_sun) and cold_sun.r < 130
+
+  (warm_water, ice) = (color(tab, 24.5, 3.1), color(tab, 3.5, 10.1))
+  expect warm_water.g > warm_water.r + 30 and brightness(warm_water) > brightness(ice) + 30
+
+  expect colors_along(tab, (30.6, 3.9), (33.4, 3.9), 12).any(it => it.g > 120 and it.g > it.b + 40)
+  expect colors_along(tab, (17.6, 16.9), (20.4, 16.9), 12).all(it => it.g < it.b + 10)
+
+  // The snow has thawed beside the warm steam room, and not beside the cold one.
+  expect not is_snow(color(tab, 28.4, 11.5)) and is_snow(color(tab, 13.6, 16.5))
+}
+
+test "pipes carry hot parcels out past a valve, and unused heat shows violet on its way home" {
+  set_time_limit(2m)
+  tab = open_town()
+  look(tab)
+  supply = colors_along(tab, (20.6, 11.5), (21.6, 11.5), 12)
+  expect supply.any(it => it.r > it.g + 100) and supply.any(it => brightness(it) > 190)
+  expect colors_along(tab, (19.9, 11.24), (20.1, 11.24), 4).any(it => is_fiery(it) and it.g > 160)
+  expect colors_along(tab, (16.3, 10.9), (16.9, 11.1), 9).any(it => it.b > it.r + 60 and it.b > 180)
+  expect not is_violet(color(tab, 21.5, 7.23))
+
+  wait(35s)
+  look(tab)
+  expect is_violet(color(tab, 21.5, 7.23))
 }

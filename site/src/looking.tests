@@ -50,3 +50,5 @@ pub fn brightness(color: TestColor) -> Int { (color.r + color.g + color.b) / 3 }
 pub fn is_snow(color: TestColor) -> Bool { color.b > color.r + 15 and color.b > 100 }
 
 pub fn is_fiery(color: TestColor) -> Bool { color.r > 200 and color.r > color.b + 50 }
+
+pub fn is_violet(color: TestColor) -> Bool { color.b > color.g + 70 and color.r > color.g + 25 }

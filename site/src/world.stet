@@ -2,13 +2,19 @@
 import ./floors { Degrees }
 import ./keeper
 import ./town { Shape, Town }
+import ./traces { Traces }
 import ./waterworks { Waterworks, ticks_per_second }
 import ./weather { Weather }
 
 // A new town has been running for this long, so that there's something to see at once.
 const head_start_seconds = 12
 
-pub type World { pub readonly town: Town, pub readonly works: Waterworks, pub fire: Degrees = 90 }
+pub type World {
+  pub readonly town: Town,
+  pub readonly works: Waterworks,
+  pub readonly traces: Traces = Traces(),
+  pub fire: Degrees = 90,
+}
 
 // A town begins with one circuit, which the keeper has laid.
 pub fn World.new(seed: u32, shape: Shape = :wide) -> World {
@@ -24,4 +30,4 @@ pub fn World.seconds(self) -> F64 { F64(@works.ticks) / ticks_per_second }
 
 pub fn World.weather(self) -> Weather { Weather.at(@seconds() - head_start_seconds) }
 
-pub fn World.step(edit self) { _ = @works.tick(@town, @fire, @weather().cold()) }
+pub fn World.step(edit self) { @traces.follow(@works.tick(@town, @fire, @weather().cold())) }

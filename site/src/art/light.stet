@@ -54,12 +54,14 @@ pub fn Light.new(
 
 fn Lamp.shine_on(self, at: Vec2) -> Rgba {
   nearness = saturate(1 - (at - @at).length_squared() / (@radius * @radius))
-  (@color * nearness.powi(3)).with_alpha(@thaw * nearness * nearness)
+  (@color * (nearness * nearness / (3.2 - nearness * 2.2))).with_alpha(@thaw * nearness * nearness)
 }
 
 fn sky_color(weather: Weather) -> Rgb {
   clear = rgb(0.56, 0.63, 0.76).mix(rgb(0.05, 0.085, 0.2), weather.night)
-  clear.mix(rgb(0.25, 0.22, 0.4), weather.twilight * 0.7).mix(rgb(0.08, 0.115, 0.19), weather.storm)
+  clear
+    .mix(rgb(0.15, 0.15, 0.33), weather.twilight * 0.85)
+    .mix(rgb(0.08, 0.115, 0.19), weather.storm)
 }
 
 pub fn Light.lamps_at(self, at: Vec2) -> Rgba { @lamps.sample((at - @view.top_left) / @view.size) }

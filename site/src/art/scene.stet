@@ -2,12 +2,16 @@
 import browser
 import gpu
 import graphics as g
-import shading { Camera2d, Rgb, Vec2, black, exp, transparent }
+import shading { Camera2d, Quad, Rgb, Rgba, Vec2, black, exp, transparent }
 import ../places { Footprint }
 import ../town { Town }
 import ../world { World }
+import ./baths
+import ./furnace { Furnace }
 import ./ground
 import ./light { Lamp, Light }
+import ./parcels
+import ./pipes
 import ./scenery { Fir, House }
 
 // An F32 can't time an animation for long, so the shaders' clock starts again after this many
@@ -24,12 +28,11 @@ pub fn Scene.new(town: Town) -> Scene {
 pub fn Scene.draw(self, canvas: HTMLCanvasElement, world: World, view: Camera2d) {
   var frame = g.Frame.new(canvas)
   time = F32(world.seconds() - (world.seconds() / clock_period).floor() * clock_period)
-  light = Light.new(edit frame, view, time, world.weather(), lamps(world))
+  light = Light.new(edit frame, view, time, world.weather(), lamps(world, time))
   picture = frame.render_to_texture(frame.width, frame.height, transparent, (edit pass) => {
     pass.camera = view
-    bounds = Footprint.of(world.town.bounds)
-    pass.fill(pixel => ground.color_at(pixel.position_2d(), bounds, light))
-    @draw_scenery(edit pass, light)
+    @draw_town(edit pass, world, light)
+    draw_waterworks(edit pass, world, light)
   })
 
   frame.render_to_screen(black, (edit pass) => {
@@ -37,24 +40,43 @@ pub fn Scene.draw(self, canvas: HTMLCanvasElement, world: World, view: Camera2d)
   })
 }
 
-fn lamps(world: World) -> List<Lamp> {
+fn lamps(world: World, time: F32) -> List<Lamp> {
   night = world.weather().night
   scenery.houses(world.town).map(house => house.lamp(night))
+    + baths.all(world).map(bath => bath.lamp())
+    + pipes.pieces(world).map(piece => piece.lamp())
+    + parcels.beads(world).filter_map(bead => bead.lamp())
+    + [Furnace.of(world).lamp(time)]
 }
 
-fn Scene.draw_scenery(self, edit pass: g.RenderPass, light: Light) {
-  pass.draw_quads(
-    @houses,
-    :premultiplied,
-    house => house.quad(),
-    (pixel, house) => house.color_at(pixel.position_2d(), light),
-  )
-  pass.draw_quads(
-    @firs,
-    :premultiplied,
-    fir => fir.quad(),
-    (pixel, fir) => fir.color_at(pixel.position_2d(), light),
-  )
+fn Scene.draw_town(self, edit pass: g.RenderPass, world: World, light: Light) {
+  bounds = Footprint.of(world.town.bounds)
+  (floors, kiln) = (gpu.Buffer.of(baths.all(world)), gpu.Buffer.of([Furnace.of(world)]))
+  pass.fill(pixel => ground.color_at(pixel.position_2d(), bounds, light))
+  paint(edit pass, floors, it => it.quad(), (it, at) => it.color_at(at, light))
+  paint(edit pass, kiln, it => it.quad(), (it, at) => it.color_at(at, light))
+  paint(edit pass, @houses, it => it.quad(), (it, at) => it.color_at(at, light))
+  paint(edit pass, @firs, it => it.quad(), (it, at) => it.color_at(at, light))
+}
+
+fn draw_waterworks(edit pass: g.RenderPass, world: World, light: Light) {
+  pieces = gpu.Buffer.of(pipes.pieces(world))
+  (beads, wheels) = (gpu.Buffer.of(parcels.beads(world)), gpu.Buffer.of(pipes.wheels(world)))
+  paint(edit pass, pieces, it => it.quad(), (it, at) => it.halo_at(at, light))
+  paint(edit pass, pieces, it => it.quad(), (it, at) => it.casing_at(at, light))
+  paint(edit pass, pieces, it => it.quad(), (it, at) => it.water_at(at, light))
+  paint(edit pass, beads, it => it.quad(), (it, at) => it.color_at(at, light))
+  paint(edit pass, wheels, it => it.quad(), (it, at) => it.color_at(at, light))
+}
+
+// Cuts each item's picture out of a quad, and lays it over what's there.
+fn paint<T: Plain>(
+  edit pass: g.RenderPass,
+  items: gpu.Buffer<T>,
+  place: pure fn(T) -> Quad,
+  color: pure fn(T, Vec2) -> Rgba,
+) {
+  pass.draw_quads(items, :premultiplied, place, (pixel, item) => color(item, pixel.position_2d()))
 }
 
 // Adds the haze around lamps, darkens the corners, and lets bright colors fade gently to white.

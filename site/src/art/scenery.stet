@@ -18,7 +18,7 @@ pub fn houses(town: Town) -> List<House> {
 // The windows throw light on the snow in front.
 pub fn House.lamp(self, night: F32) -> Lamp {
   at = @ground.center + vec2(0, @ground.half.y + 0.1)
-  Lamp { at, radius: 1.7, color: candle * (0.06 + night * 0.3) }
+  Lamp { at, radius: 2.3, color: candle * (0.05 + night * 0.22) }
 }
 
 pub fn House.quad(self) -> Quad { upright_quad(@ground.center, @ground.half + 0.6) }

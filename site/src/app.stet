@@ -1,11 +1,12 @@
-// The page: it steps the world 60 times a second, and draws it on each frame.
+// The page: it moves the game on and draws it at each frame, and passes the pointer to it.
 import browser
 import gpu
 import graphics
+import widgets/toasts
+import widgets/tooltips
 import ./art/scene { Scene }
-import ./places
-import ./waterworks { ticks_per_second }
-import ./world { World }
+import ./game
+import ./toolbar { Toolbar }
 
 var screen: HTMLCanvasElement? = none
 var has_gpu: Bool? = none
@@ -26,29 +27,41 @@ task find_gpu {
 task play {
   run while @has_gpu == true and @screen is some(canvas)
 
-  var world = World(1)
-  scene = Scene(world.town)
-  var last_frame = await Window.next_frame(), ticks_due = 0.25
+  scene = Scene(game.world.town)
+  var last_frame = await Window.next_frame()
   loop {
     now = await Window.next_frame()
 
     // A hidden tab gets no frames, so the gap is limited.
-    ticks_due += min(now - last_frame, 250.0) / 1000 * ticks_per_second
+    game.advance(min(now - last_frame, 250.0) / 1000)
     last_frame = now
-    while ticks_due >= 1 {
-      world.step()
-      ticks_due -= 1
-    }
-
     graphics.resize_to_display(canvas)
-    aspect = F32(canvas.width) / F32(max(canvas.height, 1))
-    scene.draw(canvas, world, places.view_of(world.town.bounds, aspect))
+    scene.draw(
+      canvas,
+      game.world,
+      game.workshop.draft,
+      game.view(F64(canvas.width), F64(canvas.height)),
+    )
   }
 }
 
 view Page() {
-  <main>
-    <canvas role="img" aria-label="A town in the snow" on.mount={@screen = element}></canvas>
-    if @has_gpu == false { <p>"This page needs WebGPU."</p> }
+  <main class="dark">
+    <div class="stage">
+      <canvas
+        role="img"
+        aria-label="A town in the snow, with a furnace in the middle. Drag to lay pipe."
+        on.mount={@screen = element}
+        on.pointerdown={game.press(event)}
+        on.pointermove={game.move(event)}
+        on.pointerup={game.release()}
+        on.pointercancel={game.cancel()}
+        on.pointerleave={game.cancel()}
+      ></canvas>
+      if @has_gpu == false { <p class="missing">"This page needs WebGPU."</p> }
+    </div>
+    <Toolbar/>
+    <toasts.ToastList/>
+    <tooltips.Tooltips/>
   </main>
 }

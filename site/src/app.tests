@@ -1,5 +1,8 @@
 import test_tabs { open_tab, wait }
-import ./looking { brightness, color, colors_along, is_fiery, is_snow, is_violet, look, open_town }
+import ./looking {
+  brightness, color, colors_along, drag_through, is_fiery, is_snow, is_violet, look, open_town,
+  point,
+}
 
 with test_tabs
 
@@ -63,4 +66,39 @@ test "pipes carry hot parcels out past a valve, and unused heat shows violet on 
   wait(35s)
   look(tab)
   expect is_violet(color(tab, 21.5, 7.23))
+}
+
+test "a drag is chalked out with its way home, and then warms the floor that it went through" {
+  set_time_limit(2m)
+  tab = open_town()
+  drag_through(tab, [(16.5, 11.5), (14.5, 11.5), (14.5, 14.5), (11.5, 14.5), (11.5, 16.5)])
+  look(tab)
+  expect is_fiery(color(tab, 14.5, 13.1)) or is_fiery(color(tab, 14.5, 13.35))
+  expect colors_along(tab, (13.1, 15.5), (13.9, 15.5), 9).any(it => brightness(it) > 220)
+  expect color(tab, 11.25, 16.83).r < 140
+
+  tab.pointer_up()
+  wait(30s)
+  look(tab)
+  expect is_fiery(color(tab, 11.25, 16.83))
+}
+
+test "the eraser shows in red what it would take up, and Undo puts it back" {
+  set_time_limit(2m)
+  tab = open_town()
+  expect tab.is_disabled("Undo")
+  tab.click("Remove")
+  point(tab, 28.5, 4.5)
+  look(tab)
+  doomed = color(tab, 28.5, 7.5)
+  expect doomed.r > 200 and doomed.g < 120
+
+  tab.pointer_down()
+  tab.pointer_up()
+  look(tab)
+  expect is_snow(color(tab, 29.5, 7.5))
+
+  tab.click("Undo")
+  look(tab)
+  expect not is_snow(color(tab, 29.5, 7.5)) and tab.is_enabled("Redo")
 }

@@ -52,3 +52,16 @@ pub fn is_snow(color: TestColor) -> Bool { color.b > color.r + 15 and color.b > 
 pub fn is_fiery(color: TestColor) -> Bool { color.r > 200 and color.r > color.b + 50 }
 
 pub fn is_violet(color: TestColor) -> Bool { color.b > color.g + 70 and color.r > color.g + 25 }
+
+pub fn point(tab: BrowserTab, x: F64, y: F64) {
+  (across, down) = pixel_of(tab, x, y)
+  tab.point_at(css("canvas"), across, down)
+}
+
+// Presses at the first place and moves through the rest, without letting go.
+pub fn drag_through(tab: BrowserTab, places: [(F64, F64)]) {
+  for index, (x, y) in places {
+    point(tab, x, y)
+    if index == 0 { tab.pointer_down() }
+  }
+}

@@ -1,6 +1,7 @@
 // A town, its waterworks and its weather. The page steps this, and art/ draws it.
 import ./floors { Degrees }
 import ./keeper
+import ./network { Network }
 import ./town { Shape, Town }
 import ./traces { Traces }
 import ./waterworks { Waterworks, ticks_per_second }
@@ -21,9 +22,14 @@ pub fn World.new(seed: u32, shape: Shape = :wide) -> World {
   town = Town(seed, shape)
   var world = World { town, works: Waterworks(town) }
   circuit = keeper.next_circuit(town, world.works.network) else []
-  world.works.relay(world.works.network.with_path(town, circuit))
+  world.relay(world.works.network.with_path(town, circuit))
   for _ in 0..head_start_seconds * ticks_per_second { world.step() }
   world
+}
+
+pub fn World.relay(edit self, take network: Network) {
+  @traces.keep(network.pipes)
+  @works.relay(network)
 }
 
 pub fn World.seconds(self) -> F64 { F64(@works.ticks) / ticks_per_second }

@@ -81,7 +81,7 @@ pub fn Piece.point(self, along: F32) -> Vec2 {
 }
 
 // The halo, the casing and the water are drawn in turn for all the pieces, so that forks join up.
-pub fn Piece.halo_at(self, at: Vec2, light: Light) -> Rgba {
+pub fn Piece.halo_at(self, at: Vec2) -> Rgba {
   (_, aside) = @locate(at)
   halo = smoothstep(radius + 0.04 + @waste() * 0.26, radius - 0.02, aside)
   strength = halo * smoothstep(0.05, 0.5, @waste()) * 0.9

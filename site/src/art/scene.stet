@@ -5,8 +5,10 @@ import graphics as g
 import shading { Camera2d, Quad, Rgb, Rgba, Vec2, black, exp, transparent }
 import ../places { Footprint }
 import ../town { Town }
+import ../workshop { Draft }
 import ../world { World }
 import ./baths
+import ./chalk
 import ./furnace { Furnace }
 import ./ground
 import ./light { Lamp, Light }
@@ -25,7 +27,7 @@ pub fn Scene.new(town: Town) -> Scene {
   Scene { houses: gpu.Buffer.of(scenery.houses(town)), firs: gpu.Buffer.of(scenery.firs(town)) }
 }
 
-pub fn Scene.draw(self, canvas: HTMLCanvasElement, world: World, view: Camera2d) {
+pub fn Scene.draw(self, canvas: HTMLCanvasElement, world: World, draft: Draft, view: Camera2d) {
   var frame = g.Frame.new(canvas)
   time = F32(world.seconds() - (world.seconds() / clock_period).floor() * clock_period)
   light = Light.new(edit frame, view, time, world.weather(), lamps(world, time))
@@ -33,6 +35,8 @@ pub fn Scene.draw(self, canvas: HTMLCanvasElement, world: World, view: Camera2d)
     pass.camera = view
     @draw_town(edit pass, world, light)
     draw_waterworks(edit pass, world, light)
+    marks = gpu.Buffer.of(chalk.marks(world, draft))
+    paint(edit pass, marks, it => it.quad(), (it, at) => it.color_at(at, light))
   })
 
   frame.render_to_screen(black, (edit pass) => {
@@ -62,7 +66,7 @@ fn Scene.draw_town(self, edit pass: g.RenderPass, world: World, light: Light) {
 fn draw_waterworks(edit pass: g.RenderPass, world: World, light: Light) {
   pieces = gpu.Buffer.of(pipes.pieces(world))
   (beads, wheels) = (gpu.Buffer.of(parcels.beads(world)), gpu.Buffer.of(pipes.wheels(world)))
-  paint(edit pass, pieces, it => it.quad(), (it, at) => it.halo_at(at, light))
+  paint(edit pass, pieces, it => it.quad(), (it, at) => it.halo_at(at))
   paint(edit pass, pieces, it => it.quad(), (it, at) => it.casing_at(at, light))
   paint(edit pass, pieces, it => it.quad(), (it, at) => it.water_at(at, light))
   paint(edit pass, beads, it => it.quad(), (it, at) => it.color_at(at, light))

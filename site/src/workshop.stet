@@ -1,0 +1,106 @@
+// Laying pipe and taking it up, by pointer, with undo.
+import extra/undo
+import ./grid { Cell }
+import ./keeper
+import ./network { Network, Pipe }
+import ./stroke { Stroke }
+import ./world { World }
+
+pub type Tool = lay | remove
+
+// What the pointer is about to do, for the picture to show. `circuit` is the stroke with its ends
+// led to the furnace, and `doomed` is the pipe that a cut would take up.
+pub data Draft {
+  cursor: Cell? = none,
+  stroke: Stroke? = none,
+  circuit: List<Cell>? = none,
+  doomed: Set<Pipe> = Set(),
+}
+
+// What came of letting go.
+pub type Outcome = done | tapped | no_way_home
+
+pub type Workshop {
+  pub readonly tool: Tool = :lay,
+  pub readonly draft: Draft = Draft {},
+  pub readonly history: undo.History<Network>,
+  is_cutting: Bool = false,
+}
+
+pub fn Workshop.new() -> Workshop { Workshop { history: undo.History<Network>.new(100) } }
+
+pub fn Workshop.pick_up(edit self, tool: Tool) {
+  @cancel()
+  @tool = tool
+}
+
+pub fn Workshop.press(edit self, edit world: World, at: Cell) {
+  @cancel()
+  match @tool {
+    :lay => @draft.stroke = Stroke.start(world.town, at)
+    :remove => @is_cutting = true
+  }
+
+  @move(edit world, at)
+}
+
+pub fn Workshop.move(edit self, edit world: World, to: Cell) {
+  if @draft.cursor == to { return }
+  @draft.cursor = to
+  if edit @draft.stroke is some(stroke) {
+    stroke.extend(world.town, world.works.network, to)
+    @draft.circuit = if stroke.path.size > 1 {
+      stroke.closed(world.town, world.works.network)
+    } else {
+      none
+    }
+  }
+
+  if @tool == :remove {
+    remaining = world.works.network.cut_at(world.town, to)
+    if @is_cutting { @change(edit world, remaining) }
+    @draft.doomed = world.works.network.pipes.difference(remaining.pipes)
+  }
+}
+
+pub fn Workshop.release(edit self, edit world: World) -> Outcome {
+  Draft { stroke, circuit, .. } = replace(edit @draft, Draft {})
+  @is_cutting = false
+  if (stroke else return :done).path.size == 1 { return :tapped }
+
+  @change(edit world, world.works.network.with_path(world.town, circuit else return :no_way_home))
+  :done
+}
+
+pub fn Workshop.cancel(edit self) { (@draft, @is_cutting) = (Draft {}, false) }
+
+// Returns false if every building already has pipes, or the keeper can't get to the next.
+pub fn Workshop.ask_keeper(edit self, edit world: World) -> Bool {
+  @cancel()
+  circuit = keeper.next_circuit(world.town, world.works.network) else return false
+  @change(edit world, world.works.network.with_path(world.town, circuit))
+  true
+}
+
+pub fn Workshop.clear(edit self, edit world: World) {
+  @cancel()
+  @change(edit world, Network(world.town))
+}
+
+pub fn Workshop.undo(edit self, edit world: World) {
+  @cancel()
+  var network = copy world.works.network
+  if @history.undo(edit network) { world.relay(network) }
+}
+
+pub fn Workshop.redo(edit self, edit world: World) {
+  @cancel()
+  var network = copy world.works.network
+  if @history.redo(edit network) { world.relay(network) }
+}
+
+fn Workshop.change(edit self, edit world: World, take network: Network) {
+  if network.pipes == world.works.network.pipes { return }
+  @history.record(world.works.network)
+  world.relay(network)
+}

@@ -26,3 +26,74 @@ main {
 
 .toolbar .group { display: flex; align-items: center; }
 .toasts { --toasts-inset: auto 1rem 4.5rem auto; }
+
+.fire { display: flex; align-items: center; gap: 0.5rem; margin: 0; }
+.fire input { width: 8rem; }
+.fire span { min-width: 4.2rem; font-variant-numeric: tabular-nums; }
+
+/* Its height is fixed, so that the town doesn't move when the words change. */
+.masthead {
+  display: flex;
+  align-items: center;
+  justify-content: space-between;
+  gap: 0 1.5rem;
+  height: 3.75rem;
+  padding: 0 1rem;
+  white-space: nowrap;
+}
+
+.masthead h1 { margin: 0; font-size: 1.2rem; line-height: 1.3; color: #ffe2b0; }
+.masthead p { margin: 0; font-size: 0.85rem; line-height: 1.3; color: #a9b6d6; }
+.masthead strong { color: #ffc46b; }
+.masthead .advice { max-height: 3.9em; overflow: hidden; white-space: normal; text-align: center; color: #e4e9f7; }
+
+.books { display: flex; margin: 0; font-variant-numeric: tabular-nums; }
+.books div { position: relative; min-width: 3.2rem; margin-left: 1.5rem; text-align: center; }
+.books dt { font-size: 0.7rem; color: #a9b6d6; }
+.books dd { margin: 0; font-weight: 600; }
+.books div::before { position: absolute; bottom: 0; left: -1.05rem; color: #7886ab; }
+.books .held::before { content: "="; }
+.books .delivered::before, .books .lost::before { content: "+"; }
+.books .added { margin-left: 0; }
+.books .delivered dd { color: #ffc46b; }
+.books .lost dd { color: #8ecbff; }
+.books .unused dd { color: #c9a2ff; }
+
+.signs { margin: 0; padding: 0; list-style: none; pointer-events: none; user-select: none; }
+
+.signs li {
+  position: absolute;
+  display: flex;
+  align-items: center;
+  gap: 0.25em;
+  margin: 0;
+  padding: 0 0.5em 0 0.4em;
+  border-radius: 1em;
+  font-size: clamp(0.6rem, 1.5vmin, 0.85rem);
+  font-variant-numeric: tabular-nums;
+  line-height: 1.5;
+  white-space: nowrap;
+  translate: -0.4em -75%;
+  color: #c5d4f5;
+  background: #111a33e0;
+  transition: background-color 1s, color 1s;
+}
+
+.signs small { font-size: 1em; color: inherit; opacity: 0.8; }
+.signs .cold { color: #ffd08a; }
+.signs .warm { color: #3a1c00; background: #ffc46b; }
+
+@media (max-width: 62rem) {
+  .masthead { flex-wrap: wrap; align-content: center; height: 5.25rem; }
+  .masthead .advice { order: 1; width: 100%; margin-top: 0.25rem; }
+}
+
+@media (max-width: 44rem) {
+  .masthead { height: 7.75rem; padding: 0 0.5rem; justify-content: center; }
+  .masthead hgroup { width: 100%; text-align: center; }
+  .masthead h1 { font-size: 1rem; }
+  .masthead .advice { height: 2.6em; font-size: 0.78rem; }
+  .books { font-size: 0.8rem; }
+  .books div { margin-left: 1.2rem; }
+  .toolbar { column-gap: 0.4rem; padding-inline: 0.25rem; }
+}

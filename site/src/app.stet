@@ -2,10 +2,12 @@
 import browser
 import gpu
 import graphics
+import widgets/dialog
 import widgets/toasts
 import widgets/tooltips
 import ./art/scene { Scene }
 import ./game
+import ./readouts { Masthead, Signs }
 import ./toolbar { Toolbar }
 
 var screen: HTMLCanvasElement? = none
@@ -27,26 +29,24 @@ task find_gpu {
 task play {
   run while @has_gpu == true and @screen is some(canvas)
 
-  scene = Scene(game.world.town)
+  var scene = Scene(game.world.town)
   var last_frame = await Window.next_frame()
   loop {
     now = await Window.next_frame()
+    graphics.resize_to_display(canvas)
+    game.resize(canvas.width, canvas.height)
 
     // A hidden tab gets no frames, so the gap is limited.
     game.advance(min(now - last_frame, 250.0) / 1000)
     last_frame = now
-    graphics.resize_to_display(canvas)
-    scene.draw(
-      canvas,
-      game.world,
-      game.workshop.draft,
-      game.view(F64(canvas.width), F64(canvas.height)),
-    )
+    if not scene.is_of(game.world.town) { scene = Scene(game.world.town) }
+    scene.draw(canvas, game.world, game.workshop.draft, game.camera)
   }
 }
 
 view Page() {
   <main class="dark">
+    <Masthead/>
     <div class="stage">
       <canvas
         role="img"
@@ -58,9 +58,11 @@ view Page() {
         on.pointercancel={game.cancel()}
         on.pointerleave={game.cancel()}
       ></canvas>
+      if @has_gpu == true { <Signs/> }
       if @has_gpu == false { <p class="missing">"This page needs WebGPU."</p> }
     </div>
     <Toolbar/>
+    <dialog.ConfirmDialog/>
     <toasts.ToastList/>
     <tooltips.Tooltips/>
   </main>

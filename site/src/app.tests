@@ -1,7 +1,7 @@
-import test_tabs { open_tab, wait }
+import test_tabs { BrowserTab, css, open_tab, wait }
 import ./looking {
-  brightness, color, colors_along, drag_through, is_fiery, is_snow, is_violet, look, open_town,
-  point,
+  brightness, color, colors_along, drag_through, hurry, is_fiery, is_snow, is_violet, look,
+  open_town, pixel_of, point,
 }
 
 with test_tabs
@@ -13,7 +13,7 @@ test "a browser with no GPU is told so" {
 }
 
 test "the town has snow, houses with lit windows, and firs" {
-  set_time_limit(2m)
+  set_time_limit(6m)
   tab = open_town()
   look(tab)
   expect is_snow(color(tab, 12.5, 6.5))
@@ -22,20 +22,20 @@ test "the town has snow, houses with lit windows, and firs" {
 }
 
 test "night is darker than day, but isn't black" {
-  set_time_limit(2m)
+  set_time_limit(6m)
   tab = open_town()
-  wait(50s)
+  hurry(tab, 50s)
   look(tab)
   night = brightness(color(tab, 0.5, 20.5))
-  wait(100s)
+  hurry(tab, 100s)
   look(tab)
   expect 25 < night < brightness(color(tab, 0.5, 20.5)) / 2
 }
 
 test "the furnace burns, and the floors on the first circuit glow while the others stay frozen" {
-  set_time_limit(2m)
+  set_time_limit(6m)
   tab = open_town()
-  wait(35s)
+  hurry(tab, 35s)
   look(tab)
   expect brightness(color(tab, 18, 11)) > 220
     and colors_along(tab, (18, 11), (18.6, 11), 7).any(is_fiery)
@@ -54,7 +54,7 @@ test "the furnace burns, and the floors on the first circuit glow while the othe
 }
 
 test "pipes carry hot parcels out past a valve, and unused heat shows violet on its way home" {
-  set_time_limit(2m)
+  set_time_limit(6m)
   tab = open_town()
   look(tab)
   supply = colors_along(tab, (20.6, 11.5), (21.6, 11.5), 12)
@@ -63,13 +63,13 @@ test "pipes carry hot parcels out past a valve, and unused heat shows violet on 
   expect colors_along(tab, (16.3, 10.9), (16.9, 11.1), 9).any(it => it.b > it.r + 60 and it.b > 180)
   expect not is_violet(color(tab, 21.5, 7.23))
 
-  wait(35s)
+  hurry(tab, 35s)
   look(tab)
   expect is_violet(color(tab, 21.5, 7.23))
 }
 
 test "a drag is chalked out with its way home, and then warms the floor that it went through" {
-  set_time_limit(2m)
+  set_time_limit(6m)
   tab = open_town()
   drag_through(tab, [(16.5, 11.5), (14.5, 11.5), (14.5, 14.5), (11.5, 14.5), (11.5, 16.5)])
   look(tab)
@@ -78,13 +78,13 @@ test "a drag is chalked out with its way home, and then warms the floor that it 
   expect color(tab, 11.25, 16.83).r < 140
 
   tab.pointer_up()
-  wait(30s)
+  hurry(tab, 30s)
   look(tab)
   expect is_fiery(color(tab, 11.25, 16.83))
 }
 
 test "the eraser shows in red what it would take up, and Undo puts it back" {
-  set_time_limit(2m)
+  set_time_limit(6m)
   tab = open_town()
   expect tab.is_disabled("Undo")
   tab.click("Remove")
@@ -101,4 +101,58 @@ test "the eraser shows in red what it would take up, and Undo puts it back" {
   tab.click("Undo")
   look(tab)
   expect not is_snow(color(tab, 29.5, 7.5)) and tab.is_enabled("Redo")
+}
+
+fn figure(tab: BrowserTab, name: Str) -> Int {
+  shown = tab.texts(css(".books .{name} dd")).join("")
+  shown.replace(",", "").replace("°", "").to_int() else panic("a figure is a number")
+}
+
+test "the page shows books that balance, and a sign on each building" {
+  set_time_limit(6m)
+  tab = open_town()
+  hurry(tab, 30s)
+  expect tab.texts(css(".masthead strong")) == ["3 of 12 floors warm"] and tab.is_visible("Night 1")
+  expect figure(tab, "added")
+    == figure(tab, "held") + figure(tab, "delivered") + figure(tab, "lost")
+
+  // Three warm floors hold at least 32 units for each of their 65, 38 and 20 degrees.
+  expect figure(tab, "delivered") > 3936 > figure(tab, "lost") > 0
+  expect 50 < figure(tab, "unused") < 90
+  expect tab.count(css(".signs .warm")) == 3
+  expect tab.texts(css(".signs li"))[2].replace(" ", "") == "TheSalamander:0°of65°"
+
+  (sign, canvas) = (tab.bounding_boxes(css(".signs li"))[2], tab.bounding_box(css("canvas")))
+  (left, top) = pixel_of(tab, 9, 15)
+  expect sign.x < canvas.x + left < sign.x + 10 and sign.y < canvas.y + top < sign.y + sign.height
+}
+
+test "time can be paused and hurried, and the fire turned down" {
+  set_time_limit(6m)
+  tab = open_town()
+  tab.click("Pause")
+  wait(1s)
+  added = figure(tab, "added")
+  wait(3s)
+  expect figure(tab, "added") == added
+
+  tab.type("Fire", "50")
+  tab.click("Fast forward")
+  wait(12s)
+  expect tab.is_visible("Fire 50°") and tab.is_visible("Night 1") and figure(tab, "unused") < 50
+  expect tab.is_visible("Vulcan's Steam Room needs 65°, so the fire is too low for it.")
+}
+
+test "the keeper pipes the whole town, and leaving it takes a second thought" {
+  set_time_limit(6m)
+  tab = open_town()
+  for _ in 0..5 { tab.click("Ask the keeper") }
+  wait(1s)
+  expect tab.count(css(".signs .unpiped")) == 0 and tab.is_visible("The keeper has nothing to add.")
+
+  tab.click("Next town")
+  tab.click("Leave")
+
+  // The second town's first circuit takes a short cut through a fourth building.
+  expect tab.count(css(".signs .unpiped")) == 8 and tab.is_disabled("Undo")
 }

@@ -20,6 +20,13 @@ pub fn look(tab: BrowserTab) {
   tab.set_gpu_drawing(false)
 }
 
+// Lets this much of the town's time pass, in a quarter of the frames.
+pub fn hurry(tab: BrowserTab, time: Duration) {
+  tab.click("Fast forward")
+  wait(time / 4)
+  tab.click("Play")
+}
+
 // This is worked out apart from the page's own camera, so that a mistake there shows.
 pub fn pixel_of(tab: BrowserTab, x: F64, y: F64) -> (F64, F64) {
   canvas = tab.bounding_box(css("canvas"))

@@ -1,6 +1,7 @@
 // The row of controls under the town.
 import icons { Icon }
-import ./game
+import widgets/dialog
+import ./game { Pace }
 
 pub view Toolbar() {
   <footer class="toolbar">
@@ -27,12 +28,54 @@ pub view Toolbar() {
       />
       <IconButton label="Remove all pipes" icon={icons.trash_2} on.click={game.clear()}/>
     </div>
+    <label class="fire">
+      <span>"Fire {game.world.fire}°"</span>
+      <input
+        type="range"
+        aria-label="Fire"
+        min="30"
+        max="100"
+        value={Int(game.world.fire)}
+        on.input={game.stoke(value)}
+      />
+    </label>
+    <div class="segmented" role="group" aria-label="Pace">
+      for pace in Pace.all {
+        <button
+          aria-label={pace.label}
+          data-tip={pace.label}
+          aria-pressed={game.pace == pace}
+          on.click={game.set_pace(pace)}
+        >
+          <Icon name={icon_of(pace)}/>
+        </button>
+      }
+    </div>
     <button data-tip="The keeper lays the next circuit for you" on.click={game.ask_keeper()}>
       "Ask the keeper"
     </button>
+    <div class="group">
+      <IconButton label="Next town" icon={icons.map} on.click={move_on()}/>
+    </div>
   </footer>
 }
 
 view IconButton(label: Str, icon: icons.Drawing, ...button) {
   <button class="ghost icon" aria-label={label} data-tip={label} ...><Icon name={icon}/></button>
+}
+
+table icon_of(pace: Pace) -> icons.Drawing {
+  :paused => icons.pause
+  :normal => icons.play
+  :fast   => icons.fast_forward
+}
+
+// Undo can't bring a town back, so anyone who has worked on this one is asked first.
+action move_on() {
+  skip if running
+
+  has_work = game.workshop.history.can_undo()
+  if not has_work or await dialog.confirm("Leave this town and its pipes?", accept: "Leave") {
+    game.next_town()
+  }
 }

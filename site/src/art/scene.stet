@@ -3,6 +3,7 @@ import browser
 import gpu
 import graphics as g
 import shading { Camera2d, Quad, Rgb, Rgba, Vec2, black, exp, transparent }
+import ../grid { Lot }
 import ../places { Footprint }
 import ../town { Town }
 import ../workshop { Draft }
@@ -21,11 +22,18 @@ import ./scenery { Fir, House }
 const clock_period = 3600.0
 
 // The parts of a town that never change, which stay on the GPU.
-pub type Scene { houses: gpu.Buffer<House>, firs: gpu.Buffer<Fir> }
+pub type Scene { seed: u32, bounds: Lot, houses: gpu.Buffer<House>, firs: gpu.Buffer<Fir> }
 
 pub fn Scene.new(town: Town) -> Scene {
-  Scene { houses: gpu.Buffer.of(scenery.houses(town)), firs: gpu.Buffer.of(scenery.firs(town)) }
+  Scene {
+    seed: town.seed,
+    bounds: town.bounds,
+    houses: gpu.Buffer.of(scenery.houses(town)),
+    firs: gpu.Buffer.of(scenery.firs(town)),
+  }
 }
+
+pub fn Scene.is_of(self, town: Town) -> Bool { @seed == town.seed and @bounds == town.bounds }
 
 pub fn Scene.draw(self, canvas: HTMLCanvasElement, world: World, draft: Draft, view: Camera2d) {
   var frame = g.Frame.new(canvas)

@@ -1,0 +1,76 @@
+// What the page says about the world, in words and figures.
+import ./floors { Kind }
+import ./places { Footprint }
+import ./world { World }
+
+pub type Condition = unpiped | cold | warm
+
+// The sign over a building.
+pub data Sign { key name: Text, kind: Kind, degrees: Int, condition: Condition, ground: Footprint }
+
+// `returning` is the temperature of the water that comes back to the furnace.
+pub data Report {
+  signs: List<Sign>,
+  weather: Text,
+  added: Int,
+  held: Int,
+  delivered: Int,
+  lost: Int,
+  returning: Int,
+  advice: Text,
+}
+
+pub fn Report.of(world: World) -> Report {
+  // The figures that are shown add up, and not just the ones that are kept.
+  claim result.added == result.held + result.delivered + result.lost
+
+  ledger = world.works.ledger
+  signs = List.filled_by(world.town.buildings.size, index => Sign.of(world, index))
+  Report {
+    advice: advice(world, signs),
+    signs,
+    weather: world.weather().describe(),
+    added: ledger.added,
+    held: ledger.held(),
+    delivered: ledger.delivered,
+    lost: ledger.lost,
+    returning: world.traces.returning.round().to_int_clamped(),
+  }
+}
+
+pub fn Report.warm_count(self) -> Int { @signs.count(sign => sign.condition == :warm) }
+
+fn Sign.of(world: World, index: Size) -> Sign {
+  (building, floor) = (world.town.buildings[index], world.works.ledger.floors[index])
+  has_pipes = world.works.network.reaches(building.lot.middle())
+  Sign {
+    name: building.name,
+    kind: building.kind,
+    degrees: floor.degrees(),
+    condition: if floor.is_warm() { :warm } else if has_pipes { :cold } else { :unpiped },
+    ground: Footprint.of(building.lot),
+  }
+}
+
+// The most useful thing to tell the player now.
+fn advice(world: World, signs: [Sign]) -> Text {
+  cold = signs.filter(sign => sign.condition == :cold)
+  if cold.first_where(sign => sign.kind.need + 2 > world.fire) is some(sign) {
+    return "{sign.name} needs {sign.kind.need}°, so the fire is too low for it."
+  }
+
+  if signs.any(sign => sign.condition == :unpiped) {
+    return "Drag from the furnace through cold buildings, hottest first. The circuit closes itself."
+  }
+
+  if cold.min_by(sign => sign.degrees - sign.kind.need) is some(sign) {
+    return if sign.kind == :steam_room {
+      "{sign.name} is still cold. A hotter fire or a shorter pipe would help."
+    } else {
+      "{sign.name} is still cold. Water that has just left a steam room could warm it."
+    }
+  }
+
+  if world.weather().storm > 0.3 { return "Every floor is warm, even in the blizzard." }
+  "Every floor is warm. How low can you turn the fire, and will that last through a blizzard?"
+}

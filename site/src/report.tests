@@ -1,0 +1,31 @@
+import ./waterworks { ticks_per_second }
+import ./workshop { Workshop }
+
+fn run(edit world: World, seconds: Int) {
+  for _ in 0..seconds * ticks_per_second { world.step() }
+}
+
+test "the signs tell warm floors from cold ones, and from those with no pipes" {
+  var world = World(1)
+  expect Report.of(world).signs[0].condition == :cold
+  run(edit world, 30)
+  report = Report.of(world)
+  expect report.signs.filter(sign => sign.condition == :warm).map(sign => sign.name)
+    == ["Vulcan's Steam Room", "Neptune's Pool", "The Lily House"]
+  expect report.warm_count() == 3 and report.signs.count(sign => sign.condition == :unpiped) == 9
+}
+
+test "the advice follows the game" {
+  var world = World(1), workshop = Workshop()
+  expect Report.of(world).advice.starts_with("Drag from the furnace")
+
+  world.fire = 60
+  expect Report.of(world).advice == "Vulcan's Steam Room needs 65°, so the fire is too low for it."
+
+  world.fire = 100
+  while workshop.ask_keeper(edit world) {}
+  expect Report.of(world).advice.starts_with("The Sun Rotunda is still cold.")
+
+  run(edit world, 170)
+  expect Report.of(world).advice.starts_with("Every floor is warm.")
+}

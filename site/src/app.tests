@@ -60,7 +60,8 @@ test "pipes carry hot parcels out past a valve, and unused heat shows violet on 
   supply = colors_along(tab, (20.6, 11.5), (21.6, 11.5), 12)
   expect supply.any(it => it.r > it.g + 100) and supply.any(it => brightness(it) > 190)
   expect colors_along(tab, (19.9, 11.24), (20.1, 11.24), 4).any(it => is_fiery(it) and it.g > 160)
-  expect colors_along(tab, (16.3, 10.9), (16.9, 11.1), 9).any(it => it.b > it.r + 60 and it.b > 180)
+  expect colors_along(tab, (16.58, 10.7), (16.58, 11.3), 13)
+    .any(it => it.b > it.r + 60 and it.b > 180)
   expect not is_violet(color(tab, 21.5, 7.23))
 
   hurry(tab, 35s)

@@ -17,11 +17,12 @@ const headroom = 8
 pub type Degrees = Int where 0 <= it <= 100
 
 // `need` is the temperature at which the building opens. The higher it is, the more demanding the
-// building.
-pub table Kind | title: Str   | need: Degrees {
-  steam_room   | "Steam room" | 65
-  warm_pool    | "Warm pool"  | 38
-  greenhouse   | "Greenhouse" | 20
+// building. `draft` is how fast it lets heat go, which is slowest under stone and fastest under
+// glass.
+pub table Kind | title: Str   | need: Degrees | draft: Int {
+  steam_room   | "Steam room" | 65            | 9
+  warm_pool    | "Warm pool"  | 38            | 14
+  greenhouse   | "Greenhouse" | 20            | 19
 }
 
 pub fn Kind.capacity(self) -> Int { (@need + headroom) * mass }

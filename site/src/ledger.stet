@@ -2,7 +2,7 @@
 // through these methods, so its rules hold whatever they do.
 import ./floors { Degrees, Floor, Kind, mass }
 
-pub const parcel_count = 180
+pub const parcel_count = 120
 
 pub type ParcelId = Int where 0 <= it < parcel_count
 

@@ -9,13 +9,13 @@ import ./valve { Approach }
 pub const ticks_per_second = 60
 
 const ticks_between_parcels = 9
-const ticks_per_cell = 15
-const ticks_under_floor = 130
+const ticks_per_cell = 18
+const ticks_under_floor = 150
 
 // A parcel's temperature times the cold is added up for each cell that it crosses, and it loses a
 // unit whenever the sum passes this. So hot water leaks faster than cool. Floors work the same way.
 const pipe_insulation = 26_000
-const floor_insulation = 24_000
+const floor_insulation = 240_000
 
 // How hard the weather pulls heat away, as a percentage of an ordinary winter's day.
 pub type Cold = Int where 0 <= it <= 200
@@ -224,7 +224,8 @@ fn Waterworks.chill(edit self, id: ParcelId, cold: Cold) {
 
 fn Waterworks.cool_floors(edit self, cold: Cold) {
   for building in 0..@floor_chills.size {
-    @floor_chills[building] += @ledger.floors[building].degrees() * cold
+    floor = @ledger.floors[building]
+    @floor_chills[building] += floor.degrees() * floor.kind.draft * cold
     if @floor_chills[building] >= floor_insulation {
       @floor_chills[building] -= floor_insulation
       @ledger.radiate(building)

@@ -17,7 +17,7 @@ pub fn beads(world: World) -> List<Bead> { List.filled_by(parcel_count, id => Be
 pub fn Bead.of(world: World, id: ParcelId) -> Bead {
   degrees = F32(world.works.ledger.water[id])
   leg = world.works.parcels[id].leg
-    else return Bead { at: in_cistern(world, id), degrees, radius: 0.07 }
+    else return Bead { at: in_cistern(world, id), degrees, radius: 0.09 }
   along = F32(leg.elapsed) / F32(leg.ticks)
   :building(index) = world.town.ground_at(leg.junction) else return Bead {
     at: Piece.between(leg.entrance, leg.exit).point(along),

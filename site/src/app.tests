@@ -1,7 +1,9 @@
-import test_tabs { BrowserTab, css, open_tab, wait }
+import shading { vec2 }
+import test_tabs { css, open_tab, wait }
+import ./art/people
 import ./looking {
-  brightness, color, colors_along, drag_through, hurry, is_fiery, is_snow, is_violet, look,
-  open_town, pixel_of, point,
+  brightness, color, colors_around, colors_along, drag_through, figure, hurry, is_fiery, is_snow,
+  is_violet, look, open_town, pause_with_twin, pixel_of, point,
 }
 
 with test_tabs
@@ -104,11 +106,6 @@ test "the eraser shows in red what it would take up, and Undo puts it back" {
   expect not is_snow(color(tab, 29.5, 7.5)) and tab.is_enabled("Redo")
 }
 
-fn figure(tab: BrowserTab, name: Str) -> Int {
-  shown = tab.texts(css(".books .{name} dd")).join("")
-  shown.replace(",", "").replace("°", "").to_int() else panic("a figure is a number")
-}
-
 test "the page shows books that balance, and a sign on each building" {
   set_time_limit(6m)
   tab = open_town()
@@ -156,4 +153,27 @@ test "the keeper pipes the whole town, and leaving it takes a second thought" {
 
   // The second town's first circuit takes a short cut through a fourth building.
   expect tab.count(css(".signs .unpiped")) == 8 and tab.is_disabled("Undo")
+}
+
+test "townsfolk carry lanterns through the night, and swim in the warm pool" {
+  set_time_limit(6m)
+  tab = open_town()
+  hurry(tab, 40s)
+  twin = pause_with_twin(tab)
+  look(tab)
+  figures = people.figures(twin)
+
+  walkers = figures.filter(it => it.is_outdoors)
+  expect walkers.size >= 3
+  for walker in walkers {
+    lantern = colors_around(tab, walker.at + vec2(walker.facing * 0.2, -0.2))
+    expect lantern.any(it => it.r > 240 and it.g > 200)
+  }
+
+  // Dark hair shows against the bright water.
+  swimmers = figures.filter(it => it.pose == :swimming)
+  expect swimmers.size > 0
+  for swimmer in swimmers {
+    expect colors_around(tab, swimmer.at - vec2(0, 0.1)).any(it => brightness(it) < 90)
+  }
 }

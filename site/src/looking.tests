@@ -1,6 +1,8 @@
 // Helpers for the tests that open the page and look at its picture. Places are in cells of Town(1),
 // whose plan is 36 cells by 22.
+import shading { Vec2 }
 import test_tabs { BrowserTab, TestColor, css, open_blank_tab, wait }
+import ./world { World }
 
 // The GPU is slow in tests, so the tab only draws when it's asked to look.
 pub fn open_town() -> BrowserTab {
@@ -71,4 +73,32 @@ pub fn drag_through(tab: BrowserTab, places: [(F64, F64)]) {
     point(tab, x, y)
     if index == 0 { tab.pointer_down() }
   }
+}
+
+pub fn figure(tab: BrowserTab, name: Str) -> Int {
+  shown = tab.texts(css(".books .{name} dd")).join("")
+  shown.replace(",", "").replace("°", "").to_int() else panic("a figure is a number")
+}
+
+// Pauses a page whose pipes haven't been touched, and runs a world of the test's own until its
+// books match the page's. That says where everything that moves should be drawn.
+pub fn pause_with_twin(tab: BrowserTab) -> World {
+  tab.click("Pause")
+  wait(600ms)
+  shown = (figure(tab, "added"), figure(tab, "delivered"), figure(tab, "lost"))
+  var twin = World(1)
+  while (twin.works.ledger.added, twin.works.ledger.delivered, twin.works.ledger.lost) < shown {
+    twin.step()
+  }
+
+  expect (twin.works.ledger.added, twin.works.ledger.delivered, twin.works.ledger.lost) == shown
+  twin
+}
+
+// A small patch of the picture, since a twin may be a tick or two behind the page.
+pub fn colors_around(tab: BrowserTab, at: Vec2) -> List<TestColor> {
+  List.filled_by(
+    9,
+    k => color(tab, F64(at.x) + F64(k % 3 - 1) * 0.05, F64(at.y) + F64(k / 3 - 1) * 0.05),
+  )
 }

@@ -1,4 +1,4 @@
-// Finds a good line for new pipe between two cells.
+// Finds a good line between two cells, for new pipe or for someone on foot.
 import ./grid { Cell, is_bend }
 import ./network { Network, Pipe, pipes_along }
 import ./town { Town }
@@ -13,6 +13,8 @@ const trespass_cost = 30
 
 // The pipes that a route has to fit in with, and the cells that they pass through.
 pub type Survey { pipes: Set<Pipe> = Set(), piped: Set<Cell> = Set() }
+
+pub fn Survey.open_ground() -> Survey { Survey {} }
 
 // `path` is pipe that's planned but not yet laid.
 pub fn Survey.new(network: Network, path: [Cell] = []) -> Survey {

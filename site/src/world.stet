@@ -3,6 +3,7 @@ import ./floors { Degrees }
 import ./keeper
 import ./network { Network }
 import ./town { Shape, Town }
+import ./townsfolk { Townsfolk }
 import ./traces { Traces }
 import ./waterworks { Waterworks, ticks_per_second }
 import ./weather { Weather }
@@ -10,17 +11,20 @@ import ./weather { Weather }
 // A new town has been running for this long, so that there's something to see at once.
 const head_start_seconds = 12
 
+const tick_seconds: F32 = 1.0 / ticks_per_second
+
 pub type World {
   pub readonly town: Town,
   pub readonly works: Waterworks,
   pub readonly traces: Traces = Traces(),
+  pub readonly townsfolk: Townsfolk,
   pub fire: Degrees = 90,
 }
 
 // A town begins with one circuit, which the keeper has laid.
 pub fn World.new(seed: u32, shape: Shape = :wide) -> World {
   town = Town(seed, shape)
-  var world = World { town, works: Waterworks(town) }
+  var world = World { town, works: Waterworks(town), townsfolk: Townsfolk(town) }
   circuit = keeper.next_circuit(town, world.works.network) else []
   world.relay(world.works.network.with_path(town, circuit))
   for _ in 0..head_start_seconds * ticks_per_second { world.step() }
@@ -36,4 +40,7 @@ pub fn World.seconds(self) -> F64 { F64(@works.ticks) / ticks_per_second }
 
 pub fn World.weather(self) -> Weather { Weather.at(@seconds() - head_start_seconds) }
 
-pub fn World.step(edit self) { @traces.follow(@works.tick(@town, @fire, @weather().cold())) }
+pub fn World.step(edit self) {
+  @traces.follow(@works.tick(@town, @fire, @weather().cold()))
+  @townsfolk.step(@town, @works.ledger.floors, tick_seconds)
+}

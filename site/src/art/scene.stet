@@ -14,6 +14,7 @@ import ./furnace { Furnace }
 import ./ground
 import ./light { Lamp, Light }
 import ./parcels
+import ./people
 import ./pipes
 import ./scenery { Fir, House }
 
@@ -43,6 +44,7 @@ pub fn Scene.draw(self, canvas: HTMLCanvasElement, world: World, draft: Draft, v
     pass.camera = view
     @draw_town(edit pass, world, light)
     draw_waterworks(edit pass, world, light)
+    draw_life(edit pass, world, light)
     marks = gpu.Buffer.of(chalk.marks(world, draft))
     paint(edit pass, marks, it => it.quad(), (it, at) => it.color_at(at, light))
   })
@@ -58,13 +60,16 @@ fn lamps(world: World, time: F32) -> List<Lamp> {
     + baths.all(world).map(bath => bath.lamp())
     + pipes.pieces(world).map(piece => piece.lamp())
     + parcels.beads(world).filter_map(bead => bead.lamp())
+    + people.figures(world).filter_map(figure => figure.lamp(night))
     + [Furnace.of(world).lamp(time)]
 }
 
 fn Scene.draw_town(self, edit pass: g.RenderPass, world: World, light: Light) {
   bounds = Footprint.of(world.town.bounds)
   (floors, kiln) = (gpu.Buffer.of(baths.all(world)), gpu.Buffer.of([Furnace.of(world)]))
+  prints = gpu.Buffer.of(world.townsfolk.prints)
   pass.fill(pixel => ground.color_at(pixel.position_2d(), bounds, light))
+  paint(edit pass, prints, people.print_quad, (it, at) => people.print_color(it, at, light))
   paint(edit pass, floors, it => it.quad(), (it, at) => it.color_at(at, light))
   paint(edit pass, kiln, it => it.quad(), (it, at) => it.color_at(at, light))
   paint(edit pass, @houses, it => it.quad(), (it, at) => it.color_at(at, light))
@@ -79,6 +84,11 @@ fn draw_waterworks(edit pass: g.RenderPass, world: World, light: Light) {
   paint(edit pass, pieces, it => it.quad(), (it, at) => it.water_at(at, light))
   paint(edit pass, beads, it => it.quad(), (it, at) => it.color_at(at, light))
   paint(edit pass, wheels, it => it.quad(), (it, at) => it.color_at(at, light))
+}
+
+fn draw_life(edit pass: g.RenderPass, world: World, light: Light) {
+  figures = gpu.Buffer.of(people.figures(world))
+  paint(edit pass, figures, it => it.quad(), (it, at) => it.color_at(at, light))
 }
 
 // Cuts each item's picture out of a quad, and lays it over what's there.

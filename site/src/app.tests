@@ -1,6 +1,7 @@
 import shading { vec2 }
-import test_tabs { css, open_tab, wait }
+import test_tabs { BrowserTab, TestColor, css, open_tab, wait }
 import ./art/people
+import ./cats { Cat }
 import ./looking {
   brightness, color, colors_around, colors_along, drag_through, figure, hurry, is_fiery, is_snow,
   is_violet, look, open_town, pause_with_twin, pixel_of, point,
@@ -176,4 +177,24 @@ test "townsfolk carry lanterns through the night, and swim in the warm pool" {
   for swimmer in swimmers {
     expect colors_around(tab, swimmer.at - vec2(0, 0.1)).any(it => brightness(it) < 90)
   }
+}
+
+test "cats sleep on the pipes, and plants leaf in the warm greenhouse alone" {
+  set_time_limit(6m)
+  tab = open_town()
+  hurry(tab, 60s)
+  twin = pause_with_twin(tab)
+  look(tab)
+
+  // The second cat is black, and the third is white.
+  expect brightness(color_of_back(tab, twin.cats.all[1])) < 60
+  expect brightness(color_of_back(tab, twin.cats.all[2])) > 150
+
+  // The plants rise above the north wall, which has no green of its own.
+  expect colors_around(tab, vec2(31.5, 3.05)).any(it => it.g > it.r + 30 and it.g > it.b + 40)
+  expect colors_around(tab, vec2(4.5, 4.05)).all(it => it.g < it.b + 10)
+}
+
+fn color_of_back(tab: BrowserTab, cat: Cat) -> TestColor {
+  color(tab, F64(cat.walker.at.x), F64(cat.walker.at.y) - 0.17)
 }

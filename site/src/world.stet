@@ -1,4 +1,6 @@
 // A town, its waterworks and its weather. The page steps this, and art/ draws it.
+import shading { saturate }
+import ./cats { Cats }
 import ./floors { Degrees }
 import ./keeper
 import ./network { Network }
@@ -13,18 +15,30 @@ const head_start_seconds = 12
 
 const tick_seconds: F32 = 1.0 / ticks_per_second
 
+const seconds_to_bloom: F32 = 40
+
+// `growth` is how far each building's plants have come, from 0 to 1, if it's a greenhouse.
 pub type World {
   pub readonly town: Town,
   pub readonly works: Waterworks,
   pub readonly traces: Traces = Traces(),
   pub readonly townsfolk: Townsfolk,
+  pub readonly cats: Cats,
+  pub readonly growth: List<F32>,
   pub fire: Degrees = 90,
 }
 
 // A town begins with one circuit, which the keeper has laid.
 pub fn World.new(seed: u32, shape: Shape = :wide) -> World {
   town = Town(seed, shape)
-  var world = World { town, works: Waterworks(town), townsfolk: Townsfolk(town) }
+  var world = World {
+    town,
+    works: Waterworks(town),
+    townsfolk: Townsfolk(town),
+    cats: Cats(town),
+    growth: List.filled(town.buildings.size, 0.0),
+  }
+
   circuit = keeper.next_circuit(town, world.works.network) else []
   world.relay(world.works.network.with_path(town, circuit))
   for _ in 0..head_start_seconds * ticks_per_second { world.step() }
@@ -43,4 +57,9 @@ pub fn World.weather(self) -> Weather { Weather.at(@seconds() - head_start_secon
 pub fn World.step(edit self) {
   @traces.follow(@works.tick(@town, @fire, @weather().cold()))
   @townsfolk.step(@town, @works.ledger.floors, tick_seconds)
+  @cats.step(@town, @works.network, @traces, tick_seconds)
+  for index, floor in @works.ledger.floors {
+    change = if floor.is_warm() { tick_seconds } else { -tick_seconds }
+    @growth[index] = saturate(@growth[index] + change / seconds_to_bloom)
+  }
 }

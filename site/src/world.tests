@@ -3,3 +3,14 @@ test "a new town already has warmth arriving in three buildings at most" {
   expect 1 <= world.works.ledger.floors.count(floor => floor.heat > 0) <= 3
   expect world.weather().describe() == "Twilight, day 1"
 }
+
+test "plants bloom in a warm greenhouse, and wither once its pipes are gone" {
+  (lily_house, lemon_house) = (10, 7)
+  var world = World(1)
+  for _ in 0..60 * ticks_per_second { world.step() }
+  expect world.growth[lily_house] == 1 and world.growth[lemon_house] == 0
+
+  world.relay(Network(world.town))
+  for _ in 0..70 * ticks_per_second { world.step() }
+  expect world.growth[lily_house] == 0
+}

@@ -9,6 +9,7 @@ import ../town { Town }
 import ../workshop { Draft }
 import ../world { World }
 import ./baths
+import ./cats
 import ./chalk
 import ./furnace { Furnace }
 import ./ground
@@ -16,6 +17,7 @@ import ./light { Lamp, Light }
 import ./parcels
 import ./people
 import ./pipes
+import ./plants
 import ./scenery { Fir, House }
 
 // An F32 can't time an animation for long, so the shaders' clock starts again after this many
@@ -88,6 +90,9 @@ fn draw_waterworks(edit pass: g.RenderPass, world: World, light: Light) {
 
 fn draw_life(edit pass: g.RenderPass, world: World, light: Light) {
   figures = gpu.Buffer.of(people.figures(world))
+  (pots, felines) = (gpu.Buffer.of(plants.all(world)), gpu.Buffer.of(cats.silhouettes(world)))
+  paint(edit pass, pots, it => it.quad(), (it, at) => it.color_at(at, light))
+  paint(edit pass, felines, it => it.quad(), (it, at) => it.color_at(at, light))
   paint(edit pass, figures, it => it.quad(), (it, at) => it.color_at(at, light))
 }
 

@@ -2,11 +2,13 @@
 import browser
 import gpu
 import graphics
+import extra/zoomable/buttons
 import widgets/dialog
 import widgets/toasts
 import widgets/tooltips
 import ./art/scene { Scene }
 import ./game
+import ./pointer
 import ./readouts { Masthead, Signs }
 import ./toolbar { Toolbar }
 
@@ -52,13 +54,20 @@ view Page() {
         role="img"
         aria-label="A town in the snow, with a furnace in the middle. Drag to lay pipe."
         on.mount={@screen = element}
-        on.pointerdown={game.press(event)}
-        on.pointermove={game.move(event)}
-        on.pointerup={game.release()}
-        on.pointercancel={game.cancel()}
+        on.pointerdown={pointer.press(event)}
+        on.pointermove={pointer.move(event)}
+        on.pointerup={pointer.lift(event)}
+        on.pointercancel={pointer.cancel(event)}
+        on.wheel={pointer.turn_wheel(event)}
+        on.contextmenu={event.prevent_default()}
         on.pointerleave={game.cancel()}
       ></canvas>
       if @has_gpu == true { <Signs/> }
+      <buttons.Buttons
+        can_zoom_in={game.lens.can_zoom_in()}
+        can_zoom_out={game.lens.can_zoom_out()}
+        on.zoom={game.magnify(value)}
+      />
       if @has_gpu == false { <p class="missing">"This page needs WebGPU."</p> }
     </div>
     <Toolbar/>

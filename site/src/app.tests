@@ -1,5 +1,6 @@
 import shading { vec2 }
-import test_tabs { BrowserTab, TestColor, css, open_tab, wait }
+import test_tabs { BrowserTab, TestColor, css, open_blank_tab, open_tab, wait }
+import ./art/air
 import ./art/people
 import ./cats { Cat }
 import ./looking {
@@ -171,11 +172,12 @@ test "townsfolk carry lanterns through the night, and swim in the warm pool" {
     expect lantern.any(it => it.r > 240 and it.g > 200)
   }
 
-  // Dark hair shows against the bright water.
+  // Dark hair shows against the bright water, even through the steam.
   swimmers = figures.filter(it => it.pose == :swimming)
   expect swimmers.size > 0
   for swimmer in swimmers {
-    expect colors_around(tab, swimmer.at - vec2(0, 0.1)).any(it => brightness(it) < 90)
+    expect colors_around(tab, swimmer.at - vec2(0, 0.1))
+      .any(it => brightness(it) < 110 and it.r >= it.b)
   }
 }
 
@@ -197,4 +199,74 @@ test "cats sleep on the pipes, and plants leaf in the warm greenhouse alone" {
 
 fn color_of_back(tab: BrowserTab, cat: Cat) -> TestColor {
   color(tab, F64(cat.walker.at.x), F64(cat.walker.at.y) - 0.17)
+}
+
+// The ground's own shading is smooth, so a sudden step in brightness is a flake.
+fn flakes_seen(tab: BrowserTab) -> Int {
+  levels = colors_along(tab, (1, 0.3), (35, 0.3), 400).map(brightness)
+  List.filled_by(399, k => levels[k + 1] - levels[k]).count(step => step > 15)
+}
+
+test "steam drifts from the warm steam room, and the second night brings a blizzard" {
+  set_time_limit(6m)
+  tab = open_town()
+  hurry(tab, 50s)
+  twin = pause_with_twin(tab)
+  look(tab)
+  calm = flakes_seen(tab)
+
+  // The sun on that floor is all reds and golds, so any blue there is steam.
+  over_sun =
+    air.wisps(twin, F32(twin.seconds())).filter(it => 0.3 < (it.at - vec2(26, 10.83)).length() < 1)
+  expect over_sun.any(wisp => colors_around(tab, wisp.at).all(it => it.b > 90))
+
+  hurry(tab, 200s)
+  look(tab)
+  expect tab.is_visible("Blizzard on night 2") and flakes_seen(tab) > calm + 3
+}
+
+test "zooming in enlarges the furnace, and the pointer still finds the cell under it" {
+  set_time_limit(6m)
+  tab = open_town()
+  tab.click("Zoom in")
+
+  // At twice the size, the west steam room's corner is drawn where (4.5, 19.5) was.
+  drag_through(tab, [(15, 12), (4.5, 19.5)])
+  tab.pointer_up()
+  wait(600ms)
+  expect tab.count(css(".signs .unpiped")) == 8
+
+  look(tab)
+  expect colors_along(tab, (18.4, 10.6), (18.9, 11), 6).any(is_fiery)
+  expect not is_snow(color(tab, 21.6, 7.5))
+}
+
+test "on a phone the town is tall, one finger draws and two only move the view" {
+  set_time_limit(6m)
+  tab = open_blank_tab()
+  tab.add_gpu()
+  tab.add_touch_screen()
+  tab.resize(390, 800)
+  tab.set_frame_rate(5)
+  tab.set_gpu_drawing(false)
+  tab.visit("/")
+  wait(400ms)
+  signs = tab.bounding_boxes(css(".signs li"))
+  expect (signs.map(it => it.y).max() else 0) - (signs.map(it => it.y).min() else 0) > 350
+  expect not tab.overflows_horizontally(css("html"))
+
+  canvas = css("canvas")
+  tab.finger_down(canvas, 195, 275)
+  tab.finger_move(canvas, 110, 360)
+  tab.finger_down(canvas, 150, 360, finger: 2)
+  tab.finger_move(canvas, 190, 360, finger: 2)
+  tab.finger_up(finger: 2)
+  tab.finger_up()
+  expect tab.is_disabled("Undo") and tab.is_enabled("Zoom out")
+
+  tab.click("Zoom out")
+  tab.finger_down(canvas, 195, 275)
+  tab.finger_move(canvas, 110, 360)
+  tab.finger_up()
+  expect tab.is_enabled("Undo")
 }

@@ -1,8 +1,10 @@
 // The page's state, and all that a person can do to it.
-import shading { vec2 }
+import shading { Vec2 }
+import extra/gestures { Motion }
 import widgets/toasts
 import ./floors { Degrees }
 import ./grid { Cell }
+import ./lens { Lens }
 import ./places
 import ./report { Report }
 import ./waterworks { ticks_per_second }
@@ -23,9 +25,10 @@ pub var workshop = Workshop()
 pub var report = Report.of(@world)
 pub var pace = Pace.normal
 
-// The canvas's width over its height, once it's known.
-var aspect: F32? = none
-pub live camera = places.view_of(@world.town.bounds, @aspect else 1.6)
+pub var lens = Lens {}
+pub live camera = @lens.camera(@world.town.bounds)
+
+var has_been_sized = false
 
 // Starting part of the way through a tick keeps frames at 60 a second from getting none or two.
 var ticks_due = 0.25
@@ -45,16 +48,20 @@ pub fn advance(seconds: F64) {
 // The first town is built again if the window turns out to be tall. After that it's left alone, so
 // that turning a phone doesn't lose anyone's pipes.
 pub fn resize(width: Int, height: Int) {
-  is_first = @aspect is none
-  @aspect = F32(max(width, 1)) / F32(max(height, 1))
-  if is_first and height > width { found_town(@world.town.seed) }
+  @lens.aspect = F32(max(width, 1)) / F32(max(height, 1))
+  if not replace(edit @has_been_sized, true) and height > width { found_town(@world.town.seed) }
 }
+
+pub fn move_view(motion: Motion, width: F64, height: F64) { @lens.follow(motion, width, height) }
+
+pub fn magnify(scale: F64) { @lens.magnify(scale) }
 
 pub fn next_town() { found_town(@world.town.seed +% 1) }
 
 fn found_town(seed: u32) {
-  @world = World(seed, if (@aspect else 1.6) < 1 { :tall } else { :wide })
+  @world = World(seed, if @lens.aspect < 1 { :tall } else { :wide })
   @workshop = Workshop()
+  @lens.magnify(0)
   @report = Report.of(@world)
 }
 
@@ -62,16 +69,14 @@ pub fn set_pace(chosen: Pace) { @pace = chosen }
 
 pub fn stoke(degrees: Int) { @world.fire = Degrees.of(degrees) else return }
 
-fn cell_under(event: PointerEvent) -> Cell {
-  across = vec2(F32(event.x / max(event.width, 1.0)), F32(event.y / max(event.height, 1.0)))
-  places.cell_under(@camera.top_left + across * @camera.size)
+// Here and below, `across` runs from (0, 0) to (1, 1) over the canvas.
+fn cell_under(across: Vec2) -> Cell {
+  places.cell_under(@lens.place_at(@world.town.bounds, across))
 }
 
-pub fn press(event: PointerEvent) {
-  if event.button == 0 { @workshop.press(edit @world, cell_under(event)) }
-}
+pub fn press(across: Vec2) { @workshop.press(edit @world, cell_under(across)) }
 
-pub fn move(event: PointerEvent) { @workshop.move(edit @world, cell_under(event)) }
+pub fn move(across: Vec2) { @workshop.move(edit @world, cell_under(across)) }
 
 pub fn release() {
   match @workshop.release(edit @world) {

@@ -6,7 +6,7 @@ import ./shapes { box, repeat, speckle }
 
 pub fn color_at(at: Vec2, town: Footprint, light: Light) -> Rgb {
   grain = noise(at * 3.1) * 0.6 + noise(at * 9.7) * 0.4
-  thaw = light.lamps_at(at).a - grain * 0.45
+  thaw = light.lamps_at(at).a - grain * 0.45 - light.storm * 0.2
   bare = smoothstep(0.3, 0.36, thaw)
   slush = smoothstep(0.02, 0.33, thaw) * 0.22
   surface = (drifts(at, light) * (1 - slush)).mix(paving(at, grain, light), bare)

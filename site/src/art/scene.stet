@@ -8,6 +8,7 @@ import ../places { Footprint }
 import ../town { Town }
 import ../workshop { Draft }
 import ../world { World }
+import ./air { Flake }
 import ./baths
 import ./cats
 import ./chalk
@@ -25,7 +26,13 @@ import ./scenery { Fir, House }
 const clock_period = 3600.0
 
 // The parts of a town that never change, which stay on the GPU.
-pub type Scene { seed: u32, bounds: Lot, houses: gpu.Buffer<House>, firs: gpu.Buffer<Fir> }
+pub type Scene {
+  seed: u32,
+  bounds: Lot,
+  houses: gpu.Buffer<House>,
+  firs: gpu.Buffer<Fir>,
+  flakes: gpu.Buffer<Flake>,
+}
 
 pub fn Scene.new(town: Town) -> Scene {
   Scene {
@@ -33,6 +40,7 @@ pub fn Scene.new(town: Town) -> Scene {
     bounds: town.bounds,
     houses: gpu.Buffer.of(scenery.houses(town)),
     firs: gpu.Buffer.of(scenery.firs(town)),
+    flakes: gpu.Buffer.of(air.flakes()),
   }
 }
 
@@ -47,6 +55,7 @@ pub fn Scene.draw(self, canvas: HTMLCanvasElement, world: World, draft: Draft, v
     @draw_town(edit pass, world, light)
     draw_waterworks(edit pass, world, light)
     draw_life(edit pass, world, light)
+    @draw_air(edit pass, world, light)
     marks = gpu.Buffer.of(chalk.marks(world, draft))
     paint(edit pass, marks, it => it.quad(), (it, at) => it.color_at(at, light))
   })
@@ -94,6 +103,17 @@ fn draw_life(edit pass: g.RenderPass, world: World, light: Light) {
   paint(edit pass, pots, it => it.quad(), (it, at) => it.color_at(at, light))
   paint(edit pass, felines, it => it.quad(), (it, at) => it.color_at(at, light))
   paint(edit pass, figures, it => it.quad(), (it, at) => it.color_at(at, light))
+}
+
+fn Scene.draw_air(self, edit pass: g.RenderPass, world: World, light: Light) {
+  wisps = gpu.Buffer.of(air.wisps(world, light.time))
+  paint(edit pass, wisps, it => it.quad(), (it, at) => it.color_at(at, light))
+  pass.draw_quads(
+    @flakes,
+    :premultiplied,
+    flake => flake.quad(light),
+    (pixel, flake) => flake.color_at(pixel.position_2d(), pixel.uv, light),
+  )
 }
 
 // Cuts each item's picture out of a quad, and lays it over what's there.

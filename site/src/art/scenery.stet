@@ -21,6 +21,8 @@ pub fn House.lamp(self, night: F32) -> Lamp {
   Lamp { at, radius: 2.3, color: candle * (0.05 + night * 0.22) }
 }
 
+pub fn House.chimney(self) -> Vec2 { @ground.center + @ground.half * vec2(@whim - 0.5, -0.62) }
+
 pub fn House.quad(self) -> Quad { upright_quad(@ground.center, @ground.half + 0.6) }
 
 pub fn House.color_at(self, at: Vec2, light: Light) -> Rgba {
@@ -28,7 +30,7 @@ pub fn House.color_at(self, at: Vec2, light: Light) -> Rgba {
   eaves = half.y - wall_height
   roof_half = vec2(half.x + 0.04, (half.y + eaves) / 2 + 0.05)
   on_roof = local + vec2(0, wall_height / 2 + 0.05)
-  on_chimney = on_roof - roof_half * vec2(@whim - 0.5, -0.45)
+  on_chimney = at - @chimney()
 
   var picture = shadow(box(local - vec2(0.2, 0.14), half), 0.22)
   picture = light.paint(

@@ -1,0 +1,44 @@
+// Sorts out what the pointers on the canvas mean. One finger or the main button works the tool. Two
+// fingers, the wheel and the other buttons move the view.
+import shading { Vec2, vec2 }
+import extra/gestures
+import ./game
+
+var pointers = gestures.Pointers.new()
+var is_panning = false
+
+fn across(event: PointerEvent) -> Vec2 {
+  vec2(F32(event.x / max(event.width, 1.0)), F32(event.y / max(event.height, 1.0)))
+}
+
+pub fn press(event: PointerEvent) {
+  @pointers.press(event)
+  @is_panning = event.button != 0 or @pointers.count() > 1
+  if @is_panning { game.cancel() } else { game.press(across(event)) }
+}
+
+pub fn move(event: PointerEvent) {
+  motion = @pointers.move(event)
+  if not @is_panning {
+    game.move(across(event))
+  } else if motion is some(pan) {
+    game.move_view(pan, event.width, event.height)
+  }
+}
+
+pub fn lift(event: PointerEvent) {
+  @pointers.lift(event)
+  if not @is_panning { game.release() }
+  if @pointers.count() == 0 { @is_panning = false }
+}
+
+pub fn cancel(event: PointerEvent) {
+  @pointers.cancel(event)
+  game.cancel()
+  if @pointers.count() == 0 { @is_panning = false }
+}
+
+pub fn turn_wheel(event: PointerEvent) {
+  event.prevent_default()
+  game.move_view(gestures.wheel(event, always_zooms: true), event.width, event.height)
+}

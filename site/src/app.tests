@@ -47,8 +47,11 @@ test "the furnace burns, and the floors on the first circuit glow while the othe
   (warm_sun, cold_sun) = (color(tab, 26.25, 10.83), color(tab, 11.25, 16.83))
   expect is_fiery(warm_sun) and cold_sun.r < 130
 
-  (warm_water, ice) = (color(tab, 24.5, 3.1), color(tab, 3.5, 10.1))
-  expect warm_water.g > warm_water.r + 30 and brightness(warm_water) > brightness(ice) + 30
+  // Swimmers and steam hide parts of a warm pool.
+  water = colors_along(tab, (23, 2.9), (26, 2.9), 12)
+  ice = colors_along(tab, (2, 9.9), (5, 9.9), 12)
+  expect water.count(it => it.g > it.r + 30 and it.g > 130) >= 6
+    and ice.count(it => it.g > 130) <= 1
 
   expect colors_along(tab, (30.6, 3.9), (33.4, 3.9), 12).any(it => it.g > 120 and it.g > it.b + 40)
   expect colors_along(tab, (17.6, 16.9), (20.4, 16.9), 12).all(it => it.g < it.b + 10)

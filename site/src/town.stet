@@ -12,8 +12,8 @@ const tenants: List<(Kind, Text)> = [
   (:steam_room, "The Salamander"),
   (:warm_pool, "Neptune's Pool"),
   (:warm_pool, "The Nymphs' Pool"),
-  (:warm_pool, "The Sailors' Pool"),
   (:warm_pool, "The Poets' Pool"),
+  (:warm_pool, "The Sailors' Pool"),
   (:greenhouse, "The Lemon House"),
   (:greenhouse, "The Rose House"),
   (:greenhouse, "The Orange House"),

@@ -1,4 +1,5 @@
 // The people of the town, who stay at home until somewhere is warm enough to visit.
+import math { tau }
 import random
 import shading { Vec2, direction, vec2 }
 import ./floors { Floor }
@@ -98,8 +99,8 @@ fn spot_in(building: Building, edit rng: random.Rng) -> Vec2 {
   ground = Footprint.of(building.lot)
   (across, down) = rng.float32_pair()
   offset = match building.kind {
-    :steam_room => direction(across * 6.283) * 1.3
-    :warm_pool => vec2(across * 2 - 1, down * 2 - 1) * (ground.half - 0.95)
+    :steam_room => direction(across * tau) * 1.3
+    :warm_pool => vec2(across * 2 - 1, down * 2 - 1) * (ground.half - 1)
     :greenhouse => vec2(across * 2.6 - 1.3, down * 0.6 - 0.2)
   }
 

@@ -1,5 +1,5 @@
 // The steam rooms, pools and greenhouses, drawn with their roofs off so that the floors show.
-import shading { Quad, Rgb, Rgba, Vec2, noise, random, rgb, saturate, sin, smoothstep, vec2 }
+import shading { Quad, Rgb, Rgba, Vec2, fract, noise, rgb, saturate, sin, smoothstep, vec2 }
 import ../floors { Kind, mass }
 import ../places { Footprint }
 import ../world { World }
@@ -13,7 +13,16 @@ const wall_thickness: F32 = 0.14
 // Frost catches a little light even at midnight, so that the cold floors can be told apart.
 const moonlight = rgb(0.07, 0.11, 0.15)
 
-const blossoms: [Rgb; _] = [
+// Each building's own color, in the order of the town's tenants: the sky behind a steam room's sun,
+// the border of a pool, or a greenhouse's blossom.
+const accents: [Rgb; _] = [
+  rgb(0.26, 0.02, 0.03),
+  rgb(0.02, 0.06, 0.28),
+  rgb(0.1, 0.02, 0.1),
+  rgb(0.72, 0.17, 0.04),
+  rgb(0.03, 0.25, 0.12),
+  rgb(0.02, 0.07, 0.35),
+  rgb(0.35, 0.03, 0.15),
   rgb(0.95, 0.75, 0.05),
   rgb(0.85, 0.05, 0.14),
   rgb(1, 0.3, 0.02),
@@ -21,8 +30,9 @@ const blossoms: [Rgb; _] = [
   rgb(0.35, 0.12, 0.75),
 ]
 
-// `warmth` is 0 for a frozen floor, and 1 for one that's just warm enough to open.
-pub data Bath { kind: Kind, ground: Footprint, warmth: F32, whim: F32, blossom: Rgb }
+// `warmth` is 0 for a frozen floor, and 1 for one that's just warm enough to open. `whim` is from 0
+// to 1, and picks the mosaic's design.
+pub data Bath { kind: Kind, ground: Footprint, warmth: F32, whim: F32, accent: Rgb }
 
 pub fn all(world: World) -> List<Bath> {
   List.filled_by(world.town.buildings.size, index => {
@@ -31,17 +41,17 @@ pub fn all(world: World) -> List<Bath> {
       kind: building.kind,
       ground: Footprint.of(building.lot),
       warmth: F32(floor.heat) / F32(building.kind.need * mass),
-      whim: shading.fract(F32(index) * 0.37 + random(world.town.seed)),
-      blossom: blossoms[(index + 3) % blossoms.size],
+      whim: fract(F32(index) * 0.35 + 0.1),
+      accent: accents[index % accents.size],
     }
   })
 }
 
 pub fn Bath.lamp(self) -> Lamp {
   (color, thaw) = match @kind {
-    :steam_room => (rgb(1, 0.36, 0.1), F32(2.6))
-    :warm_pool => (rgb(0.75, 0.55, 0.28), F32(1.9))
-    :greenhouse => (rgb(0.55, 0.6, 0.16), F32(1.3))
+    :steam_room => (rgb(1, 0.36, 0.1), F32(1.05))
+    :warm_pool => (rgb(0.8, 0.5, 0.24), F32(0.85))
+    :greenhouse => (rgb(0.7, 0.55, 0.16), F32(0.8))
   }
 
   strength = saturate(@warmth)
@@ -49,7 +59,7 @@ pub fn Bath.lamp(self) -> Lamp {
     at: @ground.center,
     radius: @ground.half.length() + 2.8,
     color: color * (strength * strength * 0.9),
-    thaw: thaw * strength * 0.52,
+    thaw: thaw * strength,
   }
 }
 
@@ -91,9 +101,9 @@ fn Bath.coping(self, at: Vec2) -> Rgb {
 fn Bath.floor(self, at: Vec2, room: Vec2, light: Light) -> Rgb {
   basin = room - 0.47
   tile = match @kind {
-    :steam_room => mosaics.steam_room(at, @whim)
-    :warm_pool => mosaics.pool(at + @ripple(at, basin, light.time), basin, @whim)
-    :greenhouse => mosaics.greenhouse(at, room, @blossom)
+    :steam_room => mosaics.steam_room(at, @whim, @accent)
+    :warm_pool => mosaics.pool(at + @ripple(at, basin, light.time), basin, @whim, @accent)
+    :greenhouse => mosaics.greenhouse(at, room, @accent)
   }
 
   grout = light.cover(-tile.edge) * light.detail(0.095) * 0.75
@@ -115,7 +125,7 @@ fn Bath.tile_color(self, tile: Tile, room: Vec2, light: Light) -> Rgb {
 
   frosted = color.mix(snow * 0.6, 0.32 + noise(tile.center * 2.5 + @whim * 9) * 0.3)
   shimmer = 1 + sin(light.time * 1.4 + chance * 40) * 0.12
-  glow = (0.25 + smoothstep(0.3, 1.05, @warmth) * 0.3) * shimmer
+  glow = (0.25 + smoothstep(0.3, 1.05, @warmth) * 0.42) * shimmer
   (frosted * (light.sky + lamps + moonlight)).mix(
     color * (light.sky * 0.5 + lamps * 0.7 + glow),
     thawed,
@@ -134,7 +144,7 @@ fn Bath.ripple(self, at: Vec2, basin: Vec2, time: F32) -> Vec2 {
 fn Bath.under_water(self, color: Rgb, at: Vec2, light: Light) -> Rgb {
   drift = vec2(0.3, 0.2) * light.time
   net = (1 - (noise(at * 2.6 + drift) - noise(vec2(at.y, at.x) * 3.1 - drift)).abs()).powi(12)
-  water = color * rgb(0.8, 1.05, 1.1) + rgb(0.01, 0.07, 0.09) + rgb(0.12, 0.3, 0.3) * net
+  water = color * rgb(0.9, 1, 1.05) + rgb(0, 0.025, 0.04) + rgb(0.06, 0.17, 0.18) * net
   cracks = smoothstep(0.02, 0, (noise(at * 1.3 + @whim * 20) - 0.5).abs())
   ice = color.mix(rgb(0.4, 0.65, 0.85) * light.sky, 0.25) + light.sky * (cracks * 0.25)
   ice.mix(water, smoothstep(0, 0.08, @melted() * 1.3 - 0.1 - at.length() * 0.5))

@@ -23,7 +23,7 @@ pub fn Furnace.lamp(self, time: F32) -> Lamp {
     at: @ground.center,
     radius: 6,
     color: rgb(1.1, 0.4, 0.1) * (@blaze * flicker),
-    thaw: 1.3 * @blaze,
+    thaw: 0.95 * @blaze,
   }
 }
 

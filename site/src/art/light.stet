@@ -58,7 +58,7 @@ fn Lamp.shine_on(self, at: Vec2) -> Rgba {
 }
 
 fn sky_color(weather: Weather) -> Rgb {
-  clear = rgb(0.56, 0.63, 0.76).mix(rgb(0.05, 0.085, 0.2), weather.night)
+  clear = rgb(0.74, 0.76, 0.84).mix(rgb(0.05, 0.085, 0.2), weather.night)
   clear
     .mix(rgb(0.15, 0.15, 0.33), weather.twilight * 0.85)
     .mix(rgb(0.08, 0.115, 0.19), weather.storm)

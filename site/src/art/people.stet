@@ -1,8 +1,9 @@
 // The townsfolk: in cloaks on the street, in towels in the steam, and up to their necks in the
 // pools.
 import shading { Quad, Rgb, Rgba, Vec2, fract, random, rgb, rgba, sin, smoothstep, vec2 }
-import ../places { cell_under }
-import ../townsfolk { Person, Print, seconds_to_fill_a_print }
+import ../places { Footprint, cell_under }
+import ../town { Town }
+import ../townsfolk { Print, seconds_to_fill_a_print }
 import ../world { World }
 import ./light { Lamp, Light, candle, shadow }
 import ./shapes { box, line, oval, upright_quad }
@@ -34,10 +35,9 @@ pub fn figures(world: World) -> List<Figure> {
   for index, person in world.townsfolk.people {
     if person.doing == :at_home { continue }
     walker = person.walker
-    pose = pose_of(person, world)
     figures.push(Figure {
       at: walker.at,
-      pose,
+      pose: pose_at(walker.at, world.town),
       facing: if walker.heading.x < -0.1 { -1 } else { 1 },
       gait: if walker.is_walking() { sin(walker.walked * 12) } else { 0 },
       cloak: cloaks[index % cloaks.size],
@@ -50,11 +50,17 @@ pub fn figures(world: World) -> List<Figure> {
   figures.sorted_by(figure => figure.at.y)
 }
 
-fn pose_of(person: Person, world: World) -> Pose {
-  :visiting(index) = person.doing else return :cloaked
-  match world.town.buildings[index].kind {
+// People dress for wherever they are, even if they're only on their way in or out.
+fn pose_at(at: Vec2, town: Town) -> Pose {
+  :building(index) = town.ground_at(cell_under(at)) else return :cloaked
+  ground = Footprint.of(town.buildings[index].lot)
+  match town.buildings[index].kind {
     :steam_room => :in_towel
-    :warm_pool => :swimming
+    :warm_pool => if box(at + vec2(0, 0.15) - ground.center, ground.half - 0.7) < 0 {
+      :swimming
+    } else {
+      :in_towel
+    }
     :greenhouse => :cloaked
   }
 }
@@ -109,6 +115,6 @@ pub fn print_quad(print: Print) -> Quad { Quad.square(print.at, 0.08) }
 
 // Prints only show in snow, and slowly fill in.
 pub fn print_color(print: Print, at: Vec2, light: Light) -> Rgba {
-  depth = (1 - print.age / seconds_to_fill_a_print) * smoothstep(0.5, 0.3, light.lamps_at(at).a)
+  depth = (1 - print.age / seconds_to_fill_a_print) * smoothstep(0.45, 0.3, light.lamps_at(at).a)
   shadow((at - print.at).length() - 0.045, 0.025) * (depth * 0.8)
 }

@@ -52,11 +52,11 @@ pub fn pieces(world: World) -> List<Piece> {
 pub fn Piece.lamp(self) -> Lamp {
   heat = saturate(@trace.flow / 3) * @trace.degrees / 100
   color = water_color(@trace.degrees) * (heat * 0.13) + violet * (@waste() * @waste() * 0.16)
-  Lamp { at: @center, radius: 1.6, color, thaw: heat * 0.55 }
+  Lamp { at: @center, radius: 1.6, color, thaw: heat * 0.42 }
 }
 
 // How much heat goes home unused through this piece, from 0 to 1.
-fn Piece.waste(self) -> F32 { sqrt(saturate(@trace.unused / 450)) }
+fn Piece.waste(self) -> F32 { sqrt(saturate(@trace.unused / 400)) }
 
 pub fn Piece.quad(self) -> Quad { Quad.square(@center, 0.5) }
 
@@ -112,7 +112,7 @@ pub data Wheel { at: Vec2, angle: F32 }
 pub fn wheels(world: World) -> List<Wheel> {
   (town, network) = (world.town, world.works.network)
   network.pipes.filter_map(pipe => {
-    angle = world.traces.of(pipe).passed * tau / 20
+    angle = world.traces.of(pipe).passed * tau / 25
     if town.ground_at(pipe.from) == :furnace or town.ground_at(pipe.to) is :building(_) {
       return Wheel { at: center_of(pipe.from).mix(center_of(pipe.to), 0.5), angle }
     }

@@ -24,7 +24,7 @@ pub fn all(world: World) -> List<Plant> {
       plants.push(Plant {
         at: bath.ground.center + vec2(x, y),
         growth: world.growth[index],
-        blossom: bath.blossom,
+        blossom: bath.accent,
       })
     }
   }

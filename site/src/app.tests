@@ -1,6 +1,7 @@
 import shading { vec2 }
 import test_tabs { BrowserTab, TestColor, css, open_blank_tab, open_tab, wait }
 import ./art/air
+import ./art/parcels { Bead }
 import ./art/people
 import ./cats { Cat }
 import ./looking {
@@ -272,4 +273,26 @@ test "on a phone the town is tall, one finger draws and two only move the view" 
   tab.finger_move(canvas, 110, 360)
   tab.finger_up()
   expect tab.is_enabled("Undo")
+}
+
+test "a followed parcel is ringed, and its story is told" {
+  set_time_limit(6m)
+  tab = open_town()
+  id = pause_with_twin(tab).works.next_waiting() else panic("the cistern isn't empty")
+  tab.click("Follow a parcel")
+  wait(600ms)
+  expect tab.is_visible("This parcel is waiting in the cistern, at 0°.")
+
+  tab.click("Play")
+  wait(800ms)
+  twin = pause_with_twin(tab)
+  water = twin.works.ledger.water[id]
+  expect water > 85
+    and tab.is_visible("This parcel is at {water}°, and bound for Vulcan's Steam Room.")
+  look(tab)
+  expect colors_around(tab, Bead.of(twin, id).at - vec2(0, 0.37)).any(it => it.b > 230)
+
+  tab.click("Follow a parcel")
+  wait(600ms)
+  expect tab.has_text(css(".advice"), "Drag from the furnace")
 }

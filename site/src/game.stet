@@ -65,6 +65,11 @@ fn found_town(seed: u32) {
   @report = Report.of(@world)
 }
 
+// Begins to follow the next parcel that will leave the furnace, or stops following.
+pub fn toggle_following() {
+  @world.followed = if @world.followed is none { @world.works.next_waiting() else 0 } else { none }
+}
+
 pub fn set_pace(chosen: Pace) { @pace = chosen }
 
 pub fn stoke(degrees: Int) { @world.fire = Degrees.of(degrees) else return }
@@ -80,7 +85,8 @@ pub fn move(across: Vec2) { @workshop.move(edit @world, cell_under(across)) }
 
 pub fn release() {
   match @workshop.release(edit @world) {
-    :done | :tapped => {}
+    :done => {}
+    :tapped => toasts.show("Hold and drag to lay pipe.", duration: 2s)
     :no_way_home => toasts.show("There's no room to close that circuit.", kind: :warning)
   }
 }

@@ -1,4 +1,5 @@
 // What the page says about the world, in words and figures.
+import ./diary
 import ./floors { Kind }
 import ./places { Footprint }
 import ./world { World }
@@ -54,6 +55,8 @@ fn Sign.of(world: World, index: Size) -> Sign {
 
 // The most useful thing to tell the player now.
 fn advice(world: World, signs: [Sign]) -> Text {
+  if world.followed is some(id) { return diary.entry(world.town, world.works, id) }
+
   cold = signs.filter(sign => sign.condition == :cold)
   if cold.first_where(sign => sign.kind.need + 2 > world.fire) is some(sign) {
     return "{sign.name} needs {sign.kind.need}°, so the fire is too low for it."

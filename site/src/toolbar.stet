@@ -55,6 +55,12 @@ pub view Toolbar() {
       "Ask the keeper"
     </button>
     <div class="group">
+      <IconButton
+        label="Follow a parcel"
+        icon={icons.locate_fixed}
+        aria-pressed={game.world.followed is not none}
+        on.click={game.toggle_following()}
+      />
       <IconButton label="Next town" icon={icons.map} on.click={move_on()}/>
     </div>
   </footer>

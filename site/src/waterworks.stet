@@ -110,7 +110,7 @@ fn Waterworks.pump(edit self, town: Town, fire: Degrees, cold: Cold, edit events
   @enter(town, id, exit, errand, cold, edit events)
 }
 
-fn Waterworks.next_waiting(self) -> ParcelId? {
+pub fn Waterworks.next_waiting(self) -> ParcelId? {
   for k in 0..parcel_count {
     id = (@next_out + k) % parcel_count
     if @parcels[id].leg is none { return id }

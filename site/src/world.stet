@@ -3,6 +3,7 @@ import shading { saturate }
 import ./cats { Cats }
 import ./floors { Degrees }
 import ./keeper
+import ./ledger { ParcelId }
 import ./network { Network }
 import ./town { Shape, Town }
 import ./townsfolk { Townsfolk }
@@ -18,6 +19,7 @@ const tick_seconds: F32 = 1.0 / ticks_per_second
 const seconds_to_bloom: F32 = 40
 
 // `growth` is how far each building's plants have come, from 0 to 1, if it's a greenhouse.
+// `followed` is the parcel that the player is keeping an eye on.
 pub type World {
   pub readonly town: Town,
   pub readonly works: Waterworks,
@@ -26,6 +28,7 @@ pub type World {
   pub readonly cats: Cats,
   pub readonly growth: List<F32>,
   pub fire: Degrees = 90,
+  pub followed: ParcelId? = none,
 }
 
 // A town begins with one circuit, which the keeper has laid.

@@ -1,41 +1,46 @@
-// Marks on the snow that show what the pointer is about to do.
+// Marks that show what the pointer is about to do, and which parcel is being followed.
 import shading { Quad, Rgb, Rgba, Vec2, fract, rgb, rgba, smoothstep, vec2 }
-import ../grid { Cell }
 import ../network { Pipe, pipes_along }
+import ../places { center_of }
+import ../traces { Trace }
 import ../workshop { Draft }
 import ../world { World }
 import ./light { Light }
+import ./parcels { Bead }
 import ./pipes { Piece }
 import ./shapes { box }
 
 // A `suggested` line is the part of a circuit that's filled in to close it.
-pub type Meaning = drawn | suggested | refused | cursor
+pub type Meaning = drawn | suggested | refused | cursor | followed
 
 pub data Mark { piece: Piece, meaning: Meaning }
 
 pub fn marks(world: World, draft: Draft) -> List<Mark> {
-  var marks = doomed_marks(world, draft.doomed)
-  if draft.stroke is some(stroke) {
-    by_hand = Set.of(stroke.path)
-    pipes = pipes_along(draft.circuit else stroke.path)
-    for k in 1..pipes.size {
-      (entrance, exit) = (pipes[k - 1], pipes[k])
-      is_laid = world.works.network.pipes.has(entrance) and world.works.network.pipes.has(exit)
-      if is_laid or world.town.ground_at(exit.from) == :furnace { continue }
-      meaning = if draft.circuit is none {
-        Meaning.refused
-      } else if by_hand.has(exit.from) {
-        :drawn
-      } else {
-        :suggested
-      }
-
-      marks.push(Mark { piece: Piece.between(entrance, exit), meaning })
-    }
+  var marks = doomed_marks(world, draft.doomed) + stroke_marks(world, draft)
+  if draft.cursor is some(at) and world.town.ground_at(at) != :blocked {
+    marks.push(ring(center_of(at), :cursor))
   }
 
-  if draft.cursor is some(at) and world.town.ground_at(at) != :blocked {
-    marks.push(cursor_mark(at))
+  if world.followed is some(id) { marks.push(ring(Bead.of(world, id).at, :followed)) }
+  marks
+}
+
+fn stroke_marks(world: World, draft: Draft) -> List<Mark> {
+  stroke = draft.stroke else return []
+  (by_hand, laid) = (Set.of(stroke.path), world.works.network.pipes)
+  pipes = pipes_along(draft.circuit else stroke.path)
+  var marks = List<Mark>()
+  for k in 1..pipes.size {
+    (entrance, exit) = (pipes[k - 1], pipes[k])
+    if (laid.has(entrance) and laid.has(exit)) or world.town.ground_at(exit.from) == :furnace {
+      continue
+    }
+
+    meaning = if by_hand.has(exit.from) { Meaning.drawn } else { :suggested }
+    marks.push(Mark {
+      piece: Piece.between(entrance, exit),
+      meaning: if draft.circuit is none { :refused } else { meaning },
+    })
   }
 
   marks
@@ -55,29 +60,27 @@ fn doomed_marks(world: World, doomed: Set<Pipe>) -> List<Mark> {
   marks
 }
 
-fn cursor_mark(at: Cell) -> Mark {
-  standing = Pipe { from: at, to: at }
-  Mark { piece: Piece.between(standing, standing), meaning: :cursor }
+// A ring goes nowhere, so only its piece's center matters.
+fn ring(center: Vec2, meaning: Meaning) -> Mark {
+  Mark {
+    piece: Piece { center, inward: vec2(1, 0), outward: vec2(1, 0), trace: Trace {} },
+    meaning,
+  }
 }
 
 pub fn Mark.quad(self) -> Quad { @piece.quad() }
 
 pub fn Mark.color_at(self, at: Vec2, light: Light) -> Rgba {
-  if @meaning == :cursor {
-    return outlined(
-      rgb(2, 2, 2),
-      box(at - @piece.center, vec2(0.4, 0.4), rounding: 0.16).abs() - 0.02,
-      light,
-    )
-  }
-
   (along, aside) = @piece.locate(at)
+  (local, white) = (at - @piece.center, rgb(2, 2, 2))
   march = (fract((along + aside) * 2 - light.time * 2) - 0.5).abs()
   match @meaning {
     :drawn =>
-      outlined(rgb(2.2, 1.6, 0.6) * (0.45 + smoothstep(0.16, 0.1, march)), aside - 0.14, light)
-    :suggested => outlined(rgb(2, 2, 2), max(aside - 0.13, (march - 0.16) / 2), light)
-    :refused | :cursor => outlined(rgb(1.6, 0.02, 0.04), aside - 0.2, light) * 0.85
+      outlined(rgb(2.2, 1.3, 0.3) * (0.45 + smoothstep(0.16, 0.1, march)), aside - 0.14, light)
+    :suggested => outlined(white, max(aside - 0.13, (march - 0.16) / 2), light)
+    :refused => outlined(rgb(1.6, 0.02, 0.04), aside - 0.2, light) * 0.85
+    :cursor => outlined(white, box(local, vec2(0.4, 0.4), rounding: 0.16).abs() - 0.02, light)
+    :followed => outlined(white, (local.length() - 0.37).abs() - 0.055, light)
   }
 }
 

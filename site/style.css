@@ -93,7 +93,18 @@ main {
   .masthead hgroup { width: 100%; text-align: center; }
   .masthead h1 { font-size: 1rem; }
   .masthead .advice { height: 2.6em; font-size: 0.78rem; }
+  .stage > div { flex-direction: column; right: 0.15rem; }
   .books { font-size: 0.8rem; }
   .books div { margin-left: 1.2rem; }
   .toolbar { column-gap: 0.4rem; padding-inline: 0.25rem; }
 }
+
+.help { width: 36rem; }
+.help p { color: inherit; }
+.help h2 { outline: none; }
+.help .unused { color: #c9a2ff; }
+.needs { display: flex; flex-wrap: wrap; gap: 0.25rem 1.25rem; padding: 0; list-style: none; font-weight: 600; }
+.needs li { display: flex; align-items: center; gap: 0.35rem; margin: 0; }
+.needs .steam_room { color: #ff8a6b; }
+.needs .warm_pool { color: #ffd45e; }
+.needs .greenhouse { color: #6fe0a8; }

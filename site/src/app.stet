@@ -8,6 +8,7 @@ import widgets/toasts
 import widgets/tooltips
 import ./art/scene { Scene }
 import ./game
+import ./keys
 import ./pointer
 import ./readouts { Masthead, Signs }
 import ./toolbar { Toolbar }
@@ -47,7 +48,7 @@ task play {
 }
 
 view Page() {
-  <main class="dark">
+  <main class="dark" on.keydown={keys.press(event)}>
     <Masthead/>
     <div class="stage">
       <canvas

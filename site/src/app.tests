@@ -296,3 +296,27 @@ test "a followed parcel is ringed, and its story is told" {
   wait(600ms)
   expect tab.has_text(css(".advice"), "Drag from the furnace")
 }
+
+test "the help gives each building's need, and the keys work" {
+  tab = open_tab("/")
+  tab.click("How it works")
+  expect tab.texts(css(".needs li")) == ["Steam room 65°", "Warm pool 38°", "Greenhouse 20°"]
+  tab.click("Back to town")
+
+  tab.press("k")
+  expect tab.is_enabled("Undo")
+  tab.press("control+z")
+  expect tab.is_disabled("Undo")
+  tab.press("p")
+  expect tab.attribute("Pause", "aria-pressed") == "true"
+}
+
+test "the town and its pipes outlast the loss of the GPU" {
+  set_time_limit(6m)
+  tab = open_town()
+  tab.click("Ask the keeper")
+  tab.lose_gpu(missing_for: 1s)
+  wait(5s)
+  look(tab)
+  expect tab.count(css(".signs .unpiped")) == 6 and brightness(color(tab, 18, 11)) > 200
+}

@@ -2,55 +2,15 @@
 import icons { Icon }
 import widgets/dialog
 import ./game { Pace }
+import ./help { Help }
 
 pub view Toolbar() {
+  var shows_help = false
+
   <footer class="toolbar">
-    <div class="segmented" role="group" aria-label="Tool">
-      <button aria-pressed={game.workshop.tool == :lay} on.click={game.pick_up(:lay)}>
-        <Icon name={icons.pencil}/>"Lay pipe"
-      </button>
-      <button aria-pressed={game.workshop.tool == :remove} on.click={game.pick_up(:remove)}>
-        <Icon name={icons.eraser}/>"Remove"
-      </button>
-    </div>
-    <div class="group">
-      <IconButton
-        label="Undo"
-        icon={icons.undo_2}
-        disabled={not game.workshop.history.can_undo()}
-        on.click={game.undo()}
-      />
-      <IconButton
-        label="Redo"
-        icon={icons.redo_2}
-        disabled={not game.workshop.history.can_redo()}
-        on.click={game.redo()}
-      />
-      <IconButton label="Remove all pipes" icon={icons.trash_2} on.click={game.clear()}/>
-    </div>
-    <label class="fire">
-      <span>"Fire {game.world.fire}°"</span>
-      <input
-        type="range"
-        aria-label="Fire"
-        min="30"
-        max="100"
-        value={Int(game.world.fire)}
-        on.input={game.stoke(value)}
-      />
-    </label>
-    <div class="segmented" role="group" aria-label="Pace">
-      for pace in Pace.all {
-        <button
-          aria-label={pace.label}
-          data-tip={pace.label}
-          aria-pressed={game.pace == pace}
-          on.click={game.set_pace(pace)}
-        >
-          <Icon name={icon_of(pace)}/>
-        </button>
-      }
-    </div>
+    <Tools/>
+    <Fire/>
+    <Paces/>
     <button data-tip="The keeper lays the next circuit for you" on.click={game.ask_keeper()}>
       "Ask the keeper"
     </button>
@@ -62,8 +22,71 @@ pub view Toolbar() {
         on.click={game.toggle_following()}
       />
       <IconButton label="Next town" icon={icons.map} on.click={move_on()}/>
+      <IconButton
+        label="How it works"
+        icon={icons.circle_question_mark}
+        on.click={@shows_help = true}
+      />
     </div>
   </footer>
+  if @shows_help { <Help on.close={@shows_help = false}/> }
+}
+
+view Tools() {
+  (tool, history) = (game.workshop.tool, game.workshop.history)
+
+  <div class="segmented" role="group" aria-label="Tool">
+    <button aria-pressed={tool == :lay} on.click={game.pick_up(:lay)}>
+      <Icon name={icons.pencil}/>"Lay pipe"
+    </button>
+    <button aria-pressed={tool == :remove} on.click={game.pick_up(:remove)}>
+      <Icon name={icons.eraser}/>"Remove"
+    </button>
+  </div>
+  <div class="group">
+    <IconButton
+      label="Undo"
+      icon={icons.undo_2}
+      disabled={not history.can_undo()}
+      on.click={game.undo()}
+    />
+    <IconButton
+      label="Redo"
+      icon={icons.redo_2}
+      disabled={not history.can_redo()}
+      on.click={game.redo()}
+    />
+    <IconButton label="Remove all pipes" icon={icons.trash_2} on.click={game.clear()}/>
+  </div>
+}
+
+view Fire() {
+  <label class="fire">
+    <span>"Fire {game.world.fire}°"</span>
+    <input
+      type="range"
+      aria-label="Fire"
+      min="30"
+      max="100"
+      value={Int(game.world.fire)}
+      on.input={game.stoke(value)}
+    />
+  </label>
+}
+
+view Paces() {
+  <div class="segmented" role="group" aria-label="Pace">
+    for pace in Pace.all {
+      <button
+        aria-label={pace.label}
+        data-tip={pace.label}
+        aria-pressed={game.pace == pace}
+        on.click={game.set_pace(pace)}
+      >
+        <Icon name={icon_of(pace)}/>
+      </button>
+    }
+  </div>
 }
 
 view IconButton(label: Str, icon: icons.Drawing, ...button) {

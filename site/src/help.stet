@@ -1,0 +1,35 @@
+// How to play, and how to read the picture.
+import icons { Icon }
+import widgets/dialog
+import widgets/shortcuts
+import ./floors { Kind, portion }
+import ./keys
+import ./ledger { parcel_count }
+import ./readouts { icon_of }
+
+pub view Help(on.close) {
+  <dialog.Dialog class="help" aria-label="How it works" on.close={on.close()}>
+    <h2 tabindex="-1" autofocus>"How it works"</h2>
+    <p>
+      "You have one furnace and {parcel_count} parcels of water. Drag from the furnace, or from any pipe, through the buildings that you want to warm. Wherever you let go, the circuit is closed for you."
+    </p>
+    <ul class="needs">
+      for kind in Kind.all {
+        <li class={kind.name}><Icon name={icon_of(kind)}/>"{kind.title} {kind.need}°"</li>
+      }
+    </ul>
+    <p>
+      "Each brass valve sends a parcel to the most demanding building downstream that it can still help. A floor takes at most {portion} units from it, so go from hot to cool, and one parcel can warm all three kinds."
+    </p>
+    <p>
+      "A " <b class="unused">"violet glow"</b>
+      " marks heat that's going back unused. The cats have noticed. Long pipes and a hot fire lose more to the snow, and every third night brings a blizzard."
+    </p>
+    <p>"Scroll or pinch to zoom. Drag with two fingers or the right button to look around."</p>
+    <details class="wide-only">
+      <summary>"Keys"</summary>
+      <shortcuts.Sheet commands={keys.commands}/>
+    </details>
+    <footer><button class="primary" on.click={on.close()}>"Back to town"</button></footer>
+  </dialog.Dialog>
+}

@@ -1,0 +1,34 @@
+// The keyboard's shortcuts.
+import widgets/shortcuts { Command }
+import ./game
+
+pub type Shortcut = lay | remove | drop | undo | redo | keeper | pause | hurry | follow
+
+pub live commands: List<Command<Shortcut>> = [
+  Command { id: :lay, label: "Lay pipe", keys: "l" },
+  Command { id: :remove, label: "Remove pipe", keys: "r" },
+  Command { id: :drop, label: "Drop the pipe that you're drawing", keys: "escape" },
+  Command { id: :undo, label: "Undo", keys: "mod+z" },
+  Command { id: :redo, label: "Redo", keys: "mod+shift+z" },
+  Command { id: :keeper, label: "Ask the keeper", keys: "k" },
+  Command { id: :pause, label: "Pause or play", keys: "p" },
+  Command { id: :hurry, label: "Fast forward or play", keys: "f" },
+  Command { id: :follow, label: "Follow a parcel", keys: "w" },
+]
+
+var listener = shortcuts.Listener()
+
+pub fn press(event: KeyEvent) {
+  shortcut = @listener.press(event, @commands) else return
+  match shortcut {
+    :lay => game.pick_up(:lay)
+    :remove => game.pick_up(:remove)
+    :drop => game.cancel()
+    :undo => game.undo()
+    :redo => game.redo()
+    :keeper => game.ask_keeper()
+    :pause => game.set_pace(if game.pace == :paused { :normal } else { :paused })
+    :hurry => game.set_pace(if game.pace == :fast { :normal } else { :fast })
+    :follow => game.toggle_following()
+  }
+}

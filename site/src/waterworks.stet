@@ -1,10 +1,10 @@
 // Moves the parcels through the pipes, one tick at a time.
-import ./floors { Degrees, mass }
+import ./dispatch { choose_errand, exit_toward, is_uphill }
+import ./floors { Degrees }
 import ./grid { Cell }
 import ./ledger { Ledger, ParcelId, parcel_count }
 import ./network { Network, Pipe }
 import ./town { Town }
-import ./valve { Approach }
 
 pub const ticks_per_second = 60
 
@@ -99,12 +99,12 @@ fn Waterworks.pump(edit self, town: Town, fire: Degrees, cold: Cold, edit events
   @next_out = (id + 1) % parcel_count
   @ledger.heat(id, fire)
 
-  errand = @choose_errand(id, furnace, here: none)
+  errand = choose_errand(self, id, furnace)
   exits = @network.exits_from(furnace)
   exit = if errand is none {
     exits[@ticks / ticks_between_parcels % exits.size]
   } else {
-    @exit_toward(errand, furnace)
+    exit_toward(self, id, errand, furnace)
   }
 
   @enter(town, id, exit, errand, cold, edit events)
@@ -144,13 +144,21 @@ fn Waterworks.enter(
 
 // There's a valve wherever a pipe forks.
 fn Waterworks.cross_street(self, id: ParcelId, entrance: Pipe, errand_so_far: Size?) -> Leg {
+  claim @network.exits_from(entrance.to).size == 1 or not is_uphill(@ledger, id, result.errand)
+
   junction = entrance.to
   if @network.exits_from(junction) is [only] {
     return Leg { junction, entrance, exit: only, errand: errand_so_far, ticks: ticks_per_cell }
   }
 
-  errand = @choose_errand(id, junction, here: none)
-  Leg { junction, entrance, exit: @exit_toward(errand, junction), errand, ticks: ticks_per_cell }
+  errand = choose_errand(self, id, junction)
+  Leg {
+    junction,
+    entrance,
+    exit: exit_toward(self, id, errand, junction),
+    errand,
+    ticks: ticks_per_cell,
+  }
 }
 
 // A building's valve sends the parcel under the floor, or straight past it to somewhere else.
@@ -162,56 +170,21 @@ fn Waterworks.cross_building(
   building: Size,
   edit events: List<Event>,
 ) -> Leg {
+  claim if result.gift != 0 { not is_uphill(old @ledger, id, building) }
+  claim not is_uphill(@ledger, id, result.errand)
+
   junction = town.junction_of(entrance.to)
   before = @ledger.water[id]
-  if @choose_errand(id, junction, here: building) == building {
+  if choose_errand(self, id, junction, here: building) == building {
     @ledger.deliver(id, building)
     events.push(:warmed(building, before - @ledger.water[id]))
   }
 
   gift = before - @ledger.water[id]
-  errand = @choose_errand(id, junction, here: none)
-  exit = @exit_toward(errand, junction)
+  errand = choose_errand(self, id, junction)
+  exit = exit_toward(self, id, errand, junction)
   ticks = if gift > 0 { ticks_under_floor } else { entrance.to.steps_to(exit.to) * ticks_per_cell }
   Leg { junction, entrance, exit, errand, gift, ticks }
-}
-
-// Every valve decides by this. It chooses among the buildings downstream of the junction, and the
-// one that it's `here` in, if any.
-fn Waterworks.choose_errand(self, id: ParcelId, junction: Cell, here: Size?) -> Size? {
-  claim if result is some(chosen) {
-    chosen < @ledger.floors.size and @ledger.floors[chosen].heat < @ledger.water[id] * mass
-  }
-
-  approaches: List<Approach?> = List.filled_by(@ledger.floors.size, building => {
-    if here == building { Approach { distance: 0 } } else { @approach(id, building, junction) }
-  })
-
-  valve.choose(@ledger.water[id], @ledger.floors, approaches)
-}
-
-fn Waterworks.approach(self, id: ParcelId, building: Size, junction: Cell) -> Approach? {
-  distance = (try @network.way_to(building, junction)).distance
-  var parcels_ahead = 0
-  for other, parcel in @parcels {
-    leg = parcel.leg else continue
-    if other == id or leg.errand != building { continue }
-    if @network.way_to(building, leg.junction) is some(way) and way.distance <= distance {
-      parcels_ahead += 1
-    }
-  }
-
-  Approach { distance, parcels_ahead }
-}
-
-fn Waterworks.exit_toward(self, errand: Size?, junction: Cell) -> Pipe {
-  way = if errand is some(building) {
-    @network.way_to(building, junction)
-  } else {
-    @network.way_home(junction)
-  }
-
-  (way else panic("valves only choose what the pipes lead to")).first
 }
 
 fn Waterworks.chill(edit self, id: ParcelId, cold: Cold) {

@@ -1,0 +1,73 @@
+// What a valve can see from where it stands, and which pipe it opens.
+import ./floors { mass }
+import ./grid { Cell }
+import ./ledger { Ledger, ParcelId }
+import ./network { Pipe }
+import ./valve { Approach, can_help }
+import ./waterworks { Waterworks }
+
+// Whether this errand would send a parcel to a floor that's at least as hot as it is.
+pub spec fn is_uphill(ledger: Ledger, id: ParcelId, errand: Size?) -> Bool {
+  errand is some(building)
+    and (building >= ledger.floors.size or ledger.floors[building].heat >= ledger.water[id] * mass)
+}
+
+// Every valve decides by this. It chooses among the buildings downstream of the junction, and the
+// one that it's `here` in, if any.
+pub fn choose_errand(works: Waterworks, id: ParcelId, junction: Cell, here: Size? = none) -> Size? {
+  spec water = works.ledger.water[id]
+  spec floors = works.ledger.floors
+  claim not is_uphill(works.ledger, id, result)
+  claim if result is some(chosen) {
+    can_help(water, floors[chosen], approach(works, id, chosen, junction, here))
+  }
+
+  claim every other in 0..floors.size {
+    if can_help(water, floors[other], approach(works, id, other, junction, here)) {
+      result is some(chosen) and floors[chosen].kind.need >= floors[other].kind.need
+    }
+  }
+
+  approaches = List.filled_by(
+    works.ledger.floors.size,
+    building => approach(works, id, building, junction, here),
+  )
+
+  valve.choose(works.ledger.water[id], works.ledger.floors, approaches)
+}
+
+fn approach(
+  works: Waterworks,
+  id: ParcelId,
+  building: Size,
+  junction: Cell,
+  here: Size?,
+) -> Approach? {
+  if here == building { return Approach { distance: 0 } }
+
+  distance = (try works.network.way_to(building, junction)).distance
+  var parcels_ahead = 0
+  for other, parcel in works.parcels {
+    leg = parcel.leg else continue
+    if other == id or leg.errand != building { continue }
+    if works.network.way_to(building, leg.junction) is some(way) and way.distance <= distance {
+      parcels_ahead += 1
+    }
+  }
+
+  Approach { distance, parcels_ahead }
+}
+
+// The pipe that leads to an errand, or home if there's none. It's how any valve sends a parcel
+// toward a building, so each has to prove that the parcel is hotter than that floor.
+pub fn exit_toward(works: Waterworks, id: ParcelId, errand: Size?, junction: Cell) -> Pipe {
+  proved require not is_uphill(works.ledger, id, errand)
+
+  way = if errand is some(building) {
+    works.network.way_to(building, junction)
+  } else {
+    works.network.way_home(junction)
+  }
+
+  (way else panic("valves only choose what the pipes lead to")).first
+}

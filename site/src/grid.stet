@@ -11,6 +11,12 @@ pub fn Cell.neighbors(self) -> [Cell; 4] {
 // The number of steps between two cells, if nothing is in the way.
 pub fn Cell.steps_to(self, other: Cell) -> Int { (@x - other.x).abs() + (@y - other.y).abs() }
 
+// The cells on a straight line from this one to another, with both ends.
+pub fn Cell.line_to(self, end: Cell) -> List<Cell> {
+  steps = max(@steps_to(end), 1)
+  List.filled_by(steps + 1, k => cell(@x + (end.x - @x) * k / steps, @y + (end.y - @y) * k / steps))
+}
+
 // Whether a path through these three cells bends at the middle one.
 pub fn is_bend(before: Cell, at: Cell, after: Cell) -> Bool {
   at.x - before.x != after.x - at.x or at.y - before.y != after.y - at.y
@@ -44,3 +50,4 @@ expect Lot { left: 3, top: 5, width: 2, height: 1 }.with_margin().has(cell(5, 6)
 expect not Lot { left: 3, top: 5, width: 2, height: 1 }.has(cell(5, 5))
 expect is_bend(cell(0, 0), cell(1, 0), cell(1, 1))
 expect not is_bend(cell(0, 0), cell(1, 0), cell(2, 0))
+expect cell(2, 5).line_to(cell(2, 3)) == [cell(2, 5), cell(2, 4), cell(2, 3)]

@@ -90,9 +90,9 @@ pub fn Network.with_path(self, town: Town, path: [Cell]) -> Network {
   Network(town, @pipes.keys() + pipes_along(path))
 }
 
-// Takes up the pipes that touch a cell, and all those that are then no longer on a circuit.
-pub fn Network.cut_at(self, town: Town, at: Cell) -> Network {
-  Network(town, @pipes.keys().filter(pipe => pipe.from != at and pipe.to != at))
+// Takes up the pipes that touch these cells, and all those that are then no longer on a circuit.
+pub fn Network.cut_at(self, town: Town, cells: [Cell]) -> Network {
+  Network(town, @pipes.keys().filter(pipe => not cells.has(pipe.from) and not cells.has(pipe.to)))
 }
 
 pub fn Network.exits_from(self, junction: Cell) -> [Pipe] { @exits.get(junction) else [] }

@@ -39,14 +39,14 @@ test "a circuit can't run through a house, or against the flow of another" {
 test "a cut takes up the circuit that it breaks, and leaves the others" {
   town = Town(1)
   both = east_network(town).with_path(town, north_circuit())
-  expect both.cut_at(town, cell(21, 11)) == Network(town).with_path(town, north_circuit())
+  expect both.cut_at(town, [cell(21, 11)]) == Network(town).with_path(town, north_circuit())
 }
 
 test "a cut branch goes, and the circuit that fed it stays" {
   town = Town(1)
   forked = east_network(town).with_path(town, path_through([(20, 11), (20, 14)]))
   expect forked.exits_from(cell(20, 11)).size == 2
-  expect forked.cut_at(town, cell(20, 13)) == east_network(town)
+  expect forked.cut_at(town, [cell(20, 13)]) == east_network(town)
 }
 
 // The junctions that water can get to from this one, by a slow and obvious search.

@@ -90,7 +90,7 @@ test "when a circuit is cut, its water drains to the cistern and its floors cool
   _ = run(edit works, town, 40)
   expect works.parcels.count(parcel => parcel.leg is not none) > 20
 
-  works.relay(works.network.cut_at(town, cell(22, 11)))
+  works.relay(works.network.cut_at(town, [cell(22, 11)]))
   expect works.parcels.all(parcel => parcel.leg is none)
   _ = run(edit works, town, 90)
   expect warm_floors(works).is_empty()
@@ -108,9 +108,9 @@ fn play(edit works: Waterworks, town: Town, turn: Turn) {
   }
 
   if turn is :cut(k) and not works.network.pipes.is_empty() {
-    works.relay(
-      works.network.cut_at(town, works.network.pipes.key_at(k % works.network.pipes.size).to)
-    )
+    works.relay(works.network.cut_at(town, [
+      works.network.pipes.key_at(k % works.network.pipes.size).to,
+    ]))
   }
 }
 

@@ -45,22 +45,29 @@ pub fn Workshop.press(edit self, edit world: World, at: Cell) {
 }
 
 pub fn Workshop.move(edit self, edit world: World, to: Cell) {
-  if @draft.cursor == to { return }
-  @draft.cursor = to
-  if edit @draft.stroke is some(stroke) {
-    stroke.extend(world.town, world.works.network, to)
-    @draft.circuit = if stroke.path.size > 1 {
-      stroke.closed(world.town, world.works.network)
-    } else {
-      none
-    }
+  from = replace(edit @draft.cursor, to)
+  if from == to { return }
+  match @tool {
+    :lay => @draw_to(world, to)
+    :remove => @sweep(edit world, (from else to).line_to(to))
   }
+}
 
-  if @tool == :remove {
-    remaining = world.works.network.cut_at(world.town, to)
-    if @is_cutting { @change(edit world, remaining) }
-    @draft.doomed = world.works.network.pipes.difference(remaining.pipes)
+fn Workshop.draw_to(edit self, world: World, to: Cell) {
+  (town, network) = (world.town, world.works.network)
+  if edit @draft.stroke is some(stroke) {
+    stroke.extend(town, network, to)
+    @draft.circuit = if stroke.path.size > 1 { stroke.closed(town, network) } else { none }
   }
+}
+
+// A quick pointer jumps several cells at a time, and should still cut whatever it crossed.
+fn Workshop.sweep(edit self, edit world: World, crossed: [Cell]) {
+  under_pointer = crossed[crossed.size - 1..]
+  remaining =
+    world.works.network.cut_at(world.town, if @is_cutting { crossed } else { under_pointer })
+  if @is_cutting { @change(edit world, remaining) }
+  @draft.doomed = world.works.network.pipes.difference(remaining.pipes)
 }
 
 pub fn Workshop.release(edit self, edit world: World) -> Outcome {

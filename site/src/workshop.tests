@@ -50,3 +50,14 @@ test "changing the pipes neither makes nor loses heat" {
   workshop.clear(edit world)
   expect world.works.network.pipes.is_empty() and world.works.ledger == before
 }
+
+test "a quick sweep of the eraser cuts a pipe that it jumped over, but hovering doesn't" {
+  var world = World(1), workshop = Workshop()
+  workshop.pick_up(:remove)
+  workshop.move(edit world, cell(20, 14))
+  workshop.move(edit world, cell(20, 9))
+  expect workshop.draft.doomed.is_empty() and has_pipes(world, 0)
+
+  _ = drag(edit workshop, edit world, [cell(20, 9), cell(20, 14)])
+  expect world.works.network.pipes.is_empty()
+}

@@ -74,7 +74,7 @@ test "pipes carry hot parcels out past a valve, and unused heat shows violet on 
 
   hurry(tab, 35s)
   look(tab)
-  expect is_violet(color(tab, 21.5, 7.23))
+  expect is_violet(color(tab, 21.5, 7.23)) and not is_violet(color(tab, 22.5, 11.23))
 }
 
 test "a drag is chalked out with its way home, and then warms the floor that it went through" {

@@ -104,3 +104,10 @@ pub fn Network.way_home(self, junction: Cell) -> Way? { @ways_home.get(junction)
 pub fn Network.way_to(self, building: Size, junction: Cell) -> Way? {
   @ways_to[building].get(junction)
 }
+
+// Whether a pipe is past the last building on its way back to the furnace.
+pub fn Network.runs_home(self, town: Town, pipe: Pipe) -> Bool {
+  var at = pipe.to
+  while town.ground_at(at) == :street { at = (@way_home(at) else return false).first.to }
+  town.ground_at(at) == :furnace
+}

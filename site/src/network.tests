@@ -18,6 +18,13 @@ test "water that has passed a building can't reach it again through the furnace"
   expect east_network(town).way_to(near_steam_room, cell(25, 13)) is none
 }
 
+test "only the pipes after the last building run home" {
+  town = Town(1)
+  network = east_network(town)
+  returning = network.pipes.keys().filter(pipe => network.runs_home(town, pipe))
+  expect returning == pipes_along(path_through([(22, 16), (21, 16), (21, 14), (18, 14), (18, 12)]))
+}
+
 test "a pipe that doesn't come back isn't laid" {
   town = Town(1)
   expect Network(town).with_path(town, path_through([(19, 11), (25, 11)])).pipes.is_empty()

@@ -35,7 +35,8 @@ pub data Leg {
 // A parcel with no leg is waiting in the furnace's cistern.
 pub data Parcel { leg: Leg? = none, chill: Int = 0 }
 
-// What happened during a tick, for whoever shows it.
+// What happened during a tick, for whoever shows it. A parcel `is_returning` once it has no errand
+// and no building left to pass.
 pub type Event =
   | entered(pipe: Pipe, water: Degrees, is_returning: Bool)
   | warmed(building: Size, gift: Int)
@@ -130,7 +131,7 @@ fn Waterworks.enter(
   edit events: List<Event>,
 ) {
   @chill(id, cold)
-  events.push(:entered(pipe, @ledger.water[id], errand is none))
+  events.push(:entered(pipe, @ledger.water[id], errand is none and @network.runs_home(town, pipe)))
   @parcels[id].leg = match town.ground_at(pipe.to) {
     :street => @cross_street(id, pipe, errand)
     :building(index) => @cross_building(town, id, pipe, index, edit events)

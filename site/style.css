@@ -42,6 +42,7 @@ main {
   white-space: nowrap;
 }
 
+.masthead hgroup, .books { flex: none; }
 .masthead h1 { margin: 0; font-size: 1.2rem; line-height: 1.3; color: #ffe2b0; }
 .masthead p { margin: 0; font-size: 0.85rem; line-height: 1.3; color: #a9b6d6; }
 .masthead strong { color: #ffc46b; }

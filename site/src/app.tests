@@ -320,3 +320,39 @@ test "the town and its pipes outlast the loss of the GPU" {
   look(tab)
   expect tab.count(css(".signs .unpiped")) == 6 and brightness(color(tab, 18, 11)) > 200
 }
+
+test "parcels light the tiles of a floor that has only begun to warm" {
+  set_time_limit(6m)
+  tab = open_town()
+  tab.click("Remove all pipes")
+  drag_through(tab, [(17.5, 9.5), (17.5, 3.5)])
+  tab.pointer_up()
+  look(tab)
+  expect colors_along(tab, (15.9, 4.2), (17.4, 4.2), 12).all(it => it.r < 150)
+
+  // An empty pipe is copper, with dark water in it.
+  (casing, water) = (color(tab, 17.66, 6.5), color(tab, 17.5, 6.5))
+  expect casing.r > casing.b + 20 and brightness(water) < 90
+
+  wait(1400ms)
+  look(tab)
+  expect colors_along(tab, (15.9, 4.2), (17.4, 4.2), 12).count(it => it.r > 150) >= 4
+}
+
+test "walkers leave prints in the snow" {
+  set_time_limit(6m)
+  tab = open_town()
+  hurry(tab, 20s)
+  twin = pause_with_twin(tab)
+  look(tab)
+
+  // These are fresh, but a few steps behind whoever made them, and far from any thaw.
+  prints = twin.townsfolk.prints.filter(print => 1.5 < print.age < 5 and print.at.x < 14)
+  dents = prints.count(print => {
+    (x, y) = (F64(print.at.x), F64(print.at.y))
+    brightness(color(tab, x, y)) + 5
+      < min(brightness(color(tab, x - 0.1, y - 0.1)), brightness(color(tab, x + 0.1, y + 0.1)))
+  })
+
+  expect prints.size >= 10 and dents * 3 > prints.size
+}

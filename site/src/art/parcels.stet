@@ -1,6 +1,6 @@
 // The parcels of water: beads in the pipes and the cistern, and moving glows under the floors.
 import math { tau }
-import shading { Quad, Rgba, Vec2, direction, fract, modulo, smoothstep, vec2, white }
+import shading { Quad, Rgba, Vec2, direction, fract, modulo, rgb, smoothstep, vec2, white }
 import ../ledger { ParcelId, parcel_count }
 import ../places { Footprint, center_of }
 import ../waterworks { Leg }
@@ -57,7 +57,7 @@ pub fn Bead.lamp(self) -> Lamp? {
   Lamp {
     at: @at,
     radius: 0.62,
-    color: water_color(@degrees).mix(white, 0.45) * (0.5 + @gift * 0.08),
+    color: water_color(@degrees).mix(rgb(1, 0.65, 0.25), 0.7) * (0.6 + @gift * 0.1),
   }
 }
 

@@ -25,27 +25,42 @@ pub table Kind | title: Str   | need: Degrees | draft: Int {
   greenhouse   | "Greenhouse" | 20            | 19
 }
 
-pub fn Kind.capacity(self) -> Int { (@need + headroom) * mass }
+pub fn Kind.capacity(self) -> Int {
+  // The claims in this file spell out README.md's numbers, so that they don't follow a constant.
+  claim result == (@need + 8) * 32
+
+  (@need + headroom) * mass
+}
 
 // No floor is ever scalding, or colder than the snow.
 pub data Floor { kind: Kind, heat: Int = 0 } where 0 <= heat <= (kind.need + headroom) * mass
 
 pub fn Floor.degrees(self) -> Int { @heat / mass }
 
-pub fn Floor.is_warm(self) -> Bool { @degrees() >= @kind.need }
+pub fn Floor.is_warm(self) -> Bool {
+  claim result == (@heat >= @kind.need * 32)
+
+  @degrees() >= @kind.need
+}
 
 // How many more units the floor would take.
 pub fn Floor.room(self) -> Int { @kind.capacity() - @heat }
 
 // How many units a parcel at this temperature gives when it passes under the floor.
 pub fn Floor.gift_from(self, water: Degrees) -> Int {
-  claim 0 <= result <= min(portion, water)
+  claim 0 <= result <= min(24, water) and @heat + result <= @kind.capacity()
 
   // Heat only runs downhill: the water that leaves is still at least as hot as the floor.
-  claim result == 0 or (water - result) * mass >= @heat + result
+  claim result == 0 or (water - result) * 32 >= @heat + result
+
+  // The floor takes all that it can. One more unit would be more than a portion, or overfill it, or
+  // leave it hotter than the water.
+  claim result == 24
+    or @heat + result == @kind.capacity()
+    or (water - result - 1) * 32 < @heat + result + 1
 
   // A floor that has room takes something from any water that's two degrees hotter.
-  claim if @room() > 0 and (water - 2) * mass >= @heat { result > 0 }
+  claim if @room() > 0 and (water - 2) * 32 >= @heat { result > 0 }
 
   until_level = max(water * mass - @heat, 0) / (mass + 1)
   min(min(portion, until_level), @room())

@@ -16,17 +16,43 @@ pub type Ledger {
   pub readonly enjoyed: Int = 0,
 }
   // The number of parcels never changes.
-  claim @water.size == parcel_count
+  claim @water.size == 120
   // Heat added equals heat held, delivered and lost through the pipes.
   claim @added == @water.sum() + @delivered + @lost
   // What was delivered is still in a floor, or has warmed the room above it.
   claim @delivered == @floors.sum(floor => floor.heat) + @enjoyed
   // The books can't be balanced by a negative entry.
   claim @lost >= 0 and @enjoyed >= 0
+  // Nothing that has been booked is ever taken back.
+  claim every method {
+    @added >= old @added
+      and @delivered >= old @delivered
+      and @lost >= old @lost
+      and @enjoyed >= old @enjoyed
+  }
+  // No floor comes or goes, or changes its kind.
+  claim every method {
+    @floors.size == old @floors.size
+      and every b, floor in @floors { floor.kind == old @floors[b].kind }
+  }
+  // A floor only gains heat from a parcel, which is still at least as hot as the floor afterward.
+  claim every method {
+    every b, floor in @floors {
+      floor.heat <= old @floors[b].heat or any id in 0..parcel_count {
+        @water[id] < old @water[id] and @water[id] * mass >= floor.heat
+      }
+    }
+  }
+
+// Whether two lists are the same, apart from the item at one index.
+pub spec fn is_same_except<T: Exact>(now: [T], was: [T], index: Int) -> Bool {
+  now.size == was.size and every other in 0..now.size { other == index or now[other] == was[other] }
+}
 
 // Everything begins as cold as the snow.
 pub fn Ledger.new(kinds: [Kind]) -> Ledger {
   claim result.added == 0 and result.floors.size == kinds.size
+  claim every b, floor in result.floors { floor == Floor { kind: kinds[b], heat: 0 } }
 
   Ledger { water: List.filled(parcel_count, 0), floors: kinds.map(kind => Floor { kind }) }
 }
@@ -42,6 +68,7 @@ pub fn Ledger.heat(edit self, parcel: ParcelId, fire: Degrees) {
   claim @water[parcel] == max(old @water[parcel], fire)
   claim @added - old @added == @water[parcel] - old @water[parcel]
   claim identical(self, Ledger { ..old self, water: @water, added: @added })
+  claim is_same_except(@water, old @water, parcel)
 
   gain = max(fire - @water[parcel], 0)
   @water[parcel] += gain
@@ -53,6 +80,7 @@ pub fn Ledger.leak(edit self, parcel: ParcelId) {
   claim @water[parcel] == max(old @water[parcel] - 1, 0)
   claim @lost - old @lost == old @water[parcel] - @water[parcel]
   claim identical(self, Ledger { ..old self, water: @water, lost: @lost })
+  claim is_same_except(@water, old @water, parcel)
 
   if @water[parcel] == 0 { return }
   @water[parcel] -= 1
@@ -66,7 +94,12 @@ pub fn Ledger.deliver(edit self, parcel: ParcelId, building: Size) {
   spec gift = (old @floors[building]).gift_from(old @water[parcel])
   claim @water[parcel] == old @water[parcel] - gift
   claim @floors[building].heat == old @floors[building].heat + gift
-  claim @delivered == old @delivered + gift and @floors.size == old @floors.size
+  claim @delivered == old @delivered + gift
+
+  // Nothing else changes: no other parcel, no other floor, and no other figure in the books.
+  claim is_same_except(@water, old @water, parcel)
+  claim is_same_except(@floors, old @floors, building)
+  claim @added == old @added and @lost == old @lost and @enjoyed == old @enjoyed
 
   // A visit never chills a floor, or leaves it hotter than the water that warmed it.
   claim old @floors[building].heat <= @floors[building].heat <= @water[parcel] * mass
@@ -83,7 +116,7 @@ pub fn Ledger.radiate(edit self, building: Size) {
   require building < @floors.size
   claim @floors[building].heat == max(old @floors[building].heat - 1, 0)
   claim identical(self, Ledger { ..old self, floors: @floors, enjoyed: @enjoyed })
-  claim @floors.size == old @floors.size
+  claim is_same_except(@floors, old @floors, building)
 
   floor = @floors[building]
   if floor.heat == 0 { return }

@@ -25,3 +25,15 @@ test "cold water and cold floors have nothing to lose" {
   ledger.radiate(0)
   expect ledger == Ledger([Kind.warm_pool])
 }
+
+test "a visit touches one parcel and one floor, and books nothing as added or lost" {
+  var ledger = Ledger([Kind.steam_room, Kind.warm_pool, Kind.greenhouse])
+  for (parcel, fire) in [(ParcelId(0), Degrees(50)), (1, 70), (2, 90)] { ledger.heat(parcel, fire) }
+  ledger.leak(0)
+  ledger.deliver(2, 0)
+  ledger.deliver(1, 1)
+
+  expect ledger.water[..4] == [49, 46, 66, 0]
+  expect ledger.floors.map(floor => floor.heat) == [24, 24, 0]
+  expect (ledger.added, ledger.delivered, ledger.lost, ledger.enjoyed) == (210, 48, 1, 0)
+}

@@ -22,8 +22,21 @@ pub data Report {
 }
 
 pub fn Report.of(world: World) -> Report {
-  // The figures that are shown add up, and not just the ones that are kept.
+  spec books = world.works.ledger
+
+  // The figures that are shown add up, and each is the ledger's own.
   claim result.added == result.held + result.delivered + result.lost
+  claim result.added == books.added and result.held == books.water.sum()
+  claim result.delivered == books.delivered and result.lost == books.lost
+
+  // Each building has one sign, which tells of its own floor.
+  claim result.signs.size == world.town.buildings.size
+  claim every b, sign in result.signs {
+    sign.name == world.town.buildings[b].name
+      and sign.kind == books.floors[b].kind
+      and sign.degrees == books.floors[b].heat / 32
+      and (sign.condition == :warm) == (sign.degrees >= sign.kind.need)
+  }
 
   ledger = world.works.ledger
   signs = List.filled_by(world.town.buildings.size, index => Sign.of(world, index))

@@ -15,6 +15,16 @@ test "the signs tell warm floors from cold ones, and from those with no pipes" {
   expect report.warm_count() == 3 and report.signs.count(sign => sign.condition == :unpiped) == 9
 }
 
+test "each figure is the ledger's own" {
+  world = World(1)
+  (report, ledger) = (Report.of(world), world.works.ledger)
+  figures = [report.added, report.held, report.delivered, report.lost]
+  expect figures == [ledger.added, ledger.water.sum(), ledger.delivered, ledger.lost]
+
+  // They all differ, so no two could have been swapped.
+  expect Set.of(figures).size == 4
+}
+
 test "the advice follows the game" {
   var world = World(1), workshop = Workshop()
   expect Report.of(world).advice.starts_with("Drag from the furnace")

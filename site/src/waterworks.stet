@@ -52,6 +52,11 @@ pub type Waterworks {
 }
   // Each parcel is in just one place, and none is ever made or dropped.
   claim @parcels.size == parcel_count
+  // No floor comes or goes, or changes its kind.
+  claim every method {
+    @ledger.floors.size == old @ledger.floors.size
+      and every b, floor in @ledger.floors { floor.kind == old @ledger.floors[b].kind }
+  }
 
 pub fn Waterworks.new(town: Town) -> Waterworks {
   Waterworks {
@@ -64,7 +69,7 @@ pub fn Waterworks.new(town: Town) -> Waterworks {
 
 // Parcels in pipes that have been taken up drain back to the cistern, and keep their heat.
 pub fn Waterworks.relay(edit self, take network: Network) {
-  claim identical(@ledger, old @ledger)
+  claim identical(@ledger, old @ledger) and identical(@network, old network)
 
   for edit parcel in @parcels {
     if parcel.leg is some(leg)

@@ -27,6 +27,11 @@ pub type Workshop {
   is_cutting: Bool = false,
 }
 
+// Whatever the player does to the pipes, no heat is made, lost or moved.
+spec fn keeps_books(now: World, was: World) -> Bool {
+  identical(now.works.ledger, was.works.ledger)
+}
+
 pub fn Workshop.new() -> Workshop { Workshop { history: undo.History<Network>.new(100) } }
 
 pub fn Workshop.pick_up(edit self, tool: Tool) {
@@ -35,6 +40,8 @@ pub fn Workshop.pick_up(edit self, tool: Tool) {
 }
 
 pub fn Workshop.press(edit self, edit world: World, at: Cell) {
+  claim keeps_books(world, old world)
+
   @cancel()
   match @tool {
     :lay => @draft.stroke = Stroke.start(world.town, at)
@@ -45,6 +52,8 @@ pub fn Workshop.press(edit self, edit world: World, at: Cell) {
 }
 
 pub fn Workshop.move(edit self, edit world: World, to: Cell) {
+  claim keeps_books(world, old world)
+
   from = replace(edit @draft.cursor, to)
   if from == to { return }
   match @tool {
@@ -71,6 +80,8 @@ fn Workshop.sweep(edit self, edit world: World, crossed: [Cell]) {
 }
 
 pub fn Workshop.release(edit self, edit world: World) -> Outcome {
+  claim keeps_books(world, old world)
+
   Draft { stroke, circuit, .. } = replace(edit @draft, Draft {})
   @is_cutting = false
   if (stroke else return :done).path.size == 1 { return :tapped }
@@ -83,6 +94,8 @@ pub fn Workshop.cancel(edit self) { (@draft, @is_cutting) = (Draft {}, false) }
 
 // Returns false if every building already has pipes, or the keeper can't get to the next.
 pub fn Workshop.ask_keeper(edit self, edit world: World) -> Bool {
+  claim keeps_books(world, old world)
+
   @cancel()
   circuit = keeper.next_circuit(world.town, world.works.network) else return false
   @change(edit world, world.works.network.with_path(world.town, circuit))
@@ -90,17 +103,23 @@ pub fn Workshop.ask_keeper(edit self, edit world: World) -> Bool {
 }
 
 pub fn Workshop.clear(edit self, edit world: World) {
+  claim keeps_books(world, old world)
+
   @cancel()
   @change(edit world, Network(world.town))
 }
 
 pub fn Workshop.undo(edit self, edit world: World) {
+  claim keeps_books(world, old world)
+
   @cancel()
   var network = copy world.works.network
   if @history.undo(edit network) { world.relay(network) }
 }
 
 pub fn Workshop.redo(edit self, edit world: World) {
+  claim keeps_books(world, old world)
+
   @cancel()
   var network = copy world.works.network
   if @history.redo(edit network) { world.relay(network) }

@@ -30,6 +30,9 @@ pub type World {
   pub fire: Degrees = 90,
   pub followed: ParcelId? = none,
 }
+  // Each building has one floor in the books, of its own kind.
+  claim @works.ledger.floors.size == @town.buildings.size
+  claim every b, building in @town.buildings { @works.ledger.floors[b].kind == building.kind }
 
 // A town begins with one circuit, which the keeper has laid.
 pub fn World.new(seed: u32, shape: Shape = :wide) -> World {
@@ -49,6 +52,8 @@ pub fn World.new(seed: u32, shape: Shape = :wide) -> World {
 }
 
 pub fn World.relay(edit self, take network: Network) {
+  claim identical(@works.ledger, old @works.ledger) and identical(@works.network, old network)
+
   @traces.keep(network.pipes)
   @works.relay(network)
 }

@@ -32,6 +32,10 @@ pub fn Lot.has(self, at: Cell) -> Bool {
 pub fn Lot.middle(self) -> Cell { cell(@left + @width / 2, @top + @height / 2) }
 
 pub fn Lot.cells(self) -> List<Cell> {
+  claim every at in result {
+    @left <= at.x < @left + @width and @top <= at.y < @top + @height
+  }
+
   var cells = List<Cell>()
   for y in @top..@top + @height {
     for x in @left..@left + @width { cells.push(cell(x, y)) }

@@ -1,6 +1,7 @@
 // The pipes of a town, and the ways through them.
 import ./grid { Cell }
 import ./town { Town }
+import ./ways { Way, ways_to }
 
 // A pipe carries water one way, from a cell to its neighbor.
 pub data Pipe { from: Cell, to: Cell }
@@ -11,9 +12,6 @@ pub fn Pipe.reversed(self) -> Pipe { Pipe { from: @to, to: @from } }
 pub fn pipes_along(path: [Cell]) -> List<Pipe> {
   List.filled_by(max(path.size - 1, 0), k => Pipe { from: path[k], to: path[k + 1] })
 }
-
-// The shortest way from a junction to somewhere: the pipe to take first, and how many there are.
-pub data Way { first: Pipe, distance: Int }
 
 // Every pipe in a Network is on a closed circuit through the furnace, so water can't be stranded.
 // The maps are keyed by junction, and there's one map of ways for each building.
@@ -63,27 +61,6 @@ fn on_circuits(town: Town, pipes: [Pipe]) -> List<Pipe> {
     (from, to) = (town.junction_of(pipe.from), town.junction_of(pipe.to))
     (from == furnace or fed.has(from)) and (to == furnace or drained.has(to))
   })
-}
-
-// Searches upstream from the goal. No way leads through the furnace, since a trip ends there.
-fn ways_to(town: Town, pipes: [Pipe], goal: Cell) -> Map<Cell, Way> {
-  var entrances = Map<Cell, List<Pipe>>()
-  for pipe in pipes {
-    entrances.get_or_insert(town.junction_of(pipe.to), []).push(pipe)
-  }
-
-  var ways = Map<Cell, Way>(), frontier = Deque<(Cell, Int)>()
-  frontier.push_back((goal, 0))
-  while frontier.pop_front() is some((junction, distance)) {
-    for pipe in entrances.get(junction) else [] {
-      upstream = town.junction_of(pipe.from)
-      if upstream == goal or ways.has(upstream) { continue }
-      ways[upstream] = Way { first: pipe, distance: distance + 1 }
-      if upstream != town.furnace.middle() { frontier.push_back((upstream, distance + 1)) }
-    }
-  }
-
-  ways
 }
 
 pub fn Network.with_path(self, town: Town, path: [Cell]) -> Network {

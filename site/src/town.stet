@@ -38,6 +38,16 @@ pub type Town {
   pub readonly trees: List<Lot> = [],
   taken: Map<Cell, Ground> = Map(),
 }
+  // Each building that stands on a cell is in the list, and no sum on a lot can overflow.
+  claim every _, ground in @taken {
+    if ground is :building(index) { index < @buildings.size }
+  }
+  claim is_small(@bounds) and is_small(@furnace)
+  claim every building in @buildings { is_small(building.lot) }
+
+spec fn is_small(lot: Lot) -> Bool {
+  0 <= lot.left <= 99 and 0 <= lot.top <= 99 and 0 <= lot.width <= 99 and 0 <= lot.height <= 99
+}
 
 pub fn Town.new(seed: u32, shape: Shape = :wide) -> Town {
   (across, down) = if shape == :wide { (5, 3) } else { (3, 5) }
@@ -49,7 +59,10 @@ pub fn Town.new(seed: u32, shape: Shape = :wide) -> Town {
   var plots = Lot { left: 0, top: 0, width: across, height: down }.cells()
   plots.retain(plot => plot != cell(across / 2, down / 2))
   rng.shuffle(edit plots)
+  prove every plot in plots { 0 <= plot.x < 5 and 0 <= plot.y < 5 }
   for index, (kind, name) in tenants {
+    invariant town.buildings.size == index
+
     lot = place_in_plot(plots[index], kind, edit rng)
     town.buildings.push(Building { name, kind, lot })
     town.occupy(lot, :building(index))
@@ -92,6 +105,8 @@ fn Town.scatter(edit self, sizes: [(Int, Int)], count: Int, edit rng: random.Rng
 }
 
 fn Town.occupy(edit self, lot: Lot, ground: Ground) {
+  proved require if ground is :building(index) { index < @buildings.size }
+
   for at in lot.cells() { @taken[at] = ground }
 }
 
@@ -102,6 +117,8 @@ pub fn Town.ground_at(self, at: Cell) -> Ground {
 // Where pipes meet. All the pipes of a building or of the furnace meet in its middle, and a cell of
 // street is a junction by itself.
 pub fn Town.junction_of(self, at: Cell) -> Cell {
+  claim never panics
+
   match @ground_at(at) {
     :furnace => @furnace.middle()
     :building(index) => @buildings[index].lot.middle()

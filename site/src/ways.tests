@@ -1,0 +1,18 @@
+import ./grid { cell }
+import ./helpers { east_circuit, north_circuit, path_through }
+import ./network { pipes_along }
+
+test "the way from a fork is the shorter branch, whichever was laid first" {
+  town = Town(1)
+  (long, short) = (pipes_along(east_circuit()), pipes_along(path_through([(20, 11), (20, 14)])))
+  ways = ways_to(town, each(long + short, short + long), town.furnace.middle())
+  expect ways.get(cell(20, 11)) == Way { first: short[0], distance: 7 }
+}
+
+test "a way can start at the furnace, but can't pass through it" {
+  town = Town(1)
+  ways = ways_to(town, pipes_along(east_circuit()) + pipes_along(north_circuit()), cell(16, 7))
+  expect ways.keys() == [cell(16, 8), town.furnace.middle()]
+}
+
+expect ways_to(Town(1), [], cell(0, 0)).is_empty()

@@ -1,7 +1,7 @@
 // The pipes of a town, and the ways through them.
 import ./grid { Cell }
 import ./town { Town }
-import ./ways { Way, ways_to }
+import ./ways { Way, are_shortest, ways_to }
 
 // A pipe carries water one way, from a cell to its neighbor.
 pub data Pipe { from: Cell, to: Cell }
@@ -14,34 +14,94 @@ pub fn pipes_along(path: [Cell]) -> List<Pipe> {
 }
 
 // Every pipe in a Network is on a closed circuit through the furnace, so water can't be stranded.
-// The maps are keyed by junction, and there's one map of ways for each building.
+// The maps are keyed by junction, and there's one map of ways for each building. `town` is the one
+// that it was laid in.
 pub type Network {
   pub readonly pipes: Set<Pipe>,
   exits: Map<Cell, List<Pipe>>,
   ways_home: Map<Cell, Way>,
   ways_to: List<Map<Cell, Way>>,
+  pub readonly town: ProofOnly<Town>,
+}
+  // No pipe is on blocked ground, or meets another head on.
+  claim every pipe in @pipes { can_lay(@town, pipe) and not @pipes.has(pipe.reversed()) }
+  // A junction's exits are just the pipes that leave it.
+  claim every junction, exits in @exits {
+    exits.size > 0 and every pipe in exits {
+      @pipes.has(pipe) and @town.junction_of(pipe.from) == junction
+    }
+  }
+  claim every pipe in @pipes {
+    @exits.get(@town.junction_of(pipe.from)) is some(exits) and exits.has(pipe)
+  }
+  // It has the shortest way home, and to each building, from wherever there is one.
+  claim are_shortest(@town, @pipes.keys(), @town.furnace.middle(), @ways_home)
+  claim @ways_to.size == @town.buildings.size
+  claim every b, ways in @ways_to {
+    are_shortest(@town, @pipes.keys(), @town.buildings[b].lot.middle(), ways)
+  }
+
+// A pipe joins two neighboring cells that aren't blocked, and that aren't in the same building.
+spec fn can_lay(town: Town, pipe: Pipe) -> Bool {
+  (pipe.from.x - pipe.to.x).abs() + (pipe.from.y - pipe.to.y).abs() == 1
+    and town.ground_at(pipe.from) != :blocked
+    and town.ground_at(pipe.to) != :blocked
+    and town.junction_of(pipe.from) != town.junction_of(pipe.to)
 }
 
 // Makes a network of as many of these pipes as can be laid and are on closed circuits.
 pub fn Network.new(town: Town, wanted: [Pipe] = []) -> Network {
+  claim identical(result.town, town)
+  claim every pipe in result.pipes { wanted.has(pipe) }
+
   pipes = on_circuits(town, layable(town, wanted))
+  Network {
+    pipes: Set.of(pipes),
+    exits: exits_of(town, pipes),
+    ways_home: ways_to(town, pipes, town.furnace.middle()),
+    ways_to: town.buildings.map(building => ways_to(town, pipes, building.lot.middle())),
+    town: proof_only(town),
+  }
+}
+
+fn exits_of(town: Town, pipes: [Pipe]) -> Map<Cell, List<Pipe>> {
+  claim every junction, leaving in result {
+    leaving.size > 0
+      and every pipe in leaving { pipes.has(pipe) and town.junction_of(pipe.from) == junction }
+  }
+
+  claim every pipe in pipes {
+    result.get(town.junction_of(pipe.from)) is some(leaving) and leaving.has(pipe)
+  }
+
   var exits = Map<Cell, List<Pipe>>()
   for pipe in pipes {
     exits.get_or_insert(town.junction_of(pipe.from), []).push(pipe)
   }
 
-  Network {
-    pipes: Set.of(pipes),
-    exits,
-    ways_home: ways_to(town, pipes, town.furnace.middle()),
-    ways_to: town.buildings.map(building => ways_to(town, pipes, building.lot.middle())),
-  }
+  exits
 }
 
 // Of two pipes that would meet head on, the earlier one stays.
 fn layable(town: Town, wanted: [Pipe]) -> List<Pipe> {
+  claim every pipe in result {
+    wanted.has(pipe) and can_lay(town, pipe) and not result.has(pipe.reversed())
+  }
+
+  claim every pipe in wanted {
+    if can_lay(town, pipe) { result.has(pipe) or result.has(pipe.reversed()) }
+  }
+
   var laid = Set<Pipe>()
-  for pipe in wanted {
+  for done, pipe in wanted {
+    invariant every kept in laid {
+      wanted.has(kept) and can_lay(town, kept) and not laid.has(kept.reversed())
+    }
+
+    invariant every seen in wanted[..done] {
+      if can_lay(town, seen) { laid.has(seen) or laid.has(seen.reversed()) }
+    }
+
     if town.ground_at(pipe.from) == :blocked or town.ground_at(pipe.to) == :blocked { continue }
     is_indoors = town.junction_of(pipe.from) == town.junction_of(pipe.to)
     if pipe.from.steps_to(pipe.to) == 1 and not is_indoors and not laid.has(pipe.reversed()) {
@@ -54,6 +114,8 @@ fn layable(town: Town, wanted: [Pipe]) -> List<Pipe> {
 
 // Water can get to these pipes from the furnace, and back to it from them.
 fn on_circuits(town: Town, pipes: [Pipe]) -> List<Pipe> {
+  claim every pipe in result { pipes.has(pipe) }
+
   furnace = town.furnace.middle()
   drained = ways_to(town, pipes, furnace)
   fed = ways_to(town, pipes.map(pipe => pipe.reversed()), furnace)

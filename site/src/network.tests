@@ -3,6 +3,14 @@ import ./helpers { east_circuit, near_steam_room, north_circuit, north_pool, pat
 
 fn east_network(town: Town) -> Network { Network(town).with_path(town, east_circuit()) }
 
+// A Network has no `==`, since its town is only kept for proofs.
+fn is_same(a: Network, b: Network) -> Bool {
+  a.pipes == b.pipes
+    and a.exits == b.exits
+    and a.ways_home == b.ways_home
+    and a.ways_to == b.ways_to
+}
+
 test "a circuit leads to the buildings on it, and home again" {
   town = Town(1)
   network = east_network(town)
@@ -40,20 +48,20 @@ test "a circuit can't run through a house, or against the flow of another" {
   town = Town(1)
   through_house = path_through([(19, 9), (23, 9), (23, 11), (19, 11)])
   expect Network(town).with_path(town, through_house).pipes.is_empty()
-  expect east_network(town).with_path(town, east_circuit().reversed()) == east_network(town)
+  expect is_same(east_network(town).with_path(town, east_circuit().reversed()), east_network(town))
 }
 
 test "a cut takes up the circuit that it breaks, and leaves the others" {
   town = Town(1)
   both = east_network(town).with_path(town, north_circuit())
-  expect both.cut_at(town, [cell(21, 11)]) == Network(town).with_path(town, north_circuit())
+  expect is_same(both.cut_at(town, [cell(21, 11)]), Network(town).with_path(town, north_circuit()))
 }
 
 test "a cut branch goes, and the circuit that fed it stays" {
   town = Town(1)
   forked = east_network(town).with_path(town, path_through([(20, 11), (20, 14)]))
   expect forked.exits_from(cell(20, 11)).size == 2
-  expect forked.cut_at(town, [cell(20, 13)]) == east_network(town)
+  expect is_same(forked.cut_at(town, [cell(20, 13)]), east_network(town))
 }
 
 // The junctions that water can get to from this one, by a slow and obvious search.

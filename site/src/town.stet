@@ -111,6 +111,8 @@ fn Town.occupy(edit self, lot: Lot, ground: Ground) {
 }
 
 pub fn Town.ground_at(self, at: Cell) -> Ground {
+  claim never panics
+
   if @bounds.has(at) { @taken.get(at) else :street } else { :blocked }
 }
 

@@ -1,4 +1,5 @@
 // The pipes of a town, and the ways through them.
+import ./circuits { is_on_circuit, on_circuits }
 import ./grid { Cell }
 import ./town { Town }
 import ./ways { Way, are_shortest, ways_to }
@@ -13,7 +14,6 @@ pub fn pipes_along(path: [Cell]) -> List<Pipe> {
   List.filled_by(max(path.size - 1, 0), k => Pipe { from: path[k], to: path[k + 1] })
 }
 
-// Every pipe in a Network is on a closed circuit through the furnace, so water can't be stranded.
 // The maps are keyed by junction, and there's one map of ways for each building. `town` is the one
 // that it was laid in.
 pub type Network {
@@ -23,6 +23,8 @@ pub type Network {
   ways_to: List<Map<Cell, Way>>,
   pub readonly town: ProofOnly<Town>,
 }
+  // Every pipe is on a closed circuit through the furnace.
+  claim every pipe in @pipes { is_on_circuit(@town, @pipes.keys(), pipe) }
   // No pipe is on blocked ground, or meets another head on.
   claim every pipe in @pipes { can_lay(@town, pipe) and not @pipes.has(pipe.reversed()) }
   // A junction's exits are just the pipes that leave it.
@@ -55,8 +57,10 @@ pub fn Network.new(town: Town, wanted: [Pipe] = []) -> Network {
   claim every pipe in result.pipes { wanted.has(pipe) }
 
   pipes = on_circuits(town, layable(town, wanted))
+  laid = Set.of(pipes)
+  proof circuits.more_pipes_keep_circuits(town, pipes, laid.keys())
   Network {
-    pipes: Set.of(pipes),
+    pipes: laid,
     exits: exits_of(town, pipes),
     ways_home: ways_to(town, pipes, town.furnace.middle()),
     ways_to: town.buildings.map(building => ways_to(town, pipes, building.lot.middle())),
@@ -110,19 +114,6 @@ fn layable(town: Town, wanted: [Pipe]) -> List<Pipe> {
   }
 
   laid.keys()
-}
-
-// Water can get to these pipes from the furnace, and back to it from them.
-fn on_circuits(town: Town, pipes: [Pipe]) -> List<Pipe> {
-  claim every pipe in result { pipes.has(pipe) }
-
-  furnace = town.furnace.middle()
-  drained = ways_to(town, pipes, furnace)
-  fed = ways_to(town, pipes.map(pipe => pipe.reversed()), furnace)
-  pipes.filter(pipe => {
-    (from, to) = (town.junction_of(pipe.from), town.junction_of(pipe.to))
-    (from == furnace or fed.has(from)) and (to == furnace or drained.has(to))
-  })
 }
 
 pub fn Network.with_path(self, town: Town, path: [Cell]) -> Network {

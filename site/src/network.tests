@@ -97,3 +97,12 @@ test "whatever is scribbled, just the pipes on closed circuits are kept" (
     expect network.pipes.has(pipe) == (fed.has(town.junction_of(pipe.from)) and drains)
   }
 }
+
+test "a branch that's fed but doesn't drain, or drains but isn't fed, isn't laid" {
+  town = Town(1)
+  spur = path_through([(20, 11), (20, 13)])
+  expect is_same(
+    east_network(town).with_path(town, each(spur, spur.reversed())),
+    east_network(town),
+  )
+}

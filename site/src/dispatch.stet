@@ -1,9 +1,10 @@
 // What a valve can see from where it stands, and which pipe it opens.
+import ./arrival { Arrival, is_bound_within }
 import ./floors { mass }
 import ./grid { Cell }
 import ./ledger { Ledger, ParcelId }
 import ./network { Pipe }
-import ./valve { Approach, can_help }
+import ./valve { Approach }
 import ./waterworks { Waterworks }
 
 // Whether this errand would send a parcel to a floor that's at least as hot as it is.
@@ -15,18 +16,8 @@ pub spec fn is_uphill(ledger: Ledger, id: ParcelId, errand: Size?) -> Bool {
 // Every valve decides by this. It chooses among the buildings downstream of the junction, and the
 // one that it's `here` in, if any.
 pub fn choose_errand(works: Waterworks, id: ParcelId, junction: Cell, here: Size? = none) -> Size? {
-  spec water = works.ledger.water[id]
-  spec floors = works.ledger.floors
   claim not is_uphill(works.ledger, id, result)
-  claim if result is some(chosen) {
-    can_help(water, floors[chosen], approach(works, id, chosen, junction, here))
-  }
-
-  claim every other in 0..floors.size {
-    if can_help(water, floors[other], approach(works, id, other, junction, here)) {
-      result is some(chosen) and floors[chosen].kind.need >= floors[other].kind.need
-    }
-  }
+  claim Arrival { ..Arrival.at(works, id, junction), here }.is_best(result)
 
   approaches = List.filled_by(
     works.ledger.floors.size,
@@ -43,11 +34,19 @@ fn approach(
   junction: Cell,
   here: Size?,
 ) -> Approach? {
+  spec arrival = Arrival { ..Arrival.at(works, id, junction), here }
+  claim result?.distance == arrival.distance_to(building)
+  claim if result is some(way) { way.parcels_ahead == arrival.parcels_ahead(building) }
+
   if here == building { return Approach { distance: 0 } }
 
   distance = (try works.network.way_to(building, junction)).distance
   var parcels_ahead = 0
   for other, parcel in works.parcels {
+    invariant parcels_ahead
+      == works.parcels[..other].count(it => is_bound_within(works.network, it, building, distance))
+        - Int(id < other and is_bound_within(works.network, works.parcels[id], building, distance))
+
     leg = parcel.leg else continue
     if other == id or leg.errand != building { continue }
     if works.network.way_to(building, leg.junction) is some(way) and way.distance <= distance {

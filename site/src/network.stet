@@ -132,7 +132,14 @@ pub fn Network.reaches(self, junction: Cell) -> Bool { @exits.has(junction) }
 pub fn Network.way_home(self, junction: Cell) -> Way? { @ways_home.get(junction) }
 
 pub fn Network.way_to(self, building: Size, junction: Cell) -> Way? {
+  claim result == @shortest_way(building, junction)
+
   @ways_to[building].get(junction)
+}
+
+// The same for claims, which can ask about a building that isn't there.
+pub spec fn Network.shortest_way(self, building: Size, junction: Cell) -> Way? {
+  if building < @ways_to.size { @ways_to[building].get(junction) } else { none }
 }
 
 // Whether a pipe is past the last building on its way back to the furnace.

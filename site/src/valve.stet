@@ -37,6 +37,16 @@ pub fn choose(water: Degrees, floors: [Floor], approaches: [Approach?]) -> Size?
     }
   }
 
+  // Of those that are as demanding, it's the nearest, and then the earliest.
+  claim if result is some(chosen) {
+    every b in 0..floors.size {
+      if can_help(water, floors[b], approaches[b])
+          and floors[b].kind.need == floors[chosen].kind.need {
+        (approaches[chosen]?.distance else 0, chosen) <= (approaches[b]?.distance else 0, b)
+      }
+    }
+  }
+
   // It's never sent to a floor that's hotter than it is, or to one that would take nothing from it.
   claim if result is some(chosen) {
     floors[chosen].heat < water * mass and floors[chosen].gift_from(water) > 0

@@ -1,0 +1,81 @@
+// What it means for a valve to be right, in README.md's words and numbers. The claims of
+// dispatch.stet and waterworks.stet are stated with this. None of it runs, and it mustn't call the
+// code that chooses, or one slip would change both.
+import ./floors { Floor }
+import ./grid { Cell }
+import ./ledger { ParcelId }
+import ./network { Network }
+import ./waterworks { Parcel, Waterworks }
+
+// A parcel at a valve. `here` is the building whose floor the valve could send it under, if any.
+pub spec data Arrival {
+  network: Network,
+  floors: [Floor],
+  parcels: [Parcel],
+  id: ParcelId,
+  water: Int,
+  junction: Cell,
+  here: Size? = none,
+}
+
+pub spec fn Arrival.at(works: Waterworks, id: ParcelId, junction: Cell) -> Arrival {
+  Arrival {
+    network: works.network,
+    floors: works.ledger.floors,
+    parcels: works.parcels,
+    id,
+    water: works.ledger.water[id],
+    junction,
+  }
+}
+
+// Whether a parcel is bound for a building, and has no farther than this to go.
+pub spec fn is_bound_within(
+  network: Network,
+  parcel: Parcel,
+  building: Size,
+  distance: Int,
+) -> Bool {
+  parcel.leg is some(leg)
+    and leg.errand == building
+    and network.shortest_way(building, leg.junction) is some(way)
+    and way.distance <= distance
+}
+
+// It's none if the pipes don't lead there.
+pub spec fn Arrival.distance_to(self, building: Size) -> Int? {
+  if @here == building { 0 } else { @network.shortest_way(building, @junction)?.distance }
+}
+
+// A parcel is never ahead of itself, and nobody is ahead of one that's at the door.
+pub spec fn Arrival.parcels_ahead(self, building: Size) -> Int {
+  if @here == building { return 0 }
+  distance = @distance_to(building) else return 0
+  @parcels.count(parcel => is_bound_within(@network, parcel, building, distance))
+    - Int(is_bound_within(@network, @parcels[@id], building, distance))
+}
+
+pub spec fn Arrival.can_help(self, building: Size) -> Bool {
+  building < @floors.size
+    and @distance_to(building) is not none
+    and @water * 32 >= @floors[building].heat + 2 * 32
+    and @floors[building].heat + (@parcels_ahead(building) + 1) * 24
+      <= (@floors[building].kind.need + 8) * 32
+}
+
+// The more demanding building comes first, then the nearer, and then the earlier in the town's
+// list.
+pub spec fn Arrival.comes_before(self, a: Size, b: Size) -> Bool {
+  (need_a, need_b) = (@floors[a].kind.need, @floors[b].kind.need)
+  (far_a, far_b) = (@distance_to(a) else 0, @distance_to(b) else 0)
+  need_a > need_b or (need_a == need_b and (far_a < far_b or (far_a == far_b and a < b)))
+}
+
+// Whether this is the first of the buildings that the parcel can help, or none if there are none.
+pub spec fn Arrival.is_best(self, errand: Size?) -> Bool {
+  (if errand is some(chosen) { @can_help(chosen) }) and every other in 0..@floors.size {
+    if @can_help(other) and errand != other {
+      errand is some(chosen) and @comes_before(chosen, other)
+    }
+  }
+}

@@ -148,12 +148,14 @@ fn Waterworks.enter(
   }
 }
 
-// There's a valve wherever a pipe forks.
+// There's a valve wherever a pipe forks. Elsewhere a parcel keeps its errand, unless the pipes to
+// that building have been taken up since it was sent.
 fn Waterworks.cross_street(self, id: ParcelId, entrance: Pipe, errand_so_far: Size?) -> Leg {
   claim @network.exits_from(entrance.to).size == 1 or not is_uphill(@ledger, id, result.errand)
 
   junction = entrance.to
-  if @network.exits_from(junction) is [only] {
+  is_cut_off = errand_so_far is some(building) and @network.way_to(building, junction) is none
+  if @network.exits_from(junction) is [only] and not is_cut_off {
     return Leg { junction, entrance, exit: only, errand: errand_so_far, ticks: ticks_per_cell }
   }
 

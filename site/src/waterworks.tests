@@ -96,6 +96,19 @@ test "when a circuit is cut, its water drains to the cistern and its floors cool
   expect warm_floors(works).is_empty()
 }
 
+test "water that was bound for a building is sent home once the pipe to it is cut" {
+  town = Town(1)
+  var works = piped(town, [east_circuit(), path_through([(22, 11), (22, 14), (21, 14)])])
+  _ = run(edit works, town, 2)
+  works.relay(works.network.cut_at(town, [cell(23, 11)]))
+  expect works.parcels.count(parcel => parcel.leg?.errand == near_steam_room) == 4
+
+  // The fork is gone, so no valve is left to turn them. Their heat still has to show as unused.
+  events = run(edit works, town, 1)
+  expect works.parcels.all(parcel => parcel.leg?.errand is none)
+  expect not events.any(event => event is :entered(pipe, _, false) and pipe.to == cell(22, 12))
+}
+
 type Column = Int where 0 <= it < 36
 type Row = Int where 0 <= it < 22
 type Turn = draw(Column, Row, Column, Row) | cut(u8) | stoke(Degrees)

@@ -52,11 +52,22 @@ pub type Waterworks {
 }
   // Each parcel is in just one place, and none is ever made or dropped.
   claim @parcels.size == parcel_count
+  // A parcel that's out is between two pipes that exist, and that meet at its junction.
+  claim every parcel in @parcels {
+    if parcel.leg is some(leg) { is_in_pipes(@network, leg) }
+  }
   // No floor comes or goes, or changes its kind.
   claim every method {
     @ledger.floors.size == old @ledger.floors.size
       and every b, floor in @ledger.floors { floor.kind == old @ledger.floors[b].kind }
   }
+
+spec fn is_in_pipes(network: Network, leg: Leg) -> Bool {
+  network.pipes.has(leg.entrance)
+    and network.pipes.has(leg.exit)
+    and network.town.junction_of(leg.entrance.to) == leg.junction
+    and network.town.junction_of(leg.exit.from) == leg.junction
+}
 
 pub fn Waterworks.new(town: Town) -> Waterworks {
   Waterworks {
@@ -69,6 +80,7 @@ pub fn Waterworks.new(town: Town) -> Waterworks {
 
 // Parcels in pipes that have been taken up drain back to the cistern, and keep their heat.
 pub fn Waterworks.relay(edit self, take network: Network) {
+  proved require identical(network.town, @network.town)
   claim identical(@ledger, old @ledger) and identical(@network, old network)
 
   for edit parcel in @parcels {
@@ -82,6 +94,9 @@ pub fn Waterworks.relay(edit self, take network: Network) {
 }
 
 pub fn Waterworks.tick(edit self, town: Town, fire: Degrees, cold: Cold) -> List<Event> {
+  proved require identical(town, @network.town)
+  claim identical(@network, old @network)
+
   var events = List<Event>()
   @ticks += 1
   if @ticks % ticks_between_parcels == 0 { @pump(town, fire, cold, edit events) }
@@ -99,6 +114,8 @@ pub fn Waterworks.tick(edit self, town: Town, fire: Degrees, cold: Cold) -> List
 // The furnace heats the next waiting parcel, and its valve sends it out. The pump never rests, so
 // water that can help nobody goes around each circuit in turn.
 fn Waterworks.pump(edit self, town: Town, fire: Degrees, cold: Cold, edit events: List<Event>) {
+  proved require identical(town, @network.town)
+
   furnace = town.furnace.middle()
   if not @network.reaches(furnace) { return }
   id = @next_waiting() else return
@@ -135,6 +152,8 @@ fn Waterworks.enter(
   cold: Cold,
   edit events: List<Event>,
 ) {
+  proved require identical(town, @network.town) and @network.pipes.has(pipe)
+
   @chill(id, cold)
   events.push(:entered(pipe, @ledger.water[id], errand is none and @network.runs_home(town, pipe)))
   @parcels[id].leg = match town.ground_at(pipe.to) {
@@ -151,6 +170,8 @@ fn Waterworks.enter(
 // There's a valve wherever a pipe forks. Elsewhere a parcel keeps its errand, unless the pipes to
 // that building have been taken up since it was sent.
 fn Waterworks.cross_street(self, id: ParcelId, entrance: Pipe, errand_so_far: Size?) -> Leg {
+  proved require @network.pipes.has(entrance) and @network.town.ground_at(entrance.to) == :street
+  claim is_in_pipes(@network, result)
   claim @network.exits_from(entrance.to).size == 1 or not is_uphill(@ledger, id, result.errand)
 
   junction = entrance.to
@@ -178,6 +199,8 @@ fn Waterworks.cross_building(
   building: Size,
   edit events: List<Event>,
 ) -> Leg {
+  proved require identical(town, @network.town) and @network.pipes.has(entrance)
+  claim is_in_pipes(@network, result)
   claim if result.gift != 0 { not is_uphill(old @ledger, id, building) }
   claim not is_uphill(@ledger, id, result.errand)
 

@@ -20,10 +20,12 @@ pub data Draft {
 // What came of letting go.
 pub type Outcome = done | tapped | no_way_home
 
+// The history keeps pipes and not whole networks, so that Undo can only lay them in the present
+// town.
 pub type Workshop {
   pub readonly tool: Tool = :lay,
   pub readonly draft: Draft = Draft {},
-  pub readonly history: undo.History<Network>,
+  pub readonly history: undo.History<List<Pipe>>,
   is_cutting: Bool = false,
 }
 
@@ -32,7 +34,7 @@ spec fn keeps_books(now: World, was: World) -> Bool {
   identical(now.works.ledger, was.works.ledger)
 }
 
-pub fn Workshop.new() -> Workshop { Workshop { history: undo.History<Network>.new(100) } }
+pub fn Workshop.new() -> Workshop { Workshop { history: undo.History<List<Pipe>>.new(100) } }
 
 pub fn Workshop.pick_up(edit self, tool: Tool) {
   @cancel()
@@ -113,20 +115,22 @@ pub fn Workshop.undo(edit self, edit world: World) {
   claim keeps_books(world, old world)
 
   @cancel()
-  var network = copy world.works.network
-  if @history.undo(edit network) { world.relay(network) }
+  var pipes = world.works.network.pipes.keys()
+  if @history.undo(edit pipes) { world.relay(Network(world.town, pipes)) }
 }
 
 pub fn Workshop.redo(edit self, edit world: World) {
   claim keeps_books(world, old world)
 
   @cancel()
-  var network = copy world.works.network
-  if @history.redo(edit network) { world.relay(network) }
+  var pipes = world.works.network.pipes.keys()
+  if @history.redo(edit pipes) { world.relay(Network(world.town, pipes)) }
 }
 
 fn Workshop.change(edit self, edit world: World, take network: Network) {
+  proved require identical(network.town, world.town)
+
   if network.pipes == world.works.network.pipes { return }
-  @history.record(world.works.network)
+  @history.record(world.works.network.pipes.keys())
   world.relay(network)
 }

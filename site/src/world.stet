@@ -30,6 +30,8 @@ pub type World {
   pub fire: Degrees = 90,
   pub followed: ParcelId? = none,
 }
+  // The pipes were laid in this town, so all that's claimed of a Network is true here.
+  claim identical(@works.network.town, @town)
   // Each building has one floor in the books, of its own kind.
   claim @works.ledger.floors.size == @town.buildings.size
   claim every b, building in @town.buildings { @works.ledger.floors[b].kind == building.kind }
@@ -52,6 +54,7 @@ pub fn World.new(seed: u32, shape: Shape = :wide) -> World {
 }
 
 pub fn World.relay(edit self, take network: Network) {
+  proved require identical(network.town, @town)
   claim identical(@works.ledger, old @works.ledger) and identical(@works.network, old network)
 
   @traces.keep(network.pipes)

@@ -4,7 +4,7 @@
 import ./floors { Floor }
 import ./grid { Cell }
 import ./ledger { ParcelId }
-import ./network { Network }
+import ./network { Network, Pipe }
 import ./waterworks { Parcel, Waterworks }
 
 // A parcel at a valve. `here` is the building whose floor the valve could send it under, if any.
@@ -77,5 +77,29 @@ pub spec fn Arrival.is_best(self, errand: Size?) -> Bool {
     if @can_help(other) and errand != other {
       errand is some(chosen) and @comes_before(chosen, other)
     }
+  }
+}
+
+// Whether a pipe is the first of the shortest way to an errand, or of the way home if there's none.
+pub spec fn Arrival.heads_for(self, errand: Size?, exit: Pipe) -> Bool {
+  way = if errand is some(building) {
+    @network.shortest_way(building, @junction)
+  } else {
+    @network.way_home(@junction)
+  }
+
+  way?.first == exit
+}
+
+// Whether a valve chose the best errand, and opened the pipe that leads to it.
+pub spec fn Arrival.is_well_sent(self, errand: Size?, exit: Pipe) -> Bool {
+  @is_best(errand) and @heads_for(errand, exit)
+}
+
+// Whether a parcel at a building's door should go under its floor: it can help that one, and none
+// downstream that's more demanding.
+pub spec fn Arrival.should_visit(self, building: Size) -> Bool {
+  Arrival { ..self, here: building }.can_help(building) and every other in 0..@floors.size {
+    if @floors[other].kind.need > @floors[building].kind.need { not @can_help(other) }
   }
 }

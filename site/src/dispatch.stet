@@ -61,6 +61,7 @@ fn approach(
 // toward a building, so each has to prove that the parcel is hotter than that floor.
 pub fn exit_toward(works: Waterworks, id: ParcelId, errand: Size?, junction: Cell) -> Pipe {
   proved require not is_uphill(works.ledger, id, errand)
+  claim Arrival.at(works, id, junction).heads_for(errand, result)
   claim works.network.pipes.has(result) and works.network.town.junction_of(result.from) == junction
 
   way = if errand is some(building) {

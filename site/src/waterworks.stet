@@ -1,8 +1,9 @@
 // Moves the parcels through the pipes, one tick at a time.
+import ./arrival { Arrival }
 import ./dispatch { choose_errand, exit_toward, is_uphill }
 import ./floors { Degrees }
 import ./grid { Cell }
-import ./ledger { Ledger, ParcelId, parcel_count }
+import ./ledger { Ledger, ParcelId, is_same_except, parcel_count }
 import ./network { Network, Pipe }
 import ./town { Town }
 
@@ -52,6 +53,7 @@ pub type Waterworks {
 }
   // Each parcel is in just one place, and none is ever made or dropped.
   claim @parcels.size == parcel_count
+  claim @ticks >= 0
   // A parcel that's out is between two pipes that exist, and that meet at its junction.
   claim every parcel in @parcels {
     if parcel.leg is some(leg) { is_in_pipes(@network, leg) }
@@ -154,6 +156,17 @@ fn Waterworks.enter(
 ) {
   proved require identical(town, @network.town) and @network.pipes.has(pipe)
 
+  // Every caller has to prove that this is the pipe that the parcel was sent down.
+  proved require @was_sent(id, pipe, errand)
+
+  // Only the furnace ends a trip. Any other junction's valve has sent the parcel the right way.
+  claim (@parcels[id].leg is none) == (town.ground_at(pipe.to) == :furnace)
+  claim if @parcels[id].leg is some(leg) {
+    leg.entrance == pipe and leg.elapsed == 0 and @is_on_course(id, leg, errand)
+  }
+
+  claim is_same_except(@parcels, old @parcels, id)
+
   @chill(id, cold)
   events.push(:entered(pipe, @ledger.water[id], errand is none and @network.runs_home(town, pipe)))
   @parcels[id].leg = match town.ground_at(pipe.to) {
@@ -167,11 +180,37 @@ fn Waterworks.enter(
   }
 }
 
+// A parcel leaves a junction by its leg's exit, and the cistern by the pipe that leads to the best
+// errand. If there's none, the furnace's pipes take turns, one for each beat of the pump.
+spec fn Waterworks.was_sent(self, id: ParcelId, pipe: Pipe, errand: Size?) -> Bool {
+  if @parcels[id].leg is some(leg) {
+    return pipe == leg.exit and errand == leg.errand and leg.elapsed >= leg.ticks
+  }
+
+  arrival = Arrival.at(self, id, @network.town.furnace.middle())
+  if errand is not none { return arrival.is_well_sent(errand, pipe) }
+  exits = @network.exits_from(arrival.junction)
+  arrival.is_best(none)
+    and exits.size > 0
+    and pipe == exits[@ticks / ticks_between_parcels % exits.size]
+}
+
+// A new leg is a valve's right choice. In a street that doesn't fork, it may instead keep the
+// errand that it came with, if the only exit leads there.
+spec fn Waterworks.is_on_course(self, id: ParcelId, leg: Leg, errand_so_far: Size?) -> Bool {
+  arrival = Arrival.at(self, id, leg.junction)
+  arrival.is_well_sent(leg.errand, leg.exit)
+    or (@network.town.ground_at(leg.entrance.to) == :street
+      and @network.exits_from(leg.junction) == [leg.exit]
+      and leg.errand == errand_so_far
+      and (leg.errand is none or arrival.heads_for(leg.errand, leg.exit)))
+}
+
 // There's a valve wherever a pipe forks. Elsewhere a parcel keeps its errand, unless the pipes to
 // that building have been taken up since it was sent.
 fn Waterworks.cross_street(self, id: ParcelId, entrance: Pipe, errand_so_far: Size?) -> Leg {
   proved require @network.pipes.has(entrance) and @network.town.ground_at(entrance.to) == :street
-  claim is_in_pipes(@network, result)
+  claim is_in_pipes(@network, result) and @is_on_course(id, result, errand_so_far)
   claim @network.exits_from(entrance.to).size == 1 or not is_uphill(@ledger, id, result.errand)
 
   junction = entrance.to
@@ -203,6 +242,18 @@ fn Waterworks.cross_building(
   claim is_in_pipes(@network, result)
   claim if result.gift != 0 { not is_uphill(old @ledger, id, building) }
   claim not is_uphill(@ledger, id, result.errand)
+
+  // It goes under the floor just when it should, and its gift is what that floor gained.
+  claim (result.gift > 0) == Arrival.at(old self, id, result.junction).should_visit(building)
+  claim if result.gift == 0 {
+    identical(@ledger, old @ledger)
+  } else {
+    @ledger.floors[building].heat == old @ledger.floors[building].heat + result.gift
+      and @ledger.water[id] == old @ledger.water[id] - result.gift
+  }
+
+  // It leaves for the most demanding building that it can help with what it has left.
+  claim Arrival.at(self, id, result.junction).is_well_sent(result.errand, result.exit)
 
   junction = town.junction_of(entrance.to)
   before = @ledger.water[id]

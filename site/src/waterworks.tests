@@ -75,6 +75,19 @@ test "a fork's valve sends water that can help nobody home by the short cut" {
     .any(event => event is :entered(pipe, _, true) and pipe == short_cut)
 }
 
+test "water that can help nobody goes around each circuit in turn" {
+  town = Town(1)
+  var works = piped(town, [east_circuit(), north_circuit()])
+
+  // At one degree, it's too cool even for a frozen floor.
+  sent = run(edit works, town, 1, fire: 1).filter_map(event => {
+    if event is :entered(pipe, _, _) and town.furnace.has(pipe.from) { pipe.to } else { none }
+  })
+
+  (east, north) = (cell(20, 11), cell(16, 8))
+  expect sent == [north, east, north, east, north, east] and works.ledger.delivered == 0
+}
+
 test "more heat comes home unused once the floors are warm" {
   town = Town(1)
   var works = piped(town, [east_circuit()])

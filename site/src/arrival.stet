@@ -3,7 +3,7 @@
 // code that chooses, or one slip would change both.
 import ./floors { Floor }
 import ./grid { Cell }
-import ./ledger { ParcelId }
+import ./ledger { ParcelId, is_same_except }
 import ./network { Network, Pipe }
 import ./waterworks { Parcel, Waterworks }
 
@@ -73,6 +73,8 @@ pub spec fn Arrival.comes_before(self, a: Size, b: Size) -> Bool {
 
 // Whether this is the first of the buildings that the parcel can help, or none if there are none.
 pub spec fn Arrival.is_best(self, errand: Size?) -> Bool {
+  opaque
+
   (if errand is some(chosen) { @can_help(chosen) }) and every other in 0..@floors.size {
     if @can_help(other) and errand != other {
       errand is some(chosen) and @comes_before(chosen, other)
@@ -102,4 +104,16 @@ pub spec fn Arrival.should_visit(self, building: Size) -> Bool {
   Arrival { ..self, here: building }.can_help(building) and every other in 0..@floors.size {
     if @floors[other].kind.need > @floors[building].kind.need { not @can_help(other) }
   }
+}
+
+// A parcel's own leg has no say in a valve's choice, so recording that choice doesn't change it.
+pub proof fn Arrival.ignores_own_leg(self, later: Arrival, errand: Size?) {
+  require @floors.size <= Size.largest() and @id < @parcels.size
+  require is_same_except(later.parcels, @parcels, @id)
+  require identical(later, Arrival { ..self, parcels: later.parcels })
+  claim later.is_best(errand) == @is_best(errand)
+
+  prove later.parcels == @parcels.with_item_at(@id, later.parcels[@id])
+  prove every building: Size { later.parcels_ahead(building) == @parcels_ahead(building) }
+  prove every building: Size { later.can_help(building) == @can_help(building) }
 }

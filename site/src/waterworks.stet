@@ -53,7 +53,10 @@ pub type Waterworks {
 }
   // Each parcel is in just one place, and none is ever made or dropped.
   claim @parcels.size == parcel_count
-  claim @ticks >= 0
+  claim @ticks >= 0 and @floor_chills.size == @ledger.floors.size
+  // The cold never runs up a debt of a whole unit, so none of its effect is put off or dropped.
+  claim every parcel in @parcels { 0 <= parcel.chill < pipe_insulation }
+  claim every chill in @floor_chills { 0 <= chill < floor_insulation }
   // A parcel that's out is between two pipes that exist, and that meet at its junction.
   claim every parcel in @parcels {
     if parcel.leg is some(leg) { is_in_pipes(@network, leg) }
@@ -98,6 +101,11 @@ pub fn Waterworks.relay(edit self, take network: Network) {
 pub fn Waterworks.tick(edit self, town: Town, fire: Degrees, cold: Cold) -> List<Event> {
   proved require identical(town, @network.town)
   claim identical(@network, old @network)
+
+  // The furnace and the weather act at the strength that was asked for.
+  claim before Ledger.heat(_, _, degrees) { degrees == fire }
+  claim before Waterworks.chill(_, _, felt) { felt == cold }
+  claim before Waterworks.cool_floors(_, felt) { felt == cold }
 
   var events = List<Event>()
   @ticks += 1
@@ -169,7 +177,7 @@ fn Waterworks.enter(
 
   @chill(id, cold)
   events.push(:entered(pipe, @ledger.water[id], errand is none and @network.runs_home(town, pipe)))
-  @parcels[id].leg = match town.ground_at(pipe.to) {
+  leg: Leg? = match town.ground_at(pipe.to) {
     :street => @cross_street(id, pipe, errand)
     :building(index) => @cross_building(town, id, pipe, index, edit events)
     :furnace => {
@@ -178,6 +186,10 @@ fn Waterworks.enter(
     }
     :blocked => panic("no pipe is laid on blocked ground")
   }
+
+  spec arrival = Arrival.at(self, id, town.junction_of(pipe.to))
+  @parcels[id].leg = leg
+  proof arrival.ignores_own_leg(Arrival.at(self, id, arrival.junction), leg?.errand)
 }
 
 // A parcel leaves a junction by its leg's exit, and the cistern by the pipe that leads to the best
@@ -270,6 +282,12 @@ fn Waterworks.cross_building(
 }
 
 fn Waterworks.chill(edit self, id: ParcelId, cold: Cold) {
+  // All of the cold counts, and what it takes from the parcel is booked as lost.
+  spec water = old @ledger.water[id]
+  claim (water - @ledger.water[id]) * pipe_insulation + @parcels[id].chill
+    == old @parcels[id].chill + water * cold
+  claim @ledger.lost == old @ledger.lost + water - @ledger.water[id]
+
   @parcels[id].chill += @ledger.water[id] * cold
   if @parcels[id].chill >= pipe_insulation {
     @parcels[id].chill -= pipe_insulation
@@ -278,6 +296,14 @@ fn Waterworks.chill(edit self, id: ParcelId, cold: Cold) {
 }
 
 fn Waterworks.cool_floors(edit self, cold: Cold) {
+  // All of the cold counts for each floor too, and none of it touches the water.
+  claim every b, was in old @ledger.floors {
+    (was.heat - @ledger.floors[b].heat) * floor_insulation + @floor_chills[b]
+      == old @floor_chills[b] + was.degrees() * was.kind.draft * cold
+  }
+
+  claim identical(@ledger.water, old @ledger.water) and @ledger.lost == old @ledger.lost
+
   for building in 0..@floor_chills.size {
     floor = @ledger.floors[building]
     @floor_chills[building] += floor.degrees() * floor.kind.draft * cold

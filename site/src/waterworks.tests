@@ -97,6 +97,26 @@ test "more heat comes home unused once the floors are warm" {
   expect 0 < while_cold and while_cold * 4 < unused_heat(run(edit works, town, 5)) * 3
 }
 
+test "a parcel loses heat in step with the cold, all the way up to a blizzard's" {
+  (cold, leaked) = each((Cold(0), 0), (50, 3), (100, 6), (165, 9), (200, 11))
+  var works = Waterworks(Town(1))
+  works.ledger.heat(0, 100)
+  for _ in 0..16 { works.chill(0, cold) }
+  expect works.ledger.lost == leaked and works.ledger.water[0] == 100 - leaked
+}
+
+test "a blizzard takes more from the pipes and the floors than an ordinary day does" {
+  town = Town(1)
+  var ordinary = piped(town, [east_circuit()]), stormy = copy ordinary
+  for _ in 0..60 * ticks_per_second {
+    _ = ordinary.tick(town, 95, 100)
+    _ = stormy.tick(town, 95, 165)
+  }
+
+  expect stormy.ledger.lost * 10 > ordinary.ledger.lost * 15
+  expect stormy.ledger.enjoyed * 10 > ordinary.ledger.enjoyed * 15
+}
+
 test "when a circuit is cut, its water drains to the cistern and its floors cool" {
   town = Town(1)
   var works = piped(town, [east_circuit()])

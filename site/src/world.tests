@@ -14,3 +14,16 @@ test "plants bloom in a warm greenhouse, and wither once its pipes are gone" {
   for _ in 0..70 * ticks_per_second { world.step() }
   expect world.growth[lily_house] == 0
 }
+
+test "the waterworks run on the player's fire and the hour's weather, through a blizzard" {
+  var world = World(1), works = copy world.works, coldest = 0
+  world.fire = 70
+  for tick in 0..260 * ticks_per_second {
+    cold = Weather.at(F64(tick + 12 * 60) / 60 - 12).cold()
+    coldest = max(coldest, cold)
+    _ = works.tick(world.town, 70, cold)
+    world.step()
+  }
+
+  expect coldest == 165 and world.works.ledger == works.ledger
+}

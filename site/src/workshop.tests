@@ -1,5 +1,6 @@
 import ./grid { cell }
 import ./helpers { north_pool }
+import ./network { pipes_along }
 
 fn drag(edit workshop: Workshop, edit world: World, cells: [Cell]) -> Outcome {
   workshop.press(edit world, cells[0])
@@ -60,4 +61,75 @@ test "a quick sweep of the eraser cuts a pipe that it jumped over, but hovering 
 
   _ = drag(edit workshop, edit world, [cell(20, 9), cell(20, 14)])
   expect world.works.network.pipes.is_empty()
+}
+
+type Column = Int where -1 <= it <= 36
+type Row = Int where -1 <= it <= 22
+type Deed = lay([(Column, Row); 3]) | erase(u8) | keeper | clear | undo | redo
+
+fn piped_buildings(world: World) -> Int {
+  world.town.buildings.count(building => world.works.network.reaches(building.lot.middle()))
+}
+
+// Draws through these places, and expects to get the old pipes and those that were chalked out.
+fn lay(edit workshop: Workshop, edit world: World, places: [(Column, Row)]) {
+  workshop.pick_up(:lay)
+  workshop.press(edit world, cell(places[0].0, places[0].1))
+  for (x, y) in places { workshop.move(edit world, cell(x, y)) }
+
+  chalked = pipes_along(workshop.draft.circuit else [])
+    .filter(pipe => world.town.junction_of(pipe.from) != world.town.junction_of(pipe.to))
+  expected = Set.of(world.works.network.pipes.keys() + chalked)
+  _ = workshop.release(edit world)
+  expect world.works.network.pipes == expected
+}
+
+// Hovers over a pipe and clicks, and expects to lose just the pipes that were shown in red.
+fn erase(edit workshop: Workshop, edit world: World, at: Cell) {
+  workshop.pick_up(:remove)
+  workshop.move(edit world, at)
+  expected = world.works.network.pipes.difference(workshop.draft.doomed)
+  _ = drag(edit workshop, edit world, [at])
+  expect world.works.network.pipes == expected and not expected.any(pipe => pipe.to == at)
+}
+
+test "whatever the player does, they get what was chalked, and Undo and Redo retrace it" (
+  seed: u32,
+  deeds: [Deed; 12],
+) {
+  set_time_limit(120s)
+  var world = World(seed), workshop = Workshop()
+  var versions: List<Set<Pipe>> = [copy world.works.network.pipes], now = 0
+  for deed in deeds {
+    match deed {
+      :lay(places) => lay(edit workshop, edit world, places)
+      :erase(k) => if not versions[now].is_empty() {
+        erase(edit workshop, edit world, versions[now].key_at(k % versions[now].size).to)
+      }
+      :keeper => {
+        before = piped_buildings(world)
+        expect workshop.ask_keeper(edit world) == (piped_buildings(world) > before)
+      }
+      :clear => workshop.clear(edit world)
+      :undo => {
+        workshop.undo(edit world)
+        now = max(now - 1, 0)
+      }
+      :redo => {
+        workshop.redo(edit world)
+        now = min(now + 1, versions.size - 1)
+      }
+    }
+
+    if deed is not (:undo | :redo) and world.works.network.pipes != versions[now] {
+      now += 1
+      versions.truncate(now)
+      versions.push(copy world.works.network.pipes)
+    }
+
+    expect world.works.network.pipes == versions[now]
+    expect workshop.history.can_undo() == (now > 0)
+    expect workshop.history.can_redo() == (now < versions.size - 1)
+    for _ in 0..30 { world.step() }
+  }
 }

@@ -131,6 +131,19 @@ test "the page shows books that balance, and a sign on each building" {
   expect sign.x < canvas.x + left < sign.x + 10 and sign.y < canvas.y + top < sign.y + sign.height
 }
 
+test "each figure and each sign is read back as the ledger has it" {
+  set_time_limit(6m)
+  tab = open_town()
+  hurry(tab, 4s)
+  twin = pause_with_twin(tab)
+  books = twin.works.ledger
+  expect tab.texts(css(".books dt")) == ["Heat added", "Held", "Delivered", "Lost", "Returns at"]
+  expect tab.texts(css(".books dd"))[..4]
+    == [books.added, books.water.sum(), books.delivered, books.lost].map(it => it.with_commas())
+  expect tab.texts(css(".signs b")) == books.floors.map(floor => "{floor.heat / 32}°")
+  expect books.floors.count(floor => floor.heat >= 32) >= 2
+}
+
 test "time can be paused and hurried, and the fire turned down" {
   set_time_limit(6m)
   tab = open_town()

@@ -15,6 +15,24 @@ test "everything in town has street on all sides" (seed: u32, shape: Shape) {
   }
 }
 
+// The claims about pipes and valves rest on ground_at and junction_of.
+test "each cell belongs to whatever stands on it, in any town" (seed: u32, shape: Shape) {
+  town = Town(seed, shape)
+  for at in town.bounds.with_margin().cells() {
+    is_blocked = not town.bounds.has(at) or (town.houses + town.trees).any(lot => lot.has(at))
+    expected = if town.buildings.find_where(it => it.lot.has(at)) is some(index) {
+      (Ground.building(index), town.buildings[index].lot.middle())
+    } else if town.furnace.has(at) {
+      (Ground.furnace, town.furnace.middle())
+    } else {
+      (if is_blocked { Ground.blocked } else { :street }, at)
+    }
+
+    expect (town.ground_at(at), town.junction_of(at)) == expected
+    expect town.ground_at(town.junction_of(at)) == town.ground_at(at)
+  }
+}
+
 test "a seed always gives the same town, and another seed gives another" {
   expect Town(1) == Town(1)
   expect Town(1).buildings != Town(2).buildings

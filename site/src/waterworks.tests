@@ -97,6 +97,26 @@ test "more heat comes home unused once the floors are warm" {
   expect 0 < while_cold and while_cold * 4 < unused_heat(run(edit works, town, 5)) * 3
 }
 
+test "the events tell of all the heat that's given, and of what comes home unused" {
+  town = Town(1)
+  var works = piped(town, [east_circuit()]), events = List<Event>()
+  for _ in 0..700 { events.append(works.tick(town, 90, 0)) }
+
+  // The first parcel gives 24 units to the steam room and 24 to the greenhouse, and has 42 left.
+  var told = List<(Int, Bool)>(), seen = Set<Pipe>()
+  for event in events {
+    :entered(pipe, water, is_returning) = event else continue
+    if not seen.has(pipe) { told.push((water, is_returning)) }
+    seen.add(pipe)
+  }
+
+  expect told
+    == List.filled(5, (90, false)) + List.filled(3, (66, false)) + List.filled(8, (42, true))
+  expect events.first_where(event => event is :came_home(_)) == Event.came_home(42)
+  expect events.sum(event => if event is :warmed(_, gift) { gift } else { 0 })
+    == works.ledger.delivered
+}
+
 test "a parcel loses heat in step with the cold, all the way up to a blizzard's" {
   (cold, leaked) = each((Cold(0), 0), (50, 3), (100, 6), (165, 9), (200, 11))
   var works = Waterworks(Town(1))

@@ -1,0 +1,9 @@
+test "every third night brings a blizzard, and no other time does, even years from now" {
+  first = each(1, 30_000_000)
+  for night in first..first + 30 {
+    midnight = F64(night - 1) * 200 + 50
+    expect Weather.at(midnight).cold() == (if night % 3 == 2 { 165 } else { 115 })
+    expect Weather.at(midnight).describe().starts_with("Blizzard") == (night % 3 == 2)
+    expect Weather.at(midnight).day == night and Weather.at(midnight + 100).cold() == 85
+  }
+}

@@ -115,5 +115,4 @@ pub proof fn Arrival.ignores_own_leg(self, later: Arrival, errand: Size?) {
 
   prove later.parcels == @parcels.with_item_at(@id, later.parcels[@id])
   prove every building: Size { later.parcels_ahead(building) == @parcels_ahead(building) }
-  prove every building: Size { later.can_help(building) == @can_help(building) }
 }

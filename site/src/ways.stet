@@ -90,7 +90,6 @@ pub fn ways_to(town: Town, pipes: [Pipe], goal: Cell) -> Map<Cell, Way> {
     spec queue = frontier
     frontier.pop_front()
     prove every i in 0..frontier.size { frontier[i] == queue[i + 1] }
-    prove every i in 1..queue.size { frontier[i - 1] == queue[i] }
 
     arriving = entrances.get(junction) else []
     for done, pipe in arriving {

@@ -56,7 +56,6 @@ proof fn Search.kept_pipes_feed(self, at: Cell) {
 
   junction = @town.junction_of(at)
   if junction != @town.furnace.middle() and @fed.get(junction) is some(way) {
-    prove @kept.has(way.first.reversed())
     @kept_pipes_feed(way.first.to)
   }
 }
@@ -69,7 +68,6 @@ proof fn Search.kept_pipes_drain(self, at: Cell) {
 
   junction = @town.junction_of(at)
   if junction != @town.furnace.middle() and @drained.get(junction) is some(way) {
-    prove @kept.has(way.first)
     @kept_pipes_drain(way.first.to)
   }
 }

@@ -53,6 +53,7 @@ pub type Waterworks {
 }
   // Each parcel is in just one place, and none is ever made or dropped.
   claim @parcels.size == parcel_count
+  // Time runs forward, and each floor has its own tally of the cold.
   claim @ticks >= 0 and @floor_chills.size == @ledger.floors.size
   // The cold never runs up a debt of a whole unit, so none of its effect is put off or dropped.
   claim every parcel in @parcels { 0 <= parcel.chill < pipe_insulation }
@@ -87,6 +88,12 @@ pub fn Waterworks.new(town: Town) -> Waterworks {
 pub fn Waterworks.relay(edit self, take network: Network) {
   proved require identical(network.town, @network.town)
   claim identical(@ledger, old @ledger) and identical(@network, old network)
+
+  // Every other parcel carries on as it was.
+  claim every id, was in old @parcels {
+    is_drained = was.leg is some(leg) and not is_in_pipes(@network, leg)
+    @parcels[id] == if is_drained { Parcel { ..was, leg: none } } else { was }
+  }
 
   for edit parcel in @parcels {
     if parcel.leg is some(leg)
@@ -251,6 +258,7 @@ fn Waterworks.cross_building(
   edit events: List<Event>,
 ) -> Leg {
   proved require identical(town, @network.town) and @network.pipes.has(entrance)
+  proved require town.ground_at(entrance.to) == :building(building)
   claim is_in_pipes(@network, result)
   claim if result.gift != 0 { not is_uphill(old @ledger, id, building) }
   claim not is_uphill(@ledger, id, result.errand)
@@ -262,6 +270,8 @@ fn Waterworks.cross_building(
   } else {
     @ledger.floors[building].heat == old @ledger.floors[building].heat + result.gift
       and @ledger.water[id] == old @ledger.water[id] - result.gift
+      and is_same_except(@ledger.floors, old @ledger.floors, building)
+      and is_same_except(@ledger.water, old @ledger.water, id)
   }
 
   // It leaves for the most demanding building that it can help with what it has left.

@@ -288,6 +288,25 @@ test "on a phone the town is tall, one finger draws and two only move the view" 
   expect tab.is_enabled("Undo")
 }
 
+test "a pinch that begins on a pipe doesn't cut it, though the eraser is in hand" {
+  set_time_limit(6m)
+  (tab, canvas) = (open_town(), css("canvas"))
+  (x, y) = pixel_of(tab, 22.5, 11.5)
+  tab.click("Remove")
+  tab.finger_down(canvas, x, y)
+  tab.finger_down(canvas, x + 40, y, finger: 2)
+  tab.finger_move(canvas, x + 120, y, finger: 2)
+  tab.finger_up(finger: 2)
+  tab.finger_up()
+  expect tab.is_enabled("Zoom out") and tab.is_disabled("Undo")
+
+  // One finger alone does cut it there.
+  tab.click("Show all")
+  tab.finger_down(canvas, x, y)
+  tab.finger_up()
+  expect tab.is_enabled("Undo")
+}
+
 test "a followed parcel is ringed, and its story is told" {
   set_time_limit(6m)
   tab = open_town()

@@ -63,6 +63,18 @@ test "a quick sweep of the eraser cuts a pipe that it jumped over, but hovering 
   expect world.works.network.pipes.is_empty()
 }
 
+test "one Undo puts back all that one sweep of the eraser took" {
+  var world = World(1), workshop = Workshop()
+  before = copy world.works.network.pipes
+  workshop.pick_up(:remove)
+
+  // The first cut takes the branch to the pool, and the second takes the rest.
+  _ = drag(edit workshop, edit world, [cell(28, 4), cell(28, 10), cell(22, 11)])
+  expect world.works.network.pipes.is_empty()
+  workshop.undo(edit world)
+  expect world.works.network.pipes == before and not workshop.history.can_undo()
+}
+
 type Column = Int where -1 <= it <= 36
 type Row = Int where -1 <= it <= 22
 type Deed = lay([(Column, Row); 3]) | erase(u8) | keeper | clear | undo | redo

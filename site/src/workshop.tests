@@ -77,18 +77,34 @@ test "one Undo puts back all that one sweep of the eraser took" {
 
 type Column = Int where -1 <= it <= 36
 type Row = Int where -1 <= it <= 22
-type Deed = lay([(Column, Row); 3]) | erase(u8) | keeper | clear | undo | redo
+type Places = [(Column, Row); 3]
+
+type Deed =
+  | lay(Places)
+  | erase(u8)
+  | sweep(Places)
+  | drop(Tool, Places)
+  | keeper
+  | clear
+  | undo
+  | redo
 
 fn piped_buildings(world: World) -> Int {
   world.town.buildings.count(building => world.works.network.reaches(building.lot.middle()))
 }
 
-// Draws through these places, and expects to get the old pipes and those that were chalked out.
-fn lay(edit workshop: Workshop, edit world: World, places: [(Column, Row)]) {
-  workshop.pick_up(:lay)
+// Drags a tool through these places without letting go, and expects no pipe to have changed yet.
+fn hold(edit workshop: Workshop, edit world: World, tool: Tool, places: Places) {
+  before = copy world.works.network.pipes
+  workshop.pick_up(tool)
   workshop.press(edit world, cell(places[0].0, places[0].1))
   for (x, y) in places { workshop.move(edit world, cell(x, y)) }
+  expect world.works.network.pipes == before
+}
 
+// Draws through these places, and expects to get the old pipes and those that were chalked out.
+fn lay(edit workshop: Workshop, edit world: World, places: Places) {
+  hold(edit workshop, edit world, :lay, places)
   chalked = pipes_along(workshop.draft.circuit else [])
     .filter(pipe => world.town.junction_of(pipe.from) != world.town.junction_of(pipe.to))
   expected = Set.of(world.works.network.pipes.keys() + chalked)
@@ -105,6 +121,23 @@ fn erase(edit workshop: Workshop, edit world: World, at: Cell) {
   expect world.works.network.pipes == expected and not expected.any(pipe => pipe.to == at)
 }
 
+// Sweeps the eraser through these places, and expects to lose the pipes that were shown in red,
+// which are those that a click on each cell of the way would have taken.
+fn sweep(edit workshop: Workshop, edit world: World, places: Places) {
+  cells = places.map(((x, y)) => cell(x, y))
+  var expected = copy world.works.network
+  for at in cells[0].line_to(cells[1]) + cells[1].line_to(cells[2]) {
+    if expected.pipes.any(pipe => pipe.from == at or pipe.to == at) {
+      expected = expected.cut_at(world.town, [at])
+    }
+  }
+
+  hold(edit workshop, edit world, :remove, places)
+  expect world.works.network.pipes.difference(workshop.draft.doomed) == expected.pipes
+  _ = workshop.release(edit world)
+  expect world.works.network.pipes == expected.pipes
+}
+
 test "whatever the player does, they get what was chalked, and Undo and Redo retrace it" (
   seed: u32,
   deeds: [Deed; 12],
@@ -117,6 +150,13 @@ test "whatever the player does, they get what was chalked, and Undo and Redo ret
       :lay(places) => lay(edit workshop, edit world, places)
       :erase(k) => if not versions[now].is_empty() {
         erase(edit workshop, edit world, versions[now].key_at(k % versions[now].size).to)
+      }
+      :sweep(places) => sweep(edit workshop, edit world, places)
+      :drop(tool, places) => {
+        hold(edit workshop, edit world, tool, places)
+        workshop.cancel()
+        _ = workshop.release(edit world)
+        expect world.works.network.pipes == versions[now]
       }
       :keeper => {
         before = piped_buildings(world)

@@ -79,9 +79,9 @@ fn cell_under(across: Vec2) -> Cell {
   places.cell_under(@lens.place_at(@world.town.bounds, across))
 }
 
-pub fn press(across: Vec2) { @workshop.press(edit @world, cell_under(across)) }
+pub fn press(across: Vec2) { @workshop.press(@world, cell_under(across)) }
 
-pub fn move(across: Vec2) { @workshop.move(edit @world, cell_under(across)) }
+pub fn move(across: Vec2) { @workshop.move(@world, cell_under(across)) }
 
 pub fn release() {
   match @workshop.release(edit @world) {

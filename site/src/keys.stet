@@ -7,7 +7,7 @@ pub type Shortcut = lay | remove | drop | undo | redo | keeper | pause | hurry |
 pub live commands: List<Command<Shortcut>> = [
   Command { id: :lay, label: "Lay pipe", keys: "l" },
   Command { id: :remove, label: "Remove pipe", keys: "r" },
-  Command { id: :drop, label: "Drop the pipe that you're drawing", keys: "escape" },
+  Command { id: :drop, label: "Drop what you're drawing or removing", keys: "escape" },
   Command { id: :undo, label: "Undo", keys: "mod+z" },
   Command { id: :redo, label: "Redo", keys: "mod+shift+z" },
   Command { id: :keeper, label: "Ask the keeper", keys: "k" },

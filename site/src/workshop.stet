@@ -9,11 +9,12 @@ import ./world { World }
 pub type Tool = lay | remove
 
 // What the pointer is about to do, for the picture to show. `circuit` is the stroke with its ends
-// led to the furnace, and `doomed` is the pipe that a cut would take up.
+// led to the furnace, and `doomed` is the pipe that a cut at the `swept` cells would take up.
 pub data Draft {
   cursor: Cell? = none,
   stroke: Stroke? = none,
   circuit: List<Cell>? = none,
+  swept: Set<Cell> = Set(),
   doomed: Set<Pipe> = Set(),
 }
 
@@ -26,7 +27,7 @@ pub type Workshop {
   pub readonly tool: Tool = :lay,
   pub readonly draft: Draft = Draft {},
   pub readonly history: undo.History<List<Pipe>>,
-  is_cutting: Bool = false,
+  is_pressed: Bool = false,
 }
 
 // Whatever the player does to the pipes, no heat is made, lost or moved.
@@ -41,26 +42,20 @@ pub fn Workshop.pick_up(edit self, tool: Tool) {
   @tool = tool
 }
 
-pub fn Workshop.press(edit self, edit world: World, at: Cell) {
-  claim keeps_books(world, old world)
-
+// A drag only reads the world until it's released, so one that's canceled leaves no trace.
+pub fn Workshop.press(edit self, world: World, at: Cell) {
   @cancel()
-  match @tool {
-    :lay => @draft.stroke = Stroke.start(world.town, at)
-    :remove => @is_cutting = true
-  }
-
-  @move(edit world, at)
+  @is_pressed = true
+  if @tool == :lay { @draft.stroke = Stroke.start(world.town, at) }
+  @move(world, at)
 }
 
-pub fn Workshop.move(edit self, edit world: World, to: Cell) {
-  claim keeps_books(world, old world)
-
+pub fn Workshop.move(edit self, world: World, to: Cell) {
   from = replace(edit @draft.cursor, to)
   if from == to { return }
   match @tool {
     :lay => @draw_to(world, to)
-    :remove => @sweep(edit world, (from else to).line_to(to))
+    :remove => @sweep(world, from else to, to)
   }
 }
 
@@ -73,26 +68,29 @@ fn Workshop.draw_to(edit self, world: World, to: Cell) {
 }
 
 // A quick pointer jumps several cells at a time, and should still cut whatever it crossed.
-fn Workshop.sweep(edit self, edit world: World, crossed: [Cell]) {
-  under_pointer = crossed[crossed.size - 1..]
-  remaining =
-    world.works.network.cut_at(world.town, if @is_cutting { crossed } else { under_pointer })
-  if @is_cutting { @change(edit world, remaining) }
-  @draft.doomed = world.works.network.pipes.difference(remaining.pipes)
+fn Workshop.sweep(edit self, world: World, from: Cell, to: Cell) {
+  network = world.works.network
+  @draft.swept = Set.of(if @is_pressed { @draft.swept.keys() + from.line_to(to) } else { [to] })
+  @draft.doomed = network.pipes.difference(network.cut_at(world.town, @draft.swept.keys()).pipes)
 }
 
 pub fn Workshop.release(edit self, edit world: World) -> Outcome {
   claim keeps_books(world, old world)
 
-  Draft { stroke, circuit, .. } = replace(edit @draft, Draft {})
-  @is_cutting = false
+  Draft { stroke, circuit, swept, .. } = replace(edit @draft, Draft {})
+  if not replace(edit @is_pressed, false) { return :done }
+  if @tool == :remove {
+    @change(edit world, world.works.network.cut_at(world.town, swept.keys()))
+    return :done
+  }
+
   if (stroke else return :done).path.size == 1 { return :tapped }
 
   @change(edit world, world.works.network.with_path(world.town, circuit else return :no_way_home))
   :done
 }
 
-pub fn Workshop.cancel(edit self) { (@draft, @is_cutting) = (Draft {}, false) }
+pub fn Workshop.cancel(edit self) { (@draft, @is_pressed) = (Draft {}, false) }
 
 // Returns false if every building already has pipes, or the keeper can't get to the next.
 pub fn Workshop.ask_keeper(edit self, edit world: World) -> Bool {

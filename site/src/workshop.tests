@@ -3,8 +3,8 @@ import ./helpers { north_pool }
 import ./network { pipes_along }
 
 fn drag(edit workshop: Workshop, edit world: World, cells: [Cell]) -> Outcome {
-  workshop.press(edit world, cells[0])
-  for at in cells { workshop.move(edit world, at) }
+  workshop.press(world, cells[0])
+  for at in cells { workshop.move(world, at) }
   workshop.release(edit world)
 }
 
@@ -26,8 +26,8 @@ test "a tap, a canceled drag and a drag that's taken back lay nothing" {
   var world = World(1), workshop = Workshop()
   expect drag(edit workshop, edit world, [cell(16, 4)]) == :tapped
   expect drag(edit workshop, edit world, [cell(12, 5), cell(12, 6), cell(12, 5)]) == :tapped
-  workshop.press(edit world, cell(16, 9))
-  workshop.move(edit world, cell(16, 4))
+  workshop.press(world, cell(16, 9))
+  workshop.move(world, cell(16, 4))
   workshop.cancel()
   expect workshop.release(edit world) == :done and not workshop.history.can_undo()
 }
@@ -36,7 +36,7 @@ test "a cut takes up just the pipes that hovering showed" {
   var world = World(1), workshop = Workshop()
   before = copy world.works.network.pipes
   workshop.pick_up(:remove)
-  workshop.move(edit world, cell(28, 4))
+  workshop.move(world, cell(28, 4))
   doomed = copy workshop.draft.doomed
   expect 0 < doomed.size < before.size and world.works.network.pipes == before
 
@@ -55,12 +55,20 @@ test "changing the pipes neither makes nor loses heat" {
 test "a quick sweep of the eraser cuts a pipe that it jumped over, but hovering doesn't" {
   var world = World(1), workshop = Workshop()
   workshop.pick_up(:remove)
-  workshop.move(edit world, cell(20, 14))
-  workshop.move(edit world, cell(20, 9))
+  workshop.move(world, cell(20, 14))
+  workshop.move(world, cell(20, 9))
   expect workshop.draft.doomed.is_empty() and has_pipes(world, 0)
 
   _ = drag(edit workshop, edit world, [cell(20, 9), cell(20, 14)])
   expect world.works.network.pipes.is_empty()
+}
+
+test "letting go over a pipe cuts nothing if the press was elsewhere" {
+  var world = World(1), workshop = Workshop()
+  workshop.pick_up(:remove)
+  workshop.move(world, cell(22, 11))
+  expect not workshop.draft.doomed.is_empty()
+  expect workshop.release(edit world) == :done and has_pipes(world, 0)
 }
 
 test "one Undo puts back all that one sweep of the eraser took" {
@@ -93,18 +101,16 @@ fn piped_buildings(world: World) -> Int {
   world.town.buildings.count(building => world.works.network.reaches(building.lot.middle()))
 }
 
-// Drags a tool through these places without letting go, and expects no pipe to have changed yet.
-fn hold(edit workshop: Workshop, edit world: World, tool: Tool, places: Places) {
-  before = copy world.works.network.pipes
+// Drags a tool through these places without letting go.
+fn hold(edit workshop: Workshop, world: World, tool: Tool, places: Places) {
   workshop.pick_up(tool)
-  workshop.press(edit world, cell(places[0].0, places[0].1))
-  for (x, y) in places { workshop.move(edit world, cell(x, y)) }
-  expect world.works.network.pipes == before
+  workshop.press(world, cell(places[0].0, places[0].1))
+  for (x, y) in places { workshop.move(world, cell(x, y)) }
 }
 
 // Draws through these places, and expects to get the old pipes and those that were chalked out.
 fn lay(edit workshop: Workshop, edit world: World, places: Places) {
-  hold(edit workshop, edit world, :lay, places)
+  hold(edit workshop, world, :lay, places)
   chalked = pipes_along(workshop.draft.circuit else [])
     .filter(pipe => world.town.junction_of(pipe.from) != world.town.junction_of(pipe.to))
   expected = Set.of(world.works.network.pipes.keys() + chalked)
@@ -115,7 +121,7 @@ fn lay(edit workshop: Workshop, edit world: World, places: Places) {
 // Hovers over a pipe and clicks, and expects to lose just the pipes that were shown in red.
 fn erase(edit workshop: Workshop, edit world: World, at: Cell) {
   workshop.pick_up(:remove)
-  workshop.move(edit world, at)
+  workshop.move(world, at)
   expected = world.works.network.pipes.difference(workshop.draft.doomed)
   _ = drag(edit workshop, edit world, [at])
   expect world.works.network.pipes == expected and not expected.any(pipe => pipe.to == at)
@@ -132,7 +138,7 @@ fn sweep(edit workshop: Workshop, edit world: World, places: Places) {
     }
   }
 
-  hold(edit workshop, edit world, :remove, places)
+  hold(edit workshop, world, :remove, places)
   expect world.works.network.pipes.difference(workshop.draft.doomed) == expected.pipes
   _ = workshop.release(edit world)
   expect world.works.network.pipes == expected.pipes
@@ -153,7 +159,7 @@ test "whatever the player does, they get what was chalked, and Undo and Redo ret
       }
       :sweep(places) => sweep(edit workshop, edit world, places)
       :drop(tool, places) => {
-        hold(edit workshop, edit world, tool, places)
+        hold(edit workshop, world, tool, places)
         workshop.cancel()
         _ = workshop.release(edit world)
         expect world.works.network.pipes == versions[now]

@@ -22,6 +22,12 @@ test "a drag lays a circuit, which can be undone and redone" {
   expect has_pipes(world, north_pool)
 }
 
+test "a quick drag pipes a building that the pointer jumped over" {
+  var world = World(1), workshop = Workshop()
+  _ = drag(edit workshop, edit world, [cell(14, 5), cell(20, 5)])
+  expect has_pipes(world, north_pool)
+}
+
 test "a tap, a canceled drag and a drag that's taken back lay nothing" {
   var world = World(1), workshop = Workshop()
   expect drag(edit workshop, edit world, [cell(16, 4)]) == :tapped

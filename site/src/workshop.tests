@@ -1,6 +1,7 @@
 import ./grid { cell }
 import ./helpers { north_pool }
 import ./network { pipes_along }
+import ./town { Shape }
 
 fn drag(edit workshop: Workshop, edit world: World, cells: [Cell]) -> Outcome {
   workshop.press(world, cells[0])
@@ -195,5 +196,29 @@ test "whatever the player does, they get what was chalked, and Undo and Redo ret
     expect workshop.history.can_undo() == (now > 0)
     expect workshop.history.can_redo() == (now < versions.size - 1)
     for _ in 0..30 { world.step() }
+  }
+}
+
+test "however quick a drag is, it pipes every building that it crosses" (
+  seed: u32,
+  shape: Shape,
+  places: Places,
+) {
+  set_time_limit(120s)
+  var world = World(seed, shape), workshop = Workshop()
+  bounds = world.town.bounds
+  cells = places.map(((x, y)) => cell(x % (bounds.width + 1), y % (bounds.height + 1)))
+  workshop.press(world, cells[0])
+  var crossed = List<Cell>()
+  for k in 1..cells.size {
+    // A stroke can't start on a house, and moving back onto it may take some of it back.
+    if (workshop.draft.stroke else return).path.has(cells[k]) { break }
+    workshop.move(world, cells[k])
+    crossed.append(cells[k - 1].line_to(cells[k]))
+  }
+
+  _ = workshop.release(edit world)
+  for index, building in world.town.buildings {
+    if crossed.any(at => building.lot.has(at)) { expect has_pipes(world, index) }
   }
 }

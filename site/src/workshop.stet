@@ -53,24 +53,26 @@ pub fn Workshop.press(edit self, world: World, at: Cell) {
 pub fn Workshop.move(edit self, world: World, to: Cell) {
   from = replace(edit @draft.cursor, to)
   if from == to { return }
+
+  // A quick pointer jumps several cells at a time, and a tool should still work on them all.
+  crossed = (from else to).line_to(to)
   match @tool {
-    :lay => @draw_to(world, to)
-    :remove => @sweep(world, from else to, to)
+    :lay => @draw_through(world, crossed)
+    :remove => @sweep_to(world, to, crossed)
   }
 }
 
-fn Workshop.draw_to(edit self, world: World, to: Cell) {
+fn Workshop.draw_through(edit self, world: World, crossed: [Cell]) {
   (town, network) = (world.town, world.works.network)
   if edit @draft.stroke is some(stroke) {
-    stroke.extend(town, network, to)
+    for at in crossed { stroke.extend(town, network, at) }
     @draft.circuit = if stroke.path.size > 1 { stroke.closed(town, network) } else { none }
   }
 }
 
-// A quick pointer jumps several cells at a time, and should still cut whatever it crossed.
-fn Workshop.sweep(edit self, world: World, from: Cell, to: Cell) {
+fn Workshop.sweep_to(edit self, world: World, to: Cell, crossed: [Cell]) {
   network = world.works.network
-  @draft.swept = Set.of(if @is_pressed { @draft.swept.keys() + from.line_to(to) } else { [to] })
+  @draft.swept = Set.of(if @is_pressed { @draft.swept.keys() + crossed } else { [to] })
   @draft.doomed = network.pipes.difference(network.cut_at(world.town, @draft.swept.keys()).pipes)
 }
 

@@ -29,6 +29,33 @@ test "a quick drag pipes a building that the pointer jumped over" {
   expect has_pipes(world, north_pool)
 }
 
+test "a flick from a building to beyond the town's wall lays pipe as far as the wall" {
+  var world = World(1), workshop = Workshop()
+  expect drag(edit workshop, edit world, [cell(16, 2), cell(16, -3)]) == :done
+  expect has_pipes(world, north_pool) and world.works.network.reaches(cell(16, 0))
+}
+
+test "a flick from a building around a house and onto a pipe isn't taken for a tap" {
+  var world = World(14, :tall), workshop = Workshop()
+  expect drag(edit workshop, edit world, [cell(9, 8), cell(8, 18)]) == :done
+  expect has_pipes(world, 3)
+}
+
+test "a pointer that grazes a building and steps back onto its own chalk takes that back" {
+  world = World(1000)
+  var workshop = Workshop()
+  workshop.press(world, cell(2, 20))
+  for at in cell(2, 20).line_to(cell(36, 0)) {
+    workshop.move(world, at)
+    if at == cell(24, 8) { break }
+  }
+
+  // The stroke has gone around a house, and come into the building from the north.
+  expect workshop.draft.stroke?.path is some([.., a, b]) and (a, b) == (cell(24, 7), cell(24, 8))
+  workshop.move(world, cell(24, 7))
+  expect workshop.draft.stroke?.path is some([.., a, b]) and (a, b) == (cell(23, 7), cell(24, 7))
+}
+
 test "a tap, a canceled drag and a drag that's taken back lay nothing" {
   var world = World(1), workshop = Workshop()
   expect drag(edit workshop, edit world, [cell(16, 4)]) == :tapped
@@ -199,26 +226,27 @@ test "whatever the player does, they get what was chalked, and Undo and Redo ret
   }
 }
 
-test "however quick a drag is, it pipes every building that it crosses" (
+test "a slow drag enters each building under the pointer, and a quick one draws the same" (
   seed: u32,
   shape: Shape,
   places: Places,
 ) {
   set_time_limit(120s)
-  var world = World(seed, shape), workshop = Workshop()
+  world = World(seed, shape)
   bounds = world.town.bounds
   cells = places.map(((x, y)) => cell(x % (bounds.width + 1), y % (bounds.height + 1)))
-  workshop.press(world, cells[0])
-  var crossed = List<Cell>()
+  var slow = Workshop(), quick = Workshop()
+  slow.press(world, cells[0])
+  quick.press(world, cells[0])
   for k in 1..cells.size {
-    // A stroke can't start on a house, and moving back onto it may take some of it back.
-    if (workshop.draft.stroke else return).path.has(cells[k]) { break }
-    workshop.move(world, cells[k])
-    crossed.append(cells[k - 1].line_to(cells[k]))
-  }
+    for at in cells[k - 1].line_to(cells[k]) {
+      slow.move(world, at)
+      if slow.draft.stroke is some(stroke) and world.town.ground_at(at) is :building(_) {
+        expect stroke.tip() == at
+      }
+    }
 
-  _ = workshop.release(edit world)
-  for index, building in world.town.buildings {
-    if crossed.any(at => building.lot.has(at)) { expect has_pipes(world, index) }
+    quick.move(world, cells[k])
+    expect quick.draft == slow.draft
   }
 }

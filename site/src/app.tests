@@ -174,6 +174,30 @@ test "the keeper pipes the whole town, and leaving it takes a second thought" {
   expect tab.count(css(".signs .unpiped")) == 8 and tab.is_disabled("Undo")
 }
 
+test "leaving a town takes a second thought even when its pipes are all in Redo" {
+  tab = open_tab("/")
+  tab.click("Ask the keeper")
+  tab.click("Undo")
+  tab.click("Next town")
+  expect tab.is_visible("Leave")
+  tab.click("Cancel")
+  expect tab.is_enabled("Redo")
+}
+
+test "on a phone, pipes that are laid before the GPU is ready are kept" {
+  set_time_limit(6m)
+  tab = open_blank_tab()
+  tab.add_gpu()
+  tab.resize(390, 800)
+  tab.set_frame_rate(5)
+  tab.set_gpu_drawing(false)
+  tab.lose_gpu(missing_for: 1s)
+  tab.visit("/")
+  tab.click("Ask the keeper")
+  wait(3s)
+  expect tab.is_enabled("Undo") and tab.count(css(".signs .unpiped")) == 6
+}
+
 test "townsfolk carry lanterns through the night, and swim in the warm pool" {
   set_time_limit(6m)
   tab = open_town()

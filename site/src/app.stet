@@ -2,6 +2,7 @@
 import browser
 import gpu
 import graphics
+import extra/undo
 import extra/zoomable/buttons
 import widgets/dialog
 import widgets/toasts
@@ -12,6 +13,12 @@ import ./keys
 import ./pointer
 import ./readouts { Masthead, Signs }
 import ./toolbar { Toolbar }
+
+// A town is only replaced if neither Undo nor Redo has any of the player's work, or if they agree.
+claim before game.found_town(_) {
+  dialog.confirm returned true
+    or (undo.History.can_undo returned false and undo.History.can_redo returned false)
+}
 
 var screen: HTMLCanvasElement? = none
 var has_gpu: Bool? = none

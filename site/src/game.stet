@@ -45,11 +45,12 @@ pub fn advance(seconds: F64) {
   if @report_age >= seconds_between_reports { (@report, @report_age) = (Report.of(@world), 0.0) }
 }
 
-// The first town is built again if the window turns out to be tall. After that it's left alone, so
-// that turning a phone doesn't lose anyone's pipes.
+// The first town is built again if the window turns out to be tall, unless someone has already
+// begun on it. After that it's left alone, so that turning a phone doesn't lose anyone's pipes.
 pub fn resize(width: Int, height: Int) {
   @lens.aspect = F32(max(width, 1)) / F32(max(height, 1))
-  if not replace(edit @has_been_sized, true) and height > width { found_town(@world.town.seed) }
+  is_first = not replace(edit @has_been_sized, true)
+  if is_first and height > width and not @workshop.has_work() { found_town(@world.town.seed) }
 }
 
 pub fn move_view(motion: Motion, width: F64, height: F64) { @lens.follow(motion, width, height) }

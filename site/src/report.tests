@@ -39,3 +39,19 @@ test "the advice follows the game" {
   run(edit world, 170)
   expect Report.of(world).advice.starts_with("Every floor is warm.")
 }
+
+// The temperatures of the parcels that come home in one step.
+fn step_and_collect(edit world: World) -> List<Int> {
+  before = copy world.works.parcels
+  world.step()
+  List
+    .filled_by(before.size, id => id)
+    .filter(id => before[id].leg is not none and world.works.parcels[id].leg is none)
+    .map(id => Int(world.works.ledger.water[id]))
+}
+
+test "the first water to come home is shown at its own temperature" {
+  var world = World(1), home = List<Int>()
+  while home.is_empty() { home = step_and_collect(edit world) }
+  expect home == [63] and Report.of(world).returning == 63
+}

@@ -1,3 +1,4 @@
+import ./floors { Degrees }
 import ./waterworks { ticks_per_second }
 import ./workshop { Workshop }
 
@@ -54,4 +55,24 @@ test "the first water to come home is shown at its own temperature" {
   var world = World(1), home = List<Int>()
   while home.is_empty() { home = step_and_collect(edit world) }
   expect home == [63] and Report.of(world).returning == 63
+}
+
+test "the water is only said to return at a temperature within those that it has" (
+  seed: u32,
+  fires: [Degrees; 3],
+) {
+  set_time_limit(120s)
+  var world = World(seed), workshop = Workshop(), home = List<Int>()
+  workshop.clear(edit world)
+  workshop.undo(edit world)
+  for fire in fires {
+    world.fire = fire
+    for _ in 0..8 * ticks_per_second {
+      arrivals = step_and_collect(edit world)
+      home.extend(arrivals)
+      if arrivals.is_empty() { continue }
+      shown = Report.of(world).returning
+      expect home.any(water => water <= shown) and home.any(water => water >= shown)
+    }
+  }
 }

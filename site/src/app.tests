@@ -17,6 +17,10 @@ test "a browser with no GPU is told so" {
   expect tab.is_visible("This page needs WebGPU.")
 }
 
+test "no temperature is given for the returning water until some has come home" {
+  expect open_tab("/").texts(css(".books .unused dd")) == ["–"]
+}
+
 test "the town has snow, houses with lit windows, and firs" {
   set_time_limit(6m)
   tab = open_town()

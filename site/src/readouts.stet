@@ -6,6 +6,7 @@ import ./report { Sign }
 
 pub view Masthead() {
   report = game.report
+  returning = if report.returning is some(degrees) { "{degrees}°" } else { "–" }
 
   <header class="masthead">
     <hgroup>
@@ -22,7 +23,7 @@ pub view Masthead() {
       <Figure name="held" label="Held" amount={report.held.with_commas()}/>
       <Figure name="delivered" label="Delivered" amount={report.delivered.with_commas()}/>
       <Figure name="lost" label="Lost" amount={report.lost.with_commas()}/>
-      <Figure name="unused" label="Returns at" amount="{report.returning}°"/>
+      <Figure name="unused" label="Returns at" amount={returning}/>
     </dl>
   </header>
 }

@@ -9,7 +9,7 @@ pub type Condition = unpiped | cold | warm
 // The sign over a building.
 pub data Sign { key name: Text, kind: Kind, degrees: Int, condition: Condition, ground: Footprint }
 
-// `returning` is the temperature of the water that comes back to the furnace.
+// `returning` is the temperature of the water that comes back to the furnace, if any has.
 pub data Report {
   signs: List<Sign>,
   weather: Text,
@@ -17,7 +17,7 @@ pub data Report {
   held: Int,
   delivered: Int,
   lost: Int,
-  returning: Int,
+  returning: Int?,
   advice: Text,
 }
 
@@ -48,7 +48,7 @@ pub fn Report.of(world: World) -> Report {
     held: ledger.held(),
     delivered: ledger.delivered,
     lost: ledger.lost,
-    returning: world.traces.returning.round().to_int_clamped(),
+    returning: world.traces.returning().map(degrees => degrees.round().to_int_clamped()),
   }
 }
 

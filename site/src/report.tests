@@ -70,8 +70,9 @@ test "the water is only said to return at a temperature within those that it has
     for _ in 0..8 * ticks_per_second {
       arrivals = step_and_collect(edit world)
       home.extend(arrivals)
+      expect (world.traces.returning() is none) == home.is_empty()
       if arrivals.is_empty() { continue }
-      shown = Report.of(world).returning
+      shown = Report.of(world).returning else panic("some water has come home")
       expect home.any(water => water <= shown) and home.any(water => water >= shown)
     }
   }

@@ -1,5 +1,6 @@
 // What has lately gone through each pipe, smoothed for the eye. The rules never read this.
 import shading { mix }
+import ./floors { Degrees }
 import ./network { Pipe }
 import ./waterworks { Event, ticks_per_second }
 
@@ -10,12 +11,30 @@ const memory: F32 = 3
 // their way home. `passed` counts parcels, but climbs smoothly, so that it can turn a wheel.
 pub data Trace { degrees: F32 = 0, flow: F32 = 0, unused: F32 = 0, passed: F32 = 0 }
 
-// `returning` is the temperature of the water that has lately come home.
-pub type Traces { pipes: Map<Pipe, Trace> = Map(), pub readonly returning: F32 = 0 }
+// A parcel counts for less the more have lately gone before it, so the first is taken as it is.
+fn Trace.add(edit self, water: Degrees) {
+  @degrees = mix(@degrees, F32(water), 1 / (1 + @flow * memory))
+  @flow += 1 / memory
+}
+
+fn Trace.fade(edit self) {
+  kept = 1 - 1 / (memory * ticks_per_second)
+  @passed = shading.modulo(@passed + @flow / ticks_per_second, 1000)
+  @flow *= kept
+  @unused *= kept
+}
+
+// `home` is for the water that comes back to the furnace, by any pipe.
+pub type Traces { pipes: Map<Pipe, Trace> = Map(), home: Trace = Trace {} }
 
 pub fn Traces.new() -> Traces { Traces {} }
 
 pub fn Traces.of(self, pipe: Pipe) -> Trace { @pipes.get(pipe) else Trace {} }
+
+// The temperature of the water that has lately come home. It's none until some has.
+pub fn Traces.returning(self) -> F32? {
+  if @home.flow > 0 { @home.degrees } else { none }
+}
 
 // Takes in one tick's events.
 pub fn Traces.follow(edit self, events: [Event]) {
@@ -23,25 +42,20 @@ pub fn Traces.follow(edit self, events: [Event]) {
     match event {
       :entered(pipe, water, is_returning) => {
         edit trace = @pipes.get_or_insert(pipe, Trace {})
-        trace.degrees = mix(trace.degrees, F32(water), 1 / (1 + trace.flow * memory))
-        trace.flow += 1 / memory
+        trace.add(water)
         if is_returning { trace.unused += F32(water) / memory }
       }
-      :came_home(water) => @returning = mix(@returning, F32(water), 0.06)
+      :came_home(water) => @home.add(water)
       :warmed(_, _) => {}
     }
   }
 
-  kept = 1 - 1 / (memory * ticks_per_second)
-  for _, edit trace in @pipes {
-    trace.passed = shading.modulo(trace.passed + trace.flow / ticks_per_second, 1000)
-    trace.flow *= kept
-    trace.unused *= kept
-  }
+  for _, edit trace in @pipes { trace.fade() }
+  @home.fade()
 }
 
 // Forgets the pipes that have been taken up.
 pub fn Traces.keep(edit self, pipes: Set<Pipe>) {
   @pipes.retain((pipe, _) => pipes.has(pipe))
-  if pipes.is_empty() { @returning = 0 }
+  if pipes.is_empty() { @home = Trace {} }
 }

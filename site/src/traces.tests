@@ -14,7 +14,7 @@ test "a trace settles on the flow, and counts only returning water as unused" {
 
   expect (traces.of(supply).flow - 5).abs() < 0.3 and (traces.of(supply).degrees - 90).abs() < 0.1
   expect traces.of(supply).unused == 0 and (traces.of(drain).unused - 150).abs() < 8
-  expect (traces.returning - 30).abs() < 0.1
+  expect traces.returning() is some(degrees) and (degrees - 30).abs() < 0.1
 
   traces.keep(Set.of([supply]))
   expect traces.of(drain) == Trace {} and traces.of(supply).flow > 4

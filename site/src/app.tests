@@ -371,6 +371,16 @@ test "the help gives each building's need, and the keys work" {
   expect tab.attribute("Pause", "aria-pressed") == "true"
 }
 
+test "a circuit can be laid with the keyboard alone" {
+  set_time_limit(6m)
+  tab = open_town()
+  tab.press_in(css("canvas"), "space")
+  for _ in 0..6 { tab.press("up") }
+  tab.press("space")
+  wait(600ms)
+  expect tab.count(css(".signs .unpiped")) == 8
+}
+
 test "the town and its pipes outlast the loss of the GPU" {
   set_time_limit(6m)
   tab = open_town()

@@ -4,10 +4,12 @@ import ./art/air
 import ./art/parcels { Bead }
 import ./art/people
 import ./cats { Cat }
+import ./grid { Cell, cell }
 import ./looking {
   brightness, color, colors_around, colors_along, drag_through, figure, hurry, is_fiery, is_snow,
   is_violet, look, open_town, pause_with_twin, pixel_of, point,
 }
+import ./town { Town }
 
 with test_tabs
 
@@ -379,6 +381,46 @@ test "a circuit can be laid with the keyboard alone" {
   tab.press("space")
   wait(600ms)
   expect tab.count(css(".signs .unpiped")) == 8
+}
+
+fn press_arrows(tab: BrowserTab, edit at: Cell, to: Cell) {
+  for _ in 0..(to.x - at.x).abs() {
+    tab.press(if to.x > at.x { "right" } else { "left" })
+  }
+
+  for _ in 0..(to.y - at.y).abs() {
+    tab.press(if to.y > at.y { "down" } else { "up" })
+  }
+
+  at = to
+}
+
+test "with the keyboard alone, each building can be brought into view, piped and cut off" {
+  set_time_limit(6m)
+  (tab, town) = (open_town(), Town(1))
+  for label in ["Pause", "Remove all pipes", "Zoom in", "Zoom in"] { tab.press_in(label, "enter") }
+  tab.focus(css("canvas"))
+  canvas = tab.bounding_box(css("canvas"))
+  var at = town.furnace.middle()
+  for index, building in town.buildings {
+    (lot, sign) = (building.lot, css(".signs li:nth-child({index + 1})"))
+    (northwest, southeast) =
+      (cell(lot.left - 1, lot.top - 1), cell(lot.left + lot.width, lot.top + lot.height))
+    press_arrows(tab, edit at, cell(lot.left, lot.top))
+    for key in ["l", "space", "right", "space", "left"] { tab.press(key) }
+    wait(400ms)
+    expect tab.attribute(sign, "class") != "unpiped"
+    seen = tab.bounding_box(sign)
+    expect 0 < seen.x - canvas.x < canvas.width and 0 < seen.y - canvas.y < canvas.height
+
+    // The eraser goes all the way around it.
+    press_arrows(tab, edit at, northwest)
+    for key in ["r", "enter"] { tab.press(key) }
+    for corner in [southeast, northwest] { press_arrows(tab, edit at, corner) }
+    tab.press("enter")
+    wait(400ms)
+    expect tab.attribute(sign, "class") == "unpiped"
+  }
 }
 
 test "the town and its pipes outlast the loss of the GPU" {

@@ -13,6 +13,7 @@ main {
 
 .stage { position: relative; flex: 1; min-height: 0; overflow: hidden; }
 .stage canvas { position: absolute; width: 100%; height: 100%; touch-action: none; cursor: crosshair; }
+.stage canvas:focus-visible { outline-offset: -3px; }
 .stage .missing { position: absolute; inset: 40% 0 auto; text-align: center; }
 
 .toolbar {

@@ -59,8 +59,9 @@ view Page() {
     <Masthead/>
     <div class="stage">
       <canvas
-        role="img"
-        aria-label="A town in the snow, with a furnace in the middle. Drag to lay pipe."
+        role="application"
+        tabindex="0"
+        aria-label="A town in the snow, with a furnace in the middle. Drag to lay pipe, or use Space and the arrow keys."
         on.mount={@screen = element}
         on.pointerdown={pointer.press(event)}
         on.pointermove={pointer.move(event)}
@@ -68,7 +69,8 @@ view Page() {
         on.pointercancel={pointer.cancel(event)}
         on.wheel={pointer.turn_wheel(event)}
         on.contextmenu={event.prevent_default()}
-        on.pointerleave={game.cancel()}
+        on.pointerleave={pointer.leave()}
+        on.keydown={keys.press_on_canvas(event)}
       ></canvas>
       if @has_gpu == true { <Signs/> }
       <buttons.Buttons

@@ -5,6 +5,7 @@ import ./art/parcels { Bead }
 import ./art/people
 import ./cats { Cat }
 import ./grid { Cell, cell }
+import ./helpers { north_pool }
 import ./looking {
   brightness, color, colors_around, colors_along, drag_through, figure, hurry, is_fiery, is_snow,
   is_violet, look, open_town, pause_with_twin, pixel_of, point,
@@ -383,6 +384,23 @@ test "a circuit can be laid with the keyboard alone" {
   expect tab.count(css(".signs .unpiped")) == 8
 }
 
+test "a passing mouse doesn't disturb a drag by keys, and Escape drops it" {
+  set_time_limit(6m)
+  tab = open_town()
+  tab.press_in(css("canvas"), "space")
+  for key in ["left", "left", "left", "left", "escape"] { tab.press(key) }
+  expect tab.is_disabled("Undo")
+
+  for key in ["right", "right", "space"] { tab.press(key) }
+  for _ in 0..6 { tab.press("up") }
+  point(tab, 11.5, 16.5)
+  tab.hover("Ask the keeper")
+  tab.press("space")
+  wait(600ms)
+  expect tab.count(css(".signs .unpiped")) == 8
+  expect tab.attribute(css(".signs li:nth-child({north_pool + 1})"), "class") == "cold"
+}
+
 fn press_arrows(tab: BrowserTab, edit at: Cell, to: Cell) {
   for _ in 0..(to.x - at.x).abs() {
     tab.press(if to.x > at.x { "right" } else { "left" })
@@ -398,7 +416,11 @@ fn press_arrows(tab: BrowserTab, edit at: Cell, to: Cell) {
 test "with the keyboard alone, each building can be brought into view, piped and cut off" {
   set_time_limit(6m)
   (tab, town) = (open_town(), Town(1))
-  for label in ["Pause", "Remove all pipes", "Zoom in", "Zoom in"] { tab.press_in(label, "enter") }
+
+  // A warm floor's sign doesn't tell whether it has pipes, so they're all left to cool first.
+  tab.press_in("Remove all pipes", "enter")
+  hurry(tab, 20s)
+  for label in ["Pause", "Zoom in", "Zoom in"] { tab.press_in(label, "enter") }
   tab.focus(css("canvas"))
   canvas = tab.bounding_box(css("canvas"))
   var at = town.furnace.middle()
@@ -409,7 +431,7 @@ test "with the keyboard alone, each building can be brought into view, piped and
     press_arrows(tab, edit at, cell(lot.left, lot.top))
     for key in ["l", "space", "right", "space", "left"] { tab.press(key) }
     wait(400ms)
-    expect tab.attribute(sign, "class") != "unpiped"
+    expect tab.attribute(sign, "class") == "cold"
     seen = tab.bounding_box(sign)
     expect 0 < seen.x - canvas.x < canvas.width and 0 < seen.y - canvas.y < canvas.height
 

@@ -3,7 +3,7 @@ import shading { Vec2 }
 import extra/gestures { Motion }
 import widgets/toasts
 import ./floors { Degrees }
-import ./grid { Cell }
+import ./grid { Cell, cell }
 import ./lens { Lens }
 import ./places
 import ./report { Report }
@@ -29,6 +29,9 @@ pub var lens = Lens {}
 pub live camera = @lens.camera(@world.town.bounds)
 
 var has_been_sized = false
+
+// Where the keys last put the cursor. They go on from here when the draft has none.
+var key_cursor = @world.town.furnace.middle()
 
 // Starting part of the way through a tick keeps frames at 60 a second from getting none or two.
 var ticks_due = 0.25
@@ -62,6 +65,7 @@ pub fn next_town() { found_town(@world.town.seed +% 1) }
 fn found_town(seed: u32) {
   @world = World(seed, if @lens.aspect < 1 { :tall } else { :wide })
   @workshop = Workshop()
+  @key_cursor = @world.town.furnace.middle()
   @lens.magnify(0)
   @report = Report.of(@world)
 }
@@ -84,11 +88,33 @@ pub fn press(across: Vec2) { @workshop.press(@world, cell_under(across)) }
 
 pub fn move(across: Vec2) { @workshop.move(@world, cell_under(across)) }
 
-pub fn release() {
+// `hint` is for someone who lets go without having moved.
+pub fn release(hint: Str) {
   match @workshop.release(edit @world) {
     :done => {}
-    :tapped => toasts.show("Hold and drag to lay pipe.", duration: 2s)
+    :tapped => toasts.show(hint, duration: 2s)
     :no_way_home => toasts.show("There's no room to close that circuit.", kind: :warning)
+  }
+}
+
+// Moves the cursor by whole cells, as far as the town's wall, and has the view follow it.
+pub fn step_cursor(east: Int, south: Int) {
+  bounds = @world.town.bounds
+  if @workshop.draft.cursor is some(at) and bounds.has(at) { @key_cursor = at }
+  next = cell(@key_cursor.x + east, @key_cursor.y + south)
+  if bounds.has(next) { @key_cursor = next }
+  @workshop.move(@world, @key_cursor)
+  @lens.bring_into_view(bounds, places.center_of(@key_cursor))
+}
+
+// Puts the tool down at the cursor, or lets go if it's down already.
+pub fn toggle_press() {
+  step_cursor(0, 0)
+  if @workshop.is_pressed {
+    release("Move with the arrow keys before you let go.")
+    step_cursor(0, 0)
+  } else {
+    @workshop.press(@world, @key_cursor)
   }
 }
 

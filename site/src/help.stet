@@ -28,6 +28,9 @@ pub view Help(on.close) {
     <p>"Scroll or pinch to zoom. Drag with two fingers or the right button to look around."</p>
     <details class="wide-only">
       <summary>"Keys"</summary>
+      <p>
+        "Tab to the town, and the arrow keys move a cursor. Space puts the tool down there, and Space again lets go."
+      </p>
       <shortcuts.Sheet commands={keys.commands}/>
     </details>
     <footer><button class="primary" on.click={on.close()}>"Back to town"</button></footer>

@@ -1,4 +1,4 @@
-// The keyboard's shortcuts.
+// The keyboard's shortcuts, and the keys that stand in for a pointer on the canvas.
 import widgets/shortcuts { Command }
 import ./game
 
@@ -31,4 +31,18 @@ pub fn press(event: KeyEvent) {
     :hurry => game.set_pace(if game.pace == :fast { :normal } else { :fast })
     :follow => game.toggle_following()
   }
+}
+
+pub fn press_on_canvas(event: KeyEvent) {
+  if event.ctrl or event.alt or event.meta { return }
+  match event.key {
+    "ArrowLeft" => game.step_cursor(-1, 0)
+    "ArrowRight" => game.step_cursor(1, 0)
+    "ArrowUp" => game.step_cursor(0, -1)
+    "ArrowDown" => game.step_cursor(0, 1)
+    " " | "Enter" => if not event.repeat { game.toggle_press() }
+    else => return
+  }
+
+  event.prevent_default()
 }

@@ -30,6 +30,14 @@ pub fn Lens.follow(edit self, motion: Motion, width: F64, height: F64) {
 // Zooms about the middle of the canvas, whose size then doesn't matter.
 pub fn Lens.magnify(edit self, scale: F64) { @follow(Motion { x: 1, y: 1, scale }, 2, 2) }
 
+// Pans just far enough to show a place, and a little of what's around it.
+pub fn Lens.bring_into_view(edit self, bounds: Lot, place: Vec2) {
+  camera = @camera(bounds)
+  across = (place - camera.top_left) / camera.size
+  shift = across.map(part => part.clamp(0.25, 0.75) - part)
+  @follow(Motion { x: 0, y: 0, dx: F64(shift.x), dy: F64(shift.y) }, 1, 1)
+}
+
 pub fn Lens.can_zoom_in(self) -> Bool { @zoom.scale < closest }
 
 pub fn Lens.can_zoom_out(self) -> Bool { @zoom.scale > 1 }

@@ -16,3 +16,13 @@ test "the place under the pointer stays there while zooming" {
   lens.magnify(0)
   expect lens == Lens { aspect: 2 }
 }
+
+test "any cell can be brought into view, at any zoom" (x: u8, y: u8) {
+  var lens = Lens { aspect: each(0.4, 1.6, 3.5) }
+  lens.magnify(each(1.0, 2.0, 5.0))
+  place = vec2(F32(x % 36), F32(y % 22)) + 0.5
+  lens.bring_into_view(bounds, place)
+  camera = lens.camera(bounds)
+  (near, far) = (place - camera.top_left, camera.top_left + camera.size - place)
+  expect min(min(near.x, near.y), min(far.x, far.y)) > 0.5
+}

@@ -11,6 +11,9 @@ fn across(event: PointerEvent) -> Vec2 {
   vec2(F32(event.x / max(event.width, 1.0)), F32(event.y / max(event.height, 1.0)))
 }
 
+// A mouse that's only passing mustn't disturb a drag that's being made with the keys.
+fn is_key_drag() -> Bool { game.workshop.is_pressed and @pointers.count() == 0 }
+
 pub fn press(event: PointerEvent) {
   @pointers.press(event)
   @is_panning = event.button != 0 or @pointers.count() > 1
@@ -18,6 +21,7 @@ pub fn press(event: PointerEvent) {
 }
 
 pub fn move(event: PointerEvent) {
+  if is_key_drag() { return }
   motion = @pointers.move(event)
   if not @is_panning {
     game.move(across(event))
@@ -28,8 +32,12 @@ pub fn move(event: PointerEvent) {
 
 pub fn lift(event: PointerEvent) {
   @pointers.lift(event)
-  if not @is_panning { game.release() }
+  if not @is_panning { game.release("Hold and drag to lay pipe.") }
   if @pointers.count() == 0 { @is_panning = false }
+}
+
+pub fn leave() {
+  if not is_key_drag() { game.cancel() }
 }
 
 pub fn cancel(event: PointerEvent) {

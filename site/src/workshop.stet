@@ -1,4 +1,4 @@
-// Laying pipe and taking it up, by pointer, with undo.
+// Laying pipe and taking it up, by pointer or by key, with undo.
 import extra/undo
 import ./grid { Cell }
 import ./keeper
@@ -27,7 +27,7 @@ pub type Workshop {
   pub readonly tool: Tool = :lay,
   pub readonly draft: Draft = Draft {},
   pub readonly history: undo.History<List<Pipe>>,
-  is_pressed: Bool = false,
+  pub readonly is_pressed: Bool = false,
 }
 
 // Whatever the player does to the pipes, no heat is made, lost or moved.

@@ -17,7 +17,7 @@ pub data Mark { piece: Piece, meaning: Meaning }
 
 pub fn marks(world: World, draft: Draft) -> List<Mark> {
   var marks = doomed_marks(world, draft.doomed) + stroke_marks(world, draft)
-  if draft.cursor is some(at) and world.town.ground_at(at) != :blocked {
+  if draft.cursor is some(at) and world.town.bounds.has(at) {
     marks.push(ring(center_of(at), :cursor))
   }
 

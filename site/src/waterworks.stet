@@ -114,10 +114,18 @@ pub fn Waterworks.tick(edit self, town: Town, fire: Degrees, cold: Cold) -> List
   claim before Waterworks.chill(_, _, felt) { felt == cold }
   claim before Waterworks.cool_floors(_, felt) { felt == cold }
 
+  // There's one furnace, so water that's out in the pipes never gets hotter.
+  claim @heats_only_cistern(old self)
+
+  // A floor is only warmed by a parcel that's crossing its building.
+  claim never uses Ledger.deliver except [Waterworks.cross_building]
+
   var events = List<Event>()
   @ticks += 1
   if @ticks % ticks_between_parcels == 0 { @pump(town, fire, cold, edit events) }
   for id in 0..parcel_count {
+    invariant @heats_only_cistern(old self)
+
     if edit @parcels[id].leg is some(leg) { leg.elapsed += 1 }
     if @parcels[id].leg is some(leg) and leg.elapsed >= leg.ticks {
       @enter(town, id, leg.exit, leg.errand, cold, edit events)
@@ -128,10 +136,18 @@ pub fn Waterworks.tick(edit self, town: Town, fire: Degrees, cold: Cold) -> List
   events
 }
 
+// Whether each parcel that's hotter than it was had been waiting in the cistern.
+spec fn Waterworks.heats_only_cistern(self, was: Waterworks) -> Bool {
+  every id in 0..parcel_count {
+    @ledger.water[id] <= was.ledger.water[id] or was.parcels[id].leg is none
+  }
+}
+
 // The furnace heats the next waiting parcel, and its valve sends it out. The pump never rests, so
 // water that can help nobody goes around each circuit in turn.
 fn Waterworks.pump(edit self, town: Town, fire: Degrees, cold: Cold, edit events: List<Event>) {
   proved require identical(town, @network.town)
+  claim @heats_only_cistern(old self)
 
   furnace = town.furnace.middle()
   if not @network.reaches(furnace) { return }
@@ -151,6 +167,8 @@ fn Waterworks.pump(edit self, town: Town, fire: Degrees, cold: Cold, edit events
 }
 
 pub fn Waterworks.next_waiting(self) -> ParcelId? {
+  claim if result is some(id) { @parcels[id].leg is none }
+
   for k in 0..parcel_count {
     id = (@next_out + k) % parcel_count
     if @parcels[id].leg is none { return id }
@@ -181,6 +199,7 @@ fn Waterworks.enter(
   }
 
   claim is_same_except(@parcels, old @parcels, id)
+  claim every other in 0..parcel_count { @ledger.water[other] <= old @ledger.water[other] }
 
   @chill(id, cold)
   events.push(:entered(pipe, @ledger.water[id], errand is none and @network.runs_home(town, pipe)))

@@ -65,6 +65,16 @@ test "the furnace's valve serves the steam room's circuit first, and the pool's 
   expect warm_floors(works) == [near_steam_room, north_pool, south_greenhouse]
 }
 
+// This is README.md's first open question, and will change if the owner answers it another way.
+test "a steam room that's warm but never full starves a pool on another circuit" {
+  (fire, pool_degrees) = each((Degrees(70), 0), (75, 45))
+  town = Town(1)
+  var works = piped(town, [east_circuit(), north_circuit()])
+  _ = run(edit works, town, 300, fire: fire)
+  expect works.ledger.floors[near_steam_room].is_warm()
+  expect works.ledger.floors[north_pool].degrees() == pool_degrees
+}
+
 test "a fork's valve sends water that can help nobody home by the short cut" {
   town = Town(1)
   short_cut = Pipe { from: cell(20, 11), to: cell(20, 12) }

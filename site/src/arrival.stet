@@ -55,10 +55,12 @@ pub spec fn Arrival.parcels_ahead(self, building: Size) -> Int {
     - Int(is_bound_within(@network, @parcels[@id], building, distance))
 }
 
+// A parcel has to be 8° hotter than a floor will be, or 2° if it's crossing that building.
 pub spec fn Arrival.can_help(self, building: Size) -> Bool {
+  lead = if @here == building { 2 } else { 8 }
   building < @floors.size
     and @distance_to(building) is not none
-    and @water * 32 >= @floors[building].heat + 2 * 32
+    and @water * 32 >= @floors[building].heat + @parcels_ahead(building) * 24 + lead * 32
     and @floors[building].heat + (@parcels_ahead(building) + 1) * 24
       <= (@floors[building].kind.need + 8) * 32
 }

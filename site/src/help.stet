@@ -6,6 +6,7 @@ import ./floors { Kind, portion }
 import ./keys
 import ./ledger { parcel_count }
 import ./readouts { icon_of }
+import ./valve { lead_to_send }
 
 pub view Help(on.close) {
   <dialog.Dialog class="help" aria-label="How it works" on.close={on.close()}>
@@ -19,7 +20,7 @@ pub view Help(on.close) {
       }
     </ul>
     <p>
-      "Each brass valve sends a parcel to the most demanding building downstream that it can still help. A floor takes at most {portion} units from it, so go from hot to cool, and one parcel can warm all three kinds."
+      "Each brass valve sends a parcel to the most demanding building downstream that it can still help. For that it has to be {lead_to_send}° hotter than the floor will be. A floor takes at most {portion} units from a parcel, so go from hot to cool, and one parcel can warm all three kinds."
     </p>
     <p>
       "A " <b class="unused">"violet glow"</b>

@@ -84,7 +84,13 @@ fn Plain.distance_to_help(self, id: Int, junction: Cell, building: Int) -> Int? 
   }
 
   has_room = slab.heat + promised + 24 <= (slab.need + 8) * 32
-  if has_room and (@drops[id].heat - 2) * 32 >= slab.heat { distance } else { none }
+  is_hot_enough = if junction == slab.middle {
+    @drops[id].heat * 32 - slab.heat >= 64
+  } else {
+    @drops[id].heat * 32 - (slab.heat + promised) >= 256
+  }
+
+  if has_room and is_hot_enough { distance } else { none }
 }
 
 fn Plain.best(self, id: Int, junction: Cell, leaving: Int? = none) -> Int? {

@@ -54,7 +54,7 @@ fn step_and_collect(edit world: World) -> List<Int> {
 test "the first water to come home is shown at its own temperature" {
   var world = World(1), home = List<Int>()
   while home.is_empty() { home = step_and_collect(edit world) }
-  expect home == [63] and Report.of(world).returning == 63
+  expect home == [15] and Report.of(world).returning == 15
 }
 
 test "the water is only said to return at a temperature within those that it has" (

@@ -10,10 +10,30 @@ test "as water cools, it's sent to the steam room, the pool, the greenhouse and 
   town = [floor_at(:greenhouse, 15), floor_at(:steam_room, 60), floor_at(:warm_pool, 35)]
   approaches = [away(1), away(30), away(9)]
   expect choose(90, town, approaches) == 1
-  expect choose(62, town, approaches) == 1
-  expect choose(61, town, approaches) == 2
-  expect choose(36, town, approaches) == 0
-  expect choose(15, town, approaches) is none
+  expect choose(68, town, approaches) == 1
+  expect choose(67, town, approaches) == 2
+  expect choose(43, town, approaches) == 2
+  expect choose(42, town, approaches) == 0
+  expect choose(23, town, approaches) == 0
+  expect choose(22, town, approaches) is none
+}
+
+test "a parcel is only sent on if it's 8° hotter than the floor will be after those ahead" {
+  (ahead, coolest) = each((Size(0), Degrees(68)), (1, 69), (4, 71))
+  steam_room = Floor { kind: :steam_room, heat: 1920 }
+  expect can_help(coolest, steam_room, away(1, parcels_ahead: ahead))
+  expect not can_help(coolest - 1, steam_room, away(1, parcels_ahead: ahead))
+}
+
+test "one unit in the floor counts, though it doesn't show in degrees" {
+  steam_room = Floor { kind: :steam_room, heat: 1921 }
+  expect not can_help(68, steam_room, away(1)) and not can_help(62, steam_room, away(0))
+}
+
+test "in the building that it's crossing, a parcel only has to be 2° hotter" {
+  steam_room = Floor { kind: :steam_room, heat: 1920 }
+  expect choose(62, [steam_room], [away(0)]) == 0 and steam_room.gift_from(62) == 1
+  expect choose(61, [steam_room], [away(0)]) is none
 }
 
 test "a building that the pipes don't reach is passed over" {

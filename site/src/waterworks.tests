@@ -65,14 +65,27 @@ test "the furnace's valve serves the steam room's circuit first, and the pool's 
   expect warm_floors(works) == [near_steam_room, north_pool, south_greenhouse]
 }
 
-// This is README.md's first open question, and will change if the owner answers it another way.
-test "a steam room that's warm but never full starves a pool on another circuit" {
-  (fire, pool_degrees) = each((Degrees(70), 0), (75, 45))
+test "a steam room that never fills doesn't starve a pool on another circuit" {
+  fire = each(Degrees(50), 60, 70)
   town = Town(1)
   var works = piped(town, [east_circuit(), north_circuit()])
-  _ = run(edit works, town, 300, fire: fire)
-  expect works.ledger.floors[near_steam_room].is_warm()
-  expect works.ledger.floors[north_pool].degrees() == pool_degrees
+  _ = run(edit works, town, 120, fire: fire)
+  expect warm_floors(works) == [north_pool, south_greenhouse]
+}
+
+test "a parcel that's 2° hotter than the floor that it's crossing gives it a unit" {
+  (water, gift) = each((Degrees(62), 1), (61, 0))
+  town = Town(1)
+  var works = piped(town, [east_circuit()]), events = List<Event>()
+  for id in 1..=80 {
+    works.ledger.heat(id, 100)
+    works.ledger.deliver(id, near_steam_room)
+  }
+
+  expect works.ledger.floors[near_steam_room].heat == 1920
+  works.ledger.heat(0, water)
+  door = Pipe { from: cell(23, 11), to: cell(24, 11) }
+  expect works.cross_building(town, 0, door, near_steam_room, edit events).gift == gift
 }
 
 test "a fork's valve sends water that can help nobody home by the short cut" {

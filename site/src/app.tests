@@ -164,7 +164,7 @@ test "time can be paused and hurried, and the fire turned down" {
   tab.click("Fast forward")
   wait(12s)
   expect tab.is_visible("Fire 50°") and tab.is_visible("Night 1") and figure(tab, "unused") < 50
-  expect tab.is_visible("Vulcan's Steam Room needs 65°, so the fire is too low for it.")
+  expect tab.is_visible("Vulcan's Steam Room needs a fire of at least 73°.")
 }
 
 test "the keeper pipes the whole town, and leaving it takes a second thought" {

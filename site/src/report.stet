@@ -2,6 +2,7 @@
 import ./diary
 import ./floors { Kind }
 import ./places { Footprint }
+import ./valve { lead_to_send }
 import ./world { World }
 
 pub type Condition = unpiped | cold | warm
@@ -71,8 +72,8 @@ fn advice(world: World, signs: [Sign]) -> Text {
   if world.followed is some(id) { return diary.entry(world.town, world.works, id) }
 
   cold = signs.filter(sign => sign.condition == :cold)
-  if cold.first_where(sign => sign.kind.need + 2 > world.fire) is some(sign) {
-    return "{sign.name} needs {sign.kind.need}°, so the fire is too low for it."
+  if cold.first_where(sign => sign.kind.need + lead_to_send > world.fire) is some(sign) {
+    return "{sign.name} needs a fire of at least {sign.kind.need + lead_to_send}°."
   }
 
   if signs.any(sign => sign.condition == :unpiped) {

@@ -1,4 +1,6 @@
 import ./floors { Degrees }
+import ./helpers { east_circuit, north_circuit }
+import ./network { Network }
 import ./waterworks { ticks_per_second }
 import ./workshop { Workshop }
 
@@ -31,7 +33,7 @@ test "the advice follows the game" {
   expect Report.of(world).advice.starts_with("Drag from the furnace")
 
   world.fire = 60
-  expect Report.of(world).advice == "Vulcan's Steam Room needs 65°, so the fire is too low for it."
+  expect Report.of(world).advice == "Vulcan's Steam Room needs a fire of at least 73°."
 
   world.fire = 100
   while workshop.ask_keeper(edit world) {}
@@ -39,6 +41,35 @@ test "the advice follows the game" {
 
   run(edit world, 170)
   expect Report.of(world).advice.starts_with("Every floor is warm.")
+}
+
+test "the advice names the fire that a cold floor takes, until the fire is that hot" {
+  (fire, advice) = each(
+    (Degrees(45), "The Sailors' Pool needs a fire of at least 46°."),
+    (46, "Drag from the furnace through cold buildings, hottest first. The circuit closes itself."),
+  )
+
+  // The steam rooms have no pipes, so no fire would help them.
+  var world = World(1)
+  world.relay(Network(world.town).with_path(world.town, north_circuit()))
+  world.fire = fire
+  expect Report.of(world).advice == advice
+}
+
+test "at 60°, the advice is about the steam room that the other floors no longer wait for" {
+  var world = World(1)
+  world.relay(Network(world.town))
+  while world.works.ledger.floors.any(floor => floor.degrees() > 0) { world.step() }
+  for path in [east_circuit(), north_circuit()] {
+    world.relay(world.works.network.with_path(world.town, path))
+  }
+
+  world.fire = 60
+  run(edit world, 120)
+  report = Report.of(world)
+  expect report.signs.filter(sign => sign.condition == :warm).map(sign => sign.name)
+    == ["The Sailors' Pool", "The Violet House"]
+  expect report.advice == "Vulcan's Steam Room needs a fire of at least 73°."
 }
 
 // The temperatures of the parcels that come home in one step.

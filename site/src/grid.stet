@@ -1,6 +1,7 @@
 // The squares that the town is laid out on. x runs east and y runs south.
+import json { Json }
 
-pub data Cell { x: Int, y: Int }
+pub data Cell is Json { x: Int, y: Int }
 
 pub fn cell(x: Int, y: Int) -> Cell { Cell { x, y } }
 

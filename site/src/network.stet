@@ -1,11 +1,12 @@
 // The pipes of a town, and the ways through them.
+import json { Json }
 import ./circuits { is_on_circuit, on_circuits }
 import ./grid { Cell }
 import ./town { Town }
 import ./ways { Way, are_shortest, ways_to }
 
 // A pipe carries water one way, from a cell to its neighbor.
-pub data Pipe { from: Cell, to: Cell }
+pub data Pipe is Json { from: Cell, to: Cell }
 
 pub fn Pipe.reversed(self) -> Pipe { Pipe { from: @to, to: @from } }
 

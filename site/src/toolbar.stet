@@ -3,6 +3,7 @@ import icons { Icon }
 import widgets/dialog
 import ./game { Pace }
 import ./help { Help }
+import ./world { lowest_fire }
 
 pub view Toolbar() {
   var shows_help = false
@@ -66,7 +67,7 @@ view Fire() {
     <input
       type="range"
       aria-label="Fire"
-      min="30"
+      min={lowest_fire}
       max="100"
       value={Int(game.world.fire)}
       on.input={game.stoke(value)}

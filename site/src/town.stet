@@ -1,4 +1,5 @@
 // The plan of a town, which a seed settles and nothing changes afterward.
+import json { Json }
 import random
 import ./floors { Kind }
 import ./grid { Cell, Lot, cell }
@@ -23,6 +24,7 @@ const tenants: List<(Kind, Text)> = [
 
 // A tall town suits a phone.
 pub type Shape = wide | tall
+Shape is Json
 
 pub data Building { name: Text, kind: Kind, lot: Lot }
 
@@ -31,6 +33,7 @@ pub type Ground = street | furnace | building(Size) | blocked
 
 pub type Town {
   pub readonly seed: u32,
+  pub readonly shape: Shape,
   pub readonly bounds: Lot,
   pub readonly furnace: Lot,
   pub readonly buildings: List<Building> = [],
@@ -50,10 +53,12 @@ spec fn is_small(lot: Lot) -> Bool {
 }
 
 pub fn Town.new(seed: u32, shape: Shape = :wide) -> Town {
+  claim result.seed == seed and result.shape == shape
+
   (across, down) = if shape == :wide { (5, 3) } else { (3, 5) }
   bounds = Lot { left: 0, top: 0, width: across * plot_size + 1, height: down * plot_size + 1 }
   furnace = Lot { left: bounds.middle().x - 2, top: bounds.middle().y - 2, width: 4, height: 4 }
-  var town = Town { seed, bounds, furnace }, rng = random.new(seed)
+  var town = Town { seed, shape, bounds, furnace }, rng = random.new(seed)
   town.occupy(furnace, :furnace)
 
   var plots = Lot { left: 0, top: 0, width: across, height: down }.cells()

@@ -14,6 +14,9 @@ import ./weather { Weather }
 // A new town has been running for this long, so that there's something to see at once.
 const head_start_seconds = 12
 
+// The player can't turn the fire any lower.
+pub const lowest_fire = 30
+
 const tick_seconds: F32 = 1.0 / ticks_per_second
 
 const seconds_to_bloom: F32 = 40
@@ -27,7 +30,7 @@ pub type World {
   pub readonly townsfolk: Townsfolk,
   pub readonly cats: Cats,
   pub readonly growth: List<F32>,
-  pub fire: Degrees = 90,
+  pub fire: Degrees,
   pub followed: ParcelId? = none,
 }
   // The pipes were laid in this town, so all that's claimed of a Network is true here.
@@ -36,19 +39,33 @@ pub type World {
   claim @works.ledger.floors.size == @town.buildings.size
   claim every b, building in @town.buildings { @works.ledger.floors[b].kind == building.kind }
 
-// A town begins with one circuit, which the keeper has laid.
 pub fn World.new(seed: u32, shape: Shape = :wide) -> World {
   town = Town(seed, shape)
+  World.start(town, founding_network(town), 90)
+}
+
+// A town is founded with one circuit, which the keeper has laid.
+fn founding_network(town: Town) -> Network {
+  bare = Network(town)
+  bare.with_path(town, keeper.next_circuit(town, bare) else [])
+}
+
+// The clock, the water and the floors begin afresh, on these pipes and at this fire.
+pub fn World.start(town: Town, take network: Network, fire: Degrees) -> World {
+  proved require identical(network.town, town)
+  claim identical(result.town, town) and identical(result.works.network, old network)
+  claim result.fire == fire
+
   var world = World {
     town,
     works: Waterworks(town),
     townsfolk: Townsfolk(town),
     cats: Cats(town),
     growth: List.filled(town.buildings.size, 0.0),
+    fire,
   }
 
-  circuit = keeper.next_circuit(town, world.works.network) else []
-  world.relay(world.works.network.with_path(town, circuit))
+  world.relay(network)
   for _ in 0..head_start_seconds * ticks_per_second { world.step() }
   world
 }

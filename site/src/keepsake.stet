@@ -1,0 +1,45 @@
+// What's kept of a town between visits, and how a world is made from it again.
+import json { Json }
+import ./floors { Degrees }
+import ./network { Network, Pipe }
+import ./town { Shape, Town }
+import ./world { World, lowest_fire }
+
+// The pipes are in the order that they were laid, since that settles which of two equally short
+// ways the water takes.
+pub data Keepsake { seed: u32, shape: Shape, pipes: List<Pipe>, fire: Degrees }
+Keepsake is Json { is_saved = true }
+
+pub fn Keepsake.of(world: World) -> Keepsake {
+  Keepsake {
+    seed: world.town.seed,
+    shape: world.town.shape,
+    pipes: world.works.network.pipes.keys(),
+    fire: world.fire,
+  }
+}
+
+pub fn Keepsake.text(self) -> Text {
+  claim json.spells(result, self)
+
+  json.encode(self)
+}
+
+// It's none if the text is damaged, or tells of pipes or a fire that no player could have left.
+pub fn reopen(text: Str) -> World? {
+  // Nothing is patched up. What opens is just the town, the pipes and the fire that the text names.
+  claim if result is some(world) and json.try_decode<Keepsake>(text) is some(kept) {
+    world.town.seed == kept.seed
+      and world.town.shape == kept.shape
+      and world.works.network.pipes.keys() == kept.pipes
+      and world.fire == kept.fire
+  }
+
+  claim if json.try_decode<Keepsake>(text) is none { result is none }
+
+  kept = try json.try_decode<Keepsake>(text)
+  town = Town(kept.seed, kept.shape)
+  network = Network(town, kept.pipes)
+  if network.pipes.keys() != kept.pipes or kept.fire < lowest_fire { return none }
+  World.start(town, network, kept.fire)
+}

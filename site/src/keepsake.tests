@@ -1,0 +1,131 @@
+import ./grid { cell }
+import ./helpers { north_circuit, path_through }
+import ./network { pipes_along }
+import ./workshop { Tool, Workshop }
+
+// The north pool's circuit in the first town, as the first version to keep anything wrote it.
+fn north_text() -> Text {
+  steps = [
+    (16, 9, 8), (16, 8, 7), (16, 7, 6), (16, 6, 5), (17, 5, 6), (17, 6, 7), (17, 7, 8), (17, 8, 9),
+  ]
+  pipes = steps.map(
+    ((x, y, to_y)) => json.fill(`{"from":{"x":?,"y":?},"to":{"x":?,"y":?}}`, x, y, x, to_y)
+  )
+  `{"seed":1,"shape":"wide","pipes":[` + pipes.join(",") + `],"fire":77}`
+}
+
+fn north_pipes() -> List<Pipe> {
+  town = Town(1)
+  Network(town).with_path(town, north_circuit()).pipes.keys()
+}
+
+fn with_pipes(pipes: [Pipe]) -> Text { Keepsake { seed: 1, shape: :wide, pipes, fire: 77 }.text() }
+
+test "a town that was kept opens on its pipes and at its fire" {
+  world = reopen(north_text()) else panic("it was refused")
+  expect Keepsake.of(world) == Keepsake { seed: 1, shape: :wide, pipes: north_pipes(), fire: 77 }
+
+  // Only the pool has been warmed, and by nothing hotter than the kept fire.
+  books = world.works.ledger
+  expect books.floors.count(floor => floor.heat > 0) == 1 and books.water.max() == 77
+}
+
+test "a town that was left as it was founded begins just as a new one does" {
+  var world = World(7, :tall)
+  for _ in 0..600 { world.step() }
+  (reopened, fresh) =
+    (reopen(Keepsake.of(world).text()) else panic("it was refused"), World(7, :tall))
+  expect reopened.works.ledger == fresh.works.ledger
+    and reopened.works.parcels == fresh.works.parcels
+  expect reopened.seconds() == fresh.seconds()
+}
+
+test "a town with no pipes opens with no heat" {
+  expect reopen(with_pipes([]))?.works.ledger.added == 0
+}
+
+test "damaged text is refused" {
+  good = north_text()
+  expect reopen(
+    each(
+      Text(""),
+      "nonsense",
+      "null",
+      "\{}",
+      "[".repeat(100_000),
+      good.first_bytes(good.size - 1),
+      good.replace(`"seed":1`, `"seed":-1`),
+      good.replace(`"seed":1`, `"seed":4294967296`),
+      good.replace("wide", "round"),
+      good.replace("pipes", "popes"),
+      good.replace(`"x":17`, `"x":1e99`),
+      good.replace(":77", ":29"),
+      good.replace(":77", ":101"),
+      good.replace(":77", ":77.5"),
+    )
+  ) is none
+}
+
+test "pipes that couldn't have been laid are refused, and not mended" {
+  good = north_pipes()
+  (far, farther) = (cell(Int.max_value(), Int.min_value()), cell(Int.min_value(), Int.max_value()))
+  expect reopen(with_pipes(good)) is not none
+  expect reopen(
+    with_pipes(
+      each(
+        good[1..].list(),
+        good + [good[0]],
+        good + [good[0].reversed()],
+        good + [Pipe { from: cell(16, 8), to: cell(17, 6) }],
+        good + [Pipe { from: cell(16, 4), to: cell(17, 4) }],
+        good + [Pipe { from: far, to: farther }],
+        good + pipes_along(path_through([(12, 5), (13, 5), (13, 6), (12, 6), (12, 5)])),
+      )
+    )
+  ) is none
+
+  // They fit the first wide town, and no other.
+  expect reopen(north_text().replace("wide", "tall")) is none
+}
+
+type Spot = Int where 0 <= it < 36
+type Fire = Int where 30 <= it <= 100
+type Deed = drag(Tool, [(Spot, Spot); 3]) | keeper | undo | redo | stoke(Fire)
+
+test "whatever a player leaves is opened just as it was" (
+  seed: u32,
+  shape: Shape,
+  deeds: [Deed; 6],
+) {
+  set_time_limit(120s)
+  var world = World(seed, shape), workshop = Workshop()
+  for deed in deeds {
+    match deed {
+      :drag(tool, spots) => {
+        cells =
+          spots.map(((x, y)) => cell(x % world.town.bounds.width, y % world.town.bounds.height))
+        workshop.pick_up(tool)
+        workshop.press(world, cells[0])
+        for at in cells { workshop.move(world, at) }
+        _ = workshop.release(edit world)
+      }
+      :keeper => _ = workshop.ask_keeper(edit world)
+      :undo => workshop.undo(edit world)
+      :redo => workshop.redo(edit world)
+      :stoke(fire) => world.fire = fire
+    }
+  }
+
+  reopened = reopen(Keepsake.of(world).text()) else panic("it was refused")
+  expect reopened.town == world.town and reopened.fire == world.fire
+  expect reopened.works.network.pipes.keys() == world.works.network.pipes.keys()
+}
+
+test "text that's been tampered with is refused, or opens a town that runs" (at: u16, byte: u8) {
+  set_time_limit(120s)
+  var bytes = north_text().into_bytes()
+  bytes[at % bytes.size] = "0123456789-,:[]\"e"[byte % 17]
+  var world = reopen(bytes.utf8_lossy()) else return
+  for _ in 0..60 { world.step() }
+  expect world.works.network.pipes.size == 8
+}

@@ -2,8 +2,10 @@
 import shading { Vec2 }
 import extra/gestures { Motion }
 import widgets/toasts
+import ./cupboard
 import ./floors { Degrees }
 import ./grid { Cell, cell }
+import ./keepsake { Keepsake }
 import ./lens { Lens }
 import ./places
 import ./report { Report }
@@ -20,7 +22,10 @@ pub table Pace | label: Str     | factor: F64 {
   fast         | "Fast forward" | 4.0
 }
 
-pub var world = World(1)
+// The town that an earlier visit left, as it was opened. It's none once the player has moved on.
+var reopened = cupboard.take_out()
+
+pub var world = @reopened else World(1)
 pub var workshop = Workshop()
 pub var report = Report.of(@world)
 pub var pace = Pace.normal
@@ -30,12 +35,28 @@ pub live camera = @lens.camera(@world.town.bounds)
 
 var has_been_sized = false
 
+// The town as of its latest change. A handler that changed it and didn't keep it would break this.
+var latest = Keepsake.of(@world)
+tested claim @latest == Keepsake.of(@world)
+
 // Where the keys last put the cursor. They go on from here when the draft has none.
 var key_cursor = @world.town.furnace.middle()
 
 // Starting part of the way through a tick keeps frames at 60 a second from getting none or two.
 var ticks_due = 0.25
 var report_age = 0.0
+
+task tell_of_damage {
+  if @reopened is none and not cupboard.is_empty() {
+    toasts.show("The kept town couldn't be opened.", kind: :warning)
+  }
+}
+
+// A deed that changes nothing isn't kept, or it would undo another tab's work.
+fn keep_changes() {
+  now = Keepsake.of(@world)
+  if replace(edit @latest, now) != now { cupboard.put_away(now) }
+}
 
 pub fn advance(seconds: F64) {
   @ticks_due += seconds * @pace.factor * ticks_per_second
@@ -49,21 +70,30 @@ pub fn advance(seconds: F64) {
 }
 
 // The first town is built again if the window turns out to be tall, unless someone has already
-// begun on it. After that it's left alone, so that turning a phone doesn't lose anyone's pipes.
+// begun on it. After that it's left alone, so that turning a phone doesn't lose anyone's pipes. A
+// town that was kept already has its shape.
 pub fn resize(width: Int, height: Int) {
   @lens.aspect = F32(max(width, 1)) / F32(max(height, 1))
-  is_first = not replace(edit @has_been_sized, true)
-  if is_first and height > width and not @workshop.has_work() { found_town(@world.town.seed) }
+  if replace(edit @has_been_sized, true) or @reopened is not none { return }
+  if height > width and not @workshop.has_work() { found_town(@world.town.seed) }
+
+  // A hidden tab gets here late, and the player may have begun in another since it was opened.
+  @latest = Keepsake.of(@world)
+  if not cupboard.has_another_tabs_town() { cupboard.put_away(@latest) }
 }
 
 pub fn move_view(motion: Motion, width: F64, height: F64) { @lens.follow(motion, width, height) }
 
 pub fn magnify(scale: F64) { @lens.magnify(scale) }
 
-pub fn next_town() { found_town(@world.town.seed +% 1) }
+pub fn next_town() {
+  found_town(@world.town.seed +% 1)
+  keep_changes()
+}
 
 fn found_town(seed: u32) {
   @world = World(seed, if @lens.aspect < 1 { :tall } else { :wide })
+  @reopened = none
   @workshop = Workshop()
   @key_cursor = @world.town.furnace.middle()
   @lens.magnify(0)
@@ -77,7 +107,10 @@ pub fn toggle_following() {
 
 pub fn set_pace(chosen: Pace) { @pace = chosen }
 
-pub fn stoke(degrees: Int) { @world.fire = Degrees.of(degrees) else return }
+pub fn stoke(degrees: Int) {
+  @world.fire = Degrees.of(degrees) else return
+  keep_changes()
+}
 
 // Here and below, `across` runs from (0, 0) to (1, 1) over the canvas.
 fn cell_under(across: Vec2) -> Cell {
@@ -95,6 +128,8 @@ pub fn release(hint: Str) {
     :tapped => toasts.show(hint, duration: 2s)
     :no_way_home => toasts.show("There's no room to close that circuit.", kind: :warning)
   }
+
+  keep_changes()
 }
 
 // Moves the cursor by whole cells, as far as the town's wall, and has the view follow it.
@@ -122,12 +157,22 @@ pub fn cancel() { @workshop.cancel() }
 
 pub fn pick_up(tool: Tool) { @workshop.pick_up(tool) }
 
-pub fn undo() { @workshop.undo(edit @world) }
+pub fn undo() {
+  @workshop.undo(edit @world)
+  keep_changes()
+}
 
-pub fn redo() { @workshop.redo(edit @world) }
+pub fn redo() {
+  @workshop.redo(edit @world)
+  keep_changes()
+}
 
-pub fn clear() { @workshop.clear(edit @world) }
+pub fn clear() {
+  @workshop.clear(edit @world)
+  keep_changes()
+}
 
 pub fn ask_keeper() {
   if not @workshop.ask_keeper(edit @world) { toasts.show("The keeper has nothing to add.") }
+  keep_changes()
 }

@@ -5,10 +5,10 @@ import test_tabs { BrowserTab, TestColor, css, open_blank_tab, wait }
 import ./world { World }
 
 // The GPU is slow in tests, so the tab only draws when it's asked to look.
-pub fn open_town() -> BrowserTab {
+pub fn open_town(width: Int = 1000, height: Int = 720) -> BrowserTab {
   tab = open_blank_tab()
   tab.add_gpu()
-  tab.resize(1000, 720)
+  tab.resize(width, height)
   tab.set_frame_rate(5)
   tab.set_gpu_drawing(false)
   tab.visit("/")

@@ -1,0 +1,27 @@
+// Where the browser keeps the town. Each tab plays its own, so this is only read as the page opens.
+import widgets/toasts
+import ./keepsake { Keepsake }
+import ./world { World }
+
+const key = "town"
+
+// What this tab last found there, or put there.
+var last_seen = Storage.get(:local, key)
+
+var has_been_refused = false
+
+// It's none on a first visit, and if what was kept can't be opened.
+pub fn take_out() -> World? { keepsake.reopen(try @last_seen) }
+
+pub fn has_another_tabs_town() -> Bool { Storage.get(:local, key) != @last_seen }
+
+pub fn is_empty() -> Bool { @last_seen is none }
+
+pub fn put_away(kept: Keepsake) {
+  text = kept.text()
+  if Storage.set(:local, key, text) {
+    @last_seen = text
+  } else if not replace(edit @has_been_refused, true) {
+    toasts.show("This browser won't store anything, so the town won't be kept.", kind: :warning)
+  }
+}

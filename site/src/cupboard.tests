@@ -1,0 +1,160 @@
+import json
+import test_tabs { BrowserTab, css, open_blank_tab, open_tab, wait }
+import ./looking { drag_through, figure, hurry, open_town }
+import ./workshop { Workshop }
+
+with test_tabs
+
+const damaged = "The kept town couldn't be opened."
+const refused = "This browser won't store anything, so the town won't be kept."
+
+fn kept_by(tab: BrowserTab) -> Keepsake? { json.try_decode<Keepsake>(try tab.stored(:local, key)) }
+
+// What a wide town is like once the keeper has been asked so many times.
+fn town_after(seed: u32, asks: Int, fire: Int = 90) -> Keepsake {
+  var world = World(seed), workshop = Workshop()
+  for _ in 0..asks { expect workshop.ask_keeper(edit world) }
+  Keepsake { ..Keepsake.of(world), fire }
+}
+
+fn reload(tab: BrowserTab) {
+  tab.reload()
+  wait(400ms)
+}
+
+// Which buildings have no pipes.
+fn unpiped(tab: BrowserTab) -> List<Text> { tab.texts(css(".signs .unpiped")) }
+
+// Whether the signs are spread farther across than down.
+fn looks_wide(tab: BrowserTab) -> Bool {
+  signs = tab.bounding_boxes(css(".signs li"))
+  (across, down) = (signs.map(it => it.x).sorted(), signs.map(it => it.y).sorted())
+  across[11] - across[0] > down[11] - down[0]
+}
+
+test "a reload brings back the town, its shape, its pipes and the fire, and starts the rest afresh" {
+  set_time_limit(6m)
+  tab = open_town()
+  tab.click("Next town")
+  for _ in 0..2 { tab.click("Ask the keeper") }
+  tab.type("Fire", "77")
+  hurry(tab, 40s)
+  (bare, added) = (unpiped(tab), figure(tab, "added"))
+  expect kept_by(tab) == town_after(2, asks: 2, fire: 77) and tab.is_visible("Night 1")
+
+  tab.resize(390, 800)
+  reload(tab)
+  expect looks_wide(tab) and unpiped(tab) == bare and 0 < bare.size < 8
+  expect tab.is_visible("Fire 77°") and tab.value("Fire") == "77"
+  expect tab.is_disabled("Undo") and tab.is_disabled("Redo") and tab.is_visible("Twilight, day 1")
+  expect 0 < figure(tab, "added") < added
+  expect figure(tab, "added")
+    == figure(tab, "held") + figure(tab, "delivered") + figure(tab, "lost")
+  expect tab.count(css(".toast")) == 0
+}
+
+test "a town that nobody has touched keeps its shape too" {
+  set_time_limit(6m)
+  (width, height) = each((1000, 720), (390, 800))
+  tab = open_town(width, height)
+  tab.resize(height, width)
+  reload(tab)
+  expect looks_wide(tab) == (width > height)
+}
+
+test "each change is kept at once" {
+  tab = open_tab("/")
+  tab.click("Ask the keeper")
+  expect kept_by(tab) == town_after(1, asks: 1)
+  tab.click("Undo")
+  expect kept_by(tab) == town_after(1, asks: 0)
+  tab.click("Redo")
+  expect kept_by(tab) == town_after(1, asks: 1)
+  tab.type("Fire", "30")
+  expect kept_by(tab) == town_after(1, asks: 1, fire: 30)
+  tab.click("Remove all pipes")
+  expect kept_by(tab) == Keepsake { seed: 1, shape: :wide, pipes: [], fire: 30 }
+  tab.click("Next town")
+  tab.click("Leave")
+  expect kept_by(tab) == town_after(2, asks: 0)
+}
+
+test "a drag is kept once it's let go, and not before" {
+  set_time_limit(6m)
+  tab = open_town()
+  drag_through(tab, [(17.5, 9.5), (17.5, 3.5)])
+  wait(600ms)
+  expect kept_by(tab) == town_after(1, asks: 0)
+  tab.pointer_up()
+  reload(tab)
+  expect unpiped(tab).size == 8
+}
+
+test "a town with no pipes comes back cold, and nonsense opens the first town with a message" {
+  set_time_limit(6m)
+  tab = open_town()
+  tab.type("Fire", "55")
+  tab.click("Remove all pipes")
+  reload(tab)
+  expect unpiped(tab).size == 12 and figure(tab, "added") == 0 and not tab.is_visible(damaged)
+
+  tab.store(:local, key, "nonsense")
+  reload(tab)
+  expect unpiped(tab).size == 9 and tab.is_visible("Fire 90°")
+  expect tab.is_visible(damaged) and tab.count(css(".toast")) == 1
+
+  reload(tab)
+  expect unpiped(tab).size == 9 and not tab.is_visible(damaged)
+}
+
+test "pipes that aren't on a circuit open the first town as on a first visit, so tall on a phone" {
+  set_time_limit(6m)
+  (tab, kept) = (open_town(390, 800), town_after(2, asks: 1))
+  tab.store(:local, key, Keepsake { ..kept, pipes: kept.pipes[1..] }.text())
+  reload(tab)
+  expect tab.is_visible(damaged) and not looks_wide(tab)
+  expect kept_by(tab) == Keepsake.of(World(1, :tall))
+}
+
+test "of two tabs, the latest change wins, and a deed that changes nothing doesn't count" {
+  (first, second) = (open_tab("/"), open_tab("/"))
+  first.click("Remove all pipes")
+  second.click("Ask the keeper")
+  first.click("Remove all pipes")
+  expect kept_by(first) == town_after(1, asks: 1)
+
+  first.type("Fire", "60")
+  expect kept_by(second) == Keepsake { seed: 1, shape: :wide, pipes: [], fire: 60 }
+  expect second.is_visible("Fire 90°") and second.is_enabled("Undo")
+  second.reload()
+  expect second.is_visible("Fire 60°")
+}
+
+test "a tab that's slow to draw its first frame doesn't replace another's work" {
+  set_time_limit(6m)
+  (tab, work) = (open_blank_tab(), town_after(2, asks: 1))
+  tab.add_gpu()
+  tab.resize(390, 800)
+  tab.set_frame_rate(5)
+  tab.set_gpu_drawing(false)
+  tab.lose_gpu(missing_for: 1s)
+  tab.visit("/")
+  tab.store(:local, key, work.text())
+  wait(3s)
+  expect not looks_wide(tab) and kept_by(tab) == work
+}
+
+test "a browser that keeps nothing is played in as ever, and says so once" {
+  tab = open_blank_tab()
+  tab.set_storage_full(true)
+  tab.visit("/")
+  tab.click("Ask the keeper")
+  tab.type("Fire", "60")
+  expect tab.is_visible(refused) and tab.count(css(".toast")) == 1
+
+  wait(20s)
+  tab.click("Undo")
+  expect tab.count(css(".toast")) == 0 and tab.is_enabled("Redo") and tab.is_visible("Fire 60°")
+  tab.reload()
+  expect tab.is_visible("Fire 90°")
+}

@@ -13,11 +13,13 @@ import ./keys
 import ./pointer
 import ./readouts { Masthead, Signs }
 import ./toolbar { Toolbar }
+import ./world { World }
 
-// A town is only replaced if neither Undo nor Redo has any of the player's work, or if they agree.
+// A town is only replaced if none of the player's work is in Undo, in Redo or in its pipes, or if
+// they agree.
 claim before game.found_town(_) {
   dialog.confirm returned true
-    or (undo.History.can_undo returned false and undo.History.can_redo returned false)
+    or (undo.History.can_undo returned false and undo.History.can_redo returned false and World.has_founding_pipes returned true)
 }
 
 var screen: HTMLCanvasElement? = none

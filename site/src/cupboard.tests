@@ -51,6 +51,29 @@ test "a reload brings back the town, its shape, its pipes and the fire, and star
   expect figure(tab, "added")
     == figure(tab, "held") + figure(tab, "delivered") + figure(tab, "lost")
   expect tab.count(css(".toast")) == 0
+
+  tab.click("Next town")
+  tab.click("Leave")
+  reload(tab)
+  expect kept_by(tab) == Keepsake.of(World(3, :tall)) and not looks_wide(tab)
+}
+
+test "after a reload, leaving takes a second thought just if the pipes aren't the town's first" {
+  cases: List<(List<Text>, Bool)> = [
+    ([], false),
+    (["Ask the keeper"], true),
+    (["Remove all pipes"], true),
+    (["Ask the keeper", "Undo"], false),
+    (["Remove all pipes", "Ask the keeper"], false),
+  ]
+
+  (deeds, asks) = cases[each(0..5)]
+  tab = open_tab("/")
+  tab.type("Fire", "60")
+  for deed in deeds { tab.click(deed) }
+  tab.reload()
+  tab.click("Next town")
+  expect tab.is_visible("Leave") == asks and kept_by(tab)?.seed == if asks { 1 } else { 2 }
 }
 
 test "a town that nobody has touched keeps its shape too" {

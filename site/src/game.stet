@@ -75,7 +75,7 @@ pub fn advance(seconds: F64) {
 pub fn resize(width: Int, height: Int) {
   @lens.aspect = F32(max(width, 1)) / F32(max(height, 1))
   if replace(edit @has_been_sized, true) or @reopened is not none { return }
-  if height > width and not @workshop.has_work() { found_town(@world.town.seed) }
+  if height > width and not @workshop.has_work(@world) { found_town(@world.town.seed) }
 
   // A hidden tab gets here late, and the player may have begun in another since it was opened.
   @latest = Keepsake.of(@world)

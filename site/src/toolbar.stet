@@ -104,7 +104,7 @@ table icon_of(pace: Pace) -> icons.Drawing {
 action move_on() {
   skip if running
 
-  has_work = game.workshop.has_work()
+  has_work = game.workshop.has_work(game.world)
   if not has_work or await dialog.confirm("Leave this town and its pipes?", accept: "Leave") {
     game.next_town()
   }

@@ -37,8 +37,11 @@ spec fn keeps_books(now: World, was: World) -> Bool {
 
 pub fn Workshop.new() -> Workshop { Workshop { history: undo.History<List<Pipe>>.new(100) } }
 
-// Whether the player has changed this town's pipes, even if they've undone it for now.
-pub fn Workshop.has_work(self) -> Bool { @history.can_undo() or @history.can_redo() }
+// Whether the player has changed this town's pipes, even if they've undone it for now, or did it on
+// an earlier visit.
+pub fn Workshop.has_work(self, world: World) -> Bool {
+  @history.can_undo() or @history.can_redo() or not world.has_founding_pipes()
+}
 
 pub fn Workshop.pick_up(edit self, tool: Tool) {
   @cancel()

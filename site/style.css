@@ -82,6 +82,8 @@ main {
 }
 
 .signs small { font-size: 1em; color: inherit; opacity: 0.8; }
+.signs li:has(.name) { z-index: 1; box-shadow: 0 0 0 1px #c5d4f5; }
+.signs li:has(.name):not(.warm) { background: #111a33; }
 .signs .cold { color: #ffd08a; }
 .signs .warm { color: #3a1c00; background: #ffc46b; }
 

@@ -42,6 +42,16 @@ tested claim @latest == Keepsake.of(@world)
 // Where the keys last put the cursor. They go on from here when the draft has none.
 var key_cursor = @world.town.furnace.middle()
 
+// Where the pointer is on the canvas. The draft's cursor won't do, since each deed drops it, and the
+// view can move under a pointer that's still.
+var pointer_across: Vec2? = none
+
+// The names of the buildings that the pointer and the keys' cursor are on.
+pub live singled_out: List<Text> = {
+  by_keys = if @workshop.draft.cursor == @key_cursor { some(@key_cursor) } else { none }
+  [@pointer_across.map(cell_under), by_keys].filter_map(at => @world.town.name_at(try at))
+}
+
 // Starting part of the way through a tick keeps frames at 60 a second from getting none or two.
 var ticks_due = 0.25
 var report_age = 0.0
@@ -116,6 +126,8 @@ pub fn stoke(degrees: Int) {
 fn cell_under(across: Vec2) -> Cell {
   places.cell_under(@lens.place_at(@world.town.bounds, across))
 }
+
+pub fn point_at(across: Vec2?) { @pointer_across = across }
 
 pub fn press(across: Vec2) { @workshop.press(@world, cell_under(across)) }
 

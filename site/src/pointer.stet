@@ -14,13 +14,20 @@ fn across(event: PointerEvent) -> Vec2 {
 // A mouse that's only passing mustn't disturb a drag that's being made with the keys.
 fn is_key_drag() -> Bool { game.workshop.is_pressed and @pointers.count() == 0 }
 
+// Two fingers aren't pointing at anything.
+fn track(event: PointerEvent) {
+  game.point_at(if @pointers.count() > 1 { none } else { across(event) })
+}
+
 pub fn press(event: PointerEvent) {
   @pointers.press(event)
+  track(event)
   @is_panning = event.button != 0 or @pointers.count() > 1
   if @is_panning { game.cancel() } else { game.press(across(event)) }
 }
 
 pub fn move(event: PointerEvent) {
+  track(event)
   if is_key_drag() { return }
   motion = @pointers.move(event)
   if not @is_panning {
@@ -37,6 +44,7 @@ pub fn lift(event: PointerEvent) {
 }
 
 pub fn leave() {
+  game.point_at(none)
   if not is_key_drag() { game.cancel() }
 }
 

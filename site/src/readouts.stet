@@ -35,18 +35,23 @@ view Figure(name: Literal, label: Str, amount: Str) {
 pub view Signs() {
   <ul class="signs">
     for sign in game.report.signs {
-      <Signboard sign={sign}/>
+      <Signboard
+        sign={sign}
+        is_named={game.report.speaks_of(sign) or game.singled_out.has(sign.name)}
+      />
     }
   </ul>
 }
 
 // A sign hangs on the northwest corner of its building, clear of the floor.
-view Signboard(sign: Sign) {
+view Signboard(sign: Sign, is_named: Bool) {
   at = (sign.ground.center - sign.ground.half - game.camera.top_left) / game.camera.size * 100
 
   <li class={sign.condition.name} style.left="{at.x}%" style.top="{at.y}%">
     <Icon name={icon_of(sign.kind)}/>
-    <span class="sr-only">"{sign.name}: "</span>
+    <span class={if is_named { "name" } else { "sr-only" }}>
+      "{sign.name}: "
+    </span>
     <b>"{sign.degrees}°"</b>
     if sign.condition != :warm { <small>" of {sign.kind.need}°"</small> }
   </li>

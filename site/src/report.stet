@@ -55,6 +55,9 @@ pub fn Report.of(world: World) -> Report {
 
 pub fn Report.warm_count(self) -> Int { @signs.count(sign => sign.condition == :warm) }
 
+// No building's name is a part of another's.
+pub fn Report.speaks_of(self, sign: Sign) -> Bool { @advice.contains(sign.name) }
+
 fn Sign.of(world: World, index: Size) -> Sign {
   (building, floor) = (world.town.buildings[index], world.works.ledger.floors[index])
   has_pipes = world.works.network.reaches(building.lot.middle())

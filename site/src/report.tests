@@ -72,6 +72,29 @@ test "at 60°, the advice is about the steam room that the other floors no longe
   expect report.advice == "Vulcan's Steam Room needs a fire of at least 73°."
 }
 
+fn spoken_of(world: World) -> List<Text> {
+  report = Report.of(world)
+  report.signs.filter(sign => report.speaks_of(sign)).map(sign => sign.name)
+}
+
+test "the advice speaks of just the building that it's about, in a parcel's story too" {
+  var world = World(1), story = List<List<Text>>()
+  expect spoken_of(world).is_empty()
+  world.fire = 72
+  expect spoken_of(world) == ["Vulcan's Steam Room"]
+
+  (world.fire, world.followed) = (90, 40)
+  while world.works.parcels[40].leg is not none {
+    if story.last() != spoken_of(world) { story.push(spoken_of(world)) }
+    world.step()
+  }
+
+  // It leaves the pool with no errand, but its way home crosses a greenhouse that can use it.
+  expect story == [["Neptune's Pool"], [], ["The Lily House"], []]
+  names = world.town.buildings.map(building => building.name)
+  expect names.all(name => names.count(other => other.contains(name)) == 1)
+}
+
 // The temperatures of the parcels that come home in one step.
 fn step_and_collect(edit world: World) -> List<Int> {
   before = copy world.works.parcels

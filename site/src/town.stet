@@ -121,6 +121,10 @@ pub fn Town.ground_at(self, at: Cell) -> Ground {
   if @bounds.has(at) { @taken.get(at) else :street } else { :blocked }
 }
 
+pub fn Town.name_at(self, at: Cell) -> Text? {
+  if @ground_at(at) is :building(index) { @buildings[index].name } else { none }
+}
+
 // Where pipes meet. All the pipes of a building or of the furnace meet in its middle, and a cell of
 // street is a junction by itself.
 pub fn Town.junction_of(self, at: Cell) -> Cell {

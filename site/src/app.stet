@@ -19,7 +19,9 @@ import ./world { World }
 // they agree.
 claim before game.found_town(_) {
   dialog.confirm returned true
-    or (undo.History.can_undo returned false and undo.History.can_redo returned false and World.has_founding_pipes returned true)
+    or (undo.History.can_undo returned false
+      and undo.History.can_redo returned false
+      and World.has_founding_pipes returned true)
 }
 
 var screen: HTMLCanvasElement? = none

@@ -42,8 +42,8 @@ tested claim @latest == Keepsake.of(@world)
 // Where the keys last put the cursor. They go on from here when the draft has none.
 var key_cursor = @world.town.furnace.middle()
 
-// Where the pointer is on the canvas. The draft's cursor won't do, since each deed drops it, and the
-// view can move under a pointer that's still.
+// Where the pointer is on the canvas. The draft's cursor won't do, since each deed drops it, and
+// the view can move under a pointer that's still.
 var pointer_across: Vec2? = none
 
 // The names of the buildings that the pointer and the keys' cursor are on.

@@ -70,7 +70,9 @@ pub fn World.start(town: Town, take network: Network, fire: Degrees) -> World {
   world
 }
 
-pub fn World.has_founding_pipes(self) -> Bool { @works.network.pipes == founding_network(@town).pipes }
+pub fn World.has_founding_pipes(self) -> Bool {
+  @works.network.pipes == founding_network(@town).pipes
+}
 
 pub fn World.relay(edit self, take network: Network) {
   proved require identical(network.town, @town)

@@ -1,7 +1,10 @@
 // The figures above the town, and the signs on its buildings.
+import browser
 import icons { Icon }
+import shading { Vec2 }
 import ./floors { Kind }
 import ./game
+import ./placards { Extent, Placard }
 import ./report { Sign }
 
 pub view Masthead() {
@@ -32,24 +35,78 @@ view Figure(name: Literal, label: Str, amount: Str) {
   <div class={name}><dt>{label}</dt><dd>{amount}</dd></div>
 }
 
+// The sizes of the stage, and of each building's sign, as the browser last laid them out.
+var stage = Extent {}
+var sign_sizes = Map<Text, Extent>()
+
+// Where each sign goes that shows its name, and whose building is in view.
+live spots: Map<Text, Placard> = {
+  var placed = Map<Text, Placard>()
+  for sign in game.report.signs {
+    (near, far) =
+      (across(sign.ground.center - sign.ground.half), across(sign.ground.center + sign.ground.half))
+    is_in_view = near.x < 1 and near.y < 1 and far.x > 0 and far.y > 0
+    if not is_named(sign) or not is_in_view { continue }
+
+    // It would rather hang where style.css hangs any other.
+    size = @sign_sizes.get(sign.name) else continue
+    left = near.x * F32(@stage.width) - F32(size.height) * 0.27
+    top = near.y * F32(@stage.height) - F32(size.height) * 0.75
+    wanted = Placard {
+      left: left.round().to_int_clamped(),
+      top: top.round().to_int_clamped(),
+      size,
+    }
+
+    placed[sign.name] = wanted.fit(@stage, placed.values())
+  }
+
+  placed
+}
+
+fn is_named(sign: Sign) -> Bool {
+  game.report.speaks_of(sign) or game.singled_out.has(sign.name)
+}
+
+// It runs from (0, 0) to (1, 1) over the stage.
+fn across(place: Vec2) -> Vec2 { (place - game.camera.top_left) / game.camera.size }
+
+// The stage's size is rounded down and a sign's up, so that what seems to fit does.
+fn extent_of(element: HTMLElement, round: fn(F64) -> F64) -> Extent {
+  box = element.get_bounding_client_rect()
+  Extent { width: round(box.width).to_int_clamped(), height: round(box.height).to_int_clamped() }
+}
+
+fn measure_stage(element: HTMLElement) {
+  ResizeObserver(_ => @stage = extent_of(element, it => it.floor())).observe(element)
+}
+
+fn measure_sign(element: HTMLElement, take name: Text) {
+  ResizeObserver(_ => @sign_sizes[name] = extent_of(element, it => it.ceil())).observe(element)
+}
+
 pub view Signs() {
-  <ul class="signs">
+  <ul class="signs" on.mount={measure_stage(element)}>
     for sign in game.report.signs {
-      <Signboard
-        sign={sign}
-        is_named={game.report.speaks_of(sign) or game.singled_out.has(sign.name)}
-      />
+      <Signboard sign={sign}/>
     }
   </ul>
 }
 
 // A sign hangs on the northwest corner of its building, clear of the floor.
-view Signboard(sign: Sign, is_named: Bool) {
-  at = (sign.ground.center - sign.ground.half - game.camera.top_left) / game.camera.size * 100
+view Signboard(sign: Sign) {
+  at = across(sign.ground.center - sign.ground.half) * 100
+  placard = @spots.get(sign.name)
 
-  <li class={sign.condition.name} style.left="{at.x}%" style.top="{at.y}%">
+  <li
+    class={sign.condition.name}
+    data-placed={placard is not none}
+    style.left={if placard is some(it) { "{it.left}px" } else { "{at.x}%" }}
+    style.top={if placard is some(it) { "{it.top}px" } else { "{at.y}%" }}
+    on.mount={measure_sign(element, sign.name)}
+  >
     <Icon name={icon_of(sign.kind)}/>
-    <span class={if is_named { "name" } else { "sr-only" }}>
+    <span class={if is_named(sign) { "name" } else { "sr-only" }}>
       "{sign.name}: "
     </span>
     <b>"{sign.degrees}°"</b>

@@ -1,5 +1,6 @@
-import test_tabs { BrowserTab, css, wait }
+import test_tabs { BoundingBox, BrowserTab, css, wait }
 import ./looking { drag_through, open_town, point }
+import ./town { Town }
 
 with test_tabs
 
@@ -75,4 +76,63 @@ test "a drag can begin under a named sign" {
   drag_through(tab, [(16.5, 2.05), (16.5, 9.5)])
   tab.pointer_up()
   expect tab.is_enabled("Undo")
+}
+
+// Points at a place in the first tall town, whose plan is 22 cells by 36.
+fn point_in_tall_town(tab: BrowserTab, x: F64, y: F64) {
+  canvas = tab.bounding_box(css("canvas"))
+  scale = min(canvas.width / 23.4, canvas.height / 37.4)
+  tab.point_at(
+    css("canvas"),
+    canvas.width / 2 + (x - 11) * scale,
+    canvas.height / 2 + (y - 18) * scale,
+  )
+}
+
+// Gives the named signs, each of which has to be wholly on the canvas and clear of the others.
+fn readable_signs(tab: BrowserTab) -> List<BoundingBox> {
+  wait(200ms)
+  (canvas, signs) =
+    (tab.bounding_box(css("canvas")), tab.bounding_boxes(css(".signs li:has(.name)")))
+  for sign in signs {
+    expect canvas.x <= sign.x and sign.x + sign.width <= canvas.x + canvas.width
+    expect canvas.y <= sign.y and sign.y + sign.height <= canvas.y + canvas.height
+    expect signs.count(other => other.overlaps(sign)) == 1
+  }
+
+  signs
+}
+
+test "on a phone, each building's name can be read whole, beside the one that the advice gives" {
+  set_time_limit(6m)
+  tab = open_town(390, 800)
+  tab.click("Pause")
+  tab.type("Fire", "60")
+  wait(600ms)
+  advised = names(tab)
+  expect advised.size == 1
+  for building in Town(1, :tall).buildings {
+    point_in_tall_town(tab, F64(building.lot.left) + 0.5, F64(building.lot.top) + 0.5)
+    expect Set.of(names(tab)) == Set.of(advised + [building.name])
+    expect readable_signs(tab).size == names(tab).size
+  }
+}
+
+test "a named sign stays in view for as long as any of its building does" {
+  set_time_limit(6m)
+  tab = open_town()
+  tab.click("Pause")
+  tab.type("Fire", "60")
+  tab.click("Zoom in")
+  tab.focus(css("canvas"))
+
+  // Vulcan's Steam Room is then at the top of the view, with its northwest corner beyond it.
+  for _ in 0..9 { tab.press("down") }
+  tab.press("escape")
+  wait(600ms)
+  expect readable_signs(tab).map(sign => sign.y) == [tab.bounding_box(css("canvas")).y]
+
+  // Once the building has gone, so has its sign.
+  tab.click("Zoom in")
+  expect tab.bounding_box(css(".signs li:has(.name)")).y < tab.bounding_box(css("canvas")).y - 20
 }

@@ -59,7 +59,7 @@ task play {
 }
 
 view Page() {
-  <main class="dark" on.keydown={keys.press(event)}>
+  <main class="dark" on.keydown={keys.press(event)} on.pointerdown={game.forget_tap()}>
     <Masthead/>
     <div class="stage">
       <canvas

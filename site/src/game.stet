@@ -46,10 +46,13 @@ var key_cursor = @world.town.furnace.middle()
 // the view can move under a pointer that's still.
 var pointer_across: Vec2? = none
 
-// The names of the buildings that the pointer and the keys' cursor are on.
+// The cell that was tapped, if that was the latest touch.
+var tapped: Cell? = none
+
+// The names of the buildings that the pointer, the keys' cursor and the latest tap are on.
 pub live singled_out: List<Text> = {
   by_keys = if @workshop.draft.cursor == @key_cursor { some(@key_cursor) } else { none }
-  [@pointer_across.map(cell_under), by_keys].filter_map(at => @world.town.name_at(try at))
+  [@pointer_across.map(cell_under), by_keys, @tapped].filter_map(at => @world.town.name_at(try at))
 }
 
 // Starting part of the way through a tick keeps frames at 60 a second from getting none or two.
@@ -104,6 +107,7 @@ pub fn next_town() {
 fn found_town(seed: u32) {
   @world = World(seed, if @lens.aspect < 1 { :tall } else { :wide })
   @reopened = none
+  @tapped = none
   @workshop = Workshop()
   @key_cursor = @world.town.furnace.middle()
   @lens.magnify(0)
@@ -132,6 +136,16 @@ pub fn point_at(across: Vec2?) { @pointer_across = across }
 pub fn press(across: Vec2) { @workshop.press(@world, cell_under(across)) }
 
 pub fn move(across: Vec2) { @workshop.move(@world, cell_under(across)) }
+
+// A tap on a building asks for its name, and isn't a try at laying pipe. So it lays none if the
+// finger slips into the next cell, and gets no hint, since a few of those would cover the town.
+pub fn tap(across: Vec2) {
+  at = cell_under(across)
+  @tapped = at
+  if @workshop.tool == :lay and @world.town.name_at(at) is not none { cancel() }
+}
+
+pub fn forget_tap() { @tapped = none }
 
 // `hint` is for someone who lets go without having moved.
 pub fn release(hint: Str) {

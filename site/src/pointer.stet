@@ -38,7 +38,8 @@ pub fn move(event: PointerEvent) {
 }
 
 pub fn lift(event: PointerEvent) {
-  @pointers.lift(event)
+  is_tap = @pointers.lift(event)
+  if is_tap and not @is_panning and (event.touch or event.pen) { game.tap(across(event)) }
   if not @is_panning { game.release("Hold and drag to lay pipe.") }
   if @pointers.count() == 0 { @is_panning = false }
 }

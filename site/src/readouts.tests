@@ -78,15 +78,17 @@ test "a drag can begin under a named sign" {
   expect tab.is_enabled("Undo")
 }
 
-// Points at a place in the first tall town, whose plan is 22 cells by 36.
-fn point_in_tall_town(tab: BrowserTab, x: F64, y: F64) {
+// The pixel of a place in the first tall town, whose plan is 22 cells by 36.
+fn pixel_in_tall_town(tab: BrowserTab, x: F64, y: F64) -> (F64, F64) {
   canvas = tab.bounding_box(css("canvas"))
   scale = min(canvas.width / 23.4, canvas.height / 37.4)
-  tab.point_at(
-    css("canvas"),
-    canvas.width / 2 + (x - 11) * scale,
-    canvas.height / 2 + (y - 18) * scale,
-  )
+  (canvas.width / 2 + (x - 11) * scale, canvas.height / 2 + (y - 18) * scale)
+}
+
+fn tap(tab: BrowserTab, x: F64, y: F64) {
+  (across, down) = pixel_in_tall_town(tab, x, y)
+  tab.finger_down(css("canvas"), across, down)
+  tab.finger_up()
 }
 
 // Gives the named signs, each of which has to be wholly on the canvas and clear of the others.
@@ -112,10 +114,41 @@ test "on a phone, each building's name can be read whole, beside the one that th
   advised = names(tab)
   expect advised.size == 1
   for building in Town(1, :tall).buildings {
-    point_in_tall_town(tab, F64(building.lot.left) + 0.5, F64(building.lot.top) + 0.5)
+    tap(tab, F64(building.lot.left) + 0.5, F64(building.lot.top) + 0.5)
     expect Set.of(names(tab)) == Set.of(advised + [building.name])
     expect readable_signs(tab).size == names(tab).size
   }
+}
+
+test "a tap shows a building's name until the next touch, and changes no pipe" {
+  set_time_limit(6m)
+  tab = open_town(390, 800)
+  kept = tab.stored(:local, "town")
+
+  // No building is nearer the right edge.
+  tap(tab, 20.5, 17.5)
+  expect not tab.is_visible("Hold and drag to lay pipe.")
+  wait(5s)
+  expect names(tab) == ["Vulcan's Steam Room"] and readable_signs(tab).size == 1
+  tap(tab, 12.5, 6.5)
+  expect names(tab).is_empty() and tab.is_visible("Hold and drag to lay pipe.")
+  wait(3s)
+
+  // This finger slips from one cell of the Lemon House into the next.
+  (x, y) = pixel_in_tall_town(tab, 5, 5.5)
+  tab.finger_down(css("canvas"), x - 2, y)
+  tab.finger_move(css("canvas"), x + 2, y)
+  tab.finger_up()
+  expect names(tab) == ["The Lemon House"]
+  tab.tap("Pause")
+  expect names(tab).is_empty()
+  expect tab.is_disabled("Undo") and kept is not none and tab.stored(:local, "town") == kept
+
+  // A drag that ends on a building is no tap.
+  tab.finger_down(css("canvas"), x, y + 50)
+  tab.finger_move(css("canvas"), x, y)
+  tab.finger_up()
+  expect names(tab).is_empty() and tab.is_enabled("Undo")
 }
 
 test "a named sign stays in view for as long as any of its building does" {

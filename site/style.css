@@ -61,7 +61,7 @@ main {
 .books .lost dd { color: #8ecbff; }
 .books .unused dd { color: #c9a2ff; }
 
-.signs { position: absolute; inset: 0; margin: 0; padding: 0; list-style: none; pointer-events: none; user-select: none; }
+.signs { margin: 0; padding: 0; list-style: none; pointer-events: none; user-select: none; }
 
 .signs li {
   position: absolute;
@@ -84,7 +84,7 @@ main {
 .signs small { font-size: 1em; color: inherit; opacity: 0.8; }
 .signs li:has(.name) { z-index: 1; box-shadow: inset 0 0 0 1px #c5d4f5; }
 .signs li[data-placed="true"] { z-index: 2; translate: none; }
-.signs li:has(.name):not(.warm) { background: #111a33; }
+.signs li:has(.name):not(.warm) { background-image: linear-gradient(#111a33, #111a33); }
 .signs .cold { color: #ffd08a; }
 .signs .warm { color: #3a1c00; background: #ffc46b; }
 

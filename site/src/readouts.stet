@@ -72,12 +72,15 @@ fn is_named(sign: Sign) -> Bool {
 fn across(place: Vec2) -> Vec2 { (place - game.camera.top_left) / game.camera.size }
 
 // The stage's size is rounded down and a sign's up, so that what seems to fit does.
-fn extent_of(element: HTMLElement, round: fn(F64) -> F64) -> Extent {
+fn extent_of(element: Element, round: fn(F64) -> F64) -> Extent {
   box = element.get_bounding_client_rect()
   Extent { width: round(box.width).to_int_clamped(), height: round(box.height).to_int_clamped() }
 }
 
-fn measure_stage(element: HTMLElement) {
+// The list has no size of its own, since a GPU in software crawls with so large a layer on the
+// canvas.
+fn measure_stage(list: HTMLElement) {
+  element = list.parent_element else panic("the signs are on the stage")
   ResizeObserver(_ => @stage = extent_of(element, it => it.floor())).observe(element)
 }
 

@@ -43,3 +43,13 @@ pub fn reopen(text: Str) -> World? {
   if network.pipes.keys() != kept.pipes or kept.fire < lowest_fire { return none }
   World.start(town, network, kept.fire)
 }
+
+// A town that opens is the one that was left, with the same pipes and the same fire.
+pub proof fn reopens_as_it_was_left(left: World) {
+  claim if reopen(Keepsake.of(left).text()) is some(world) {
+    world.town.seed == left.town.seed
+      and world.town.shape == left.town.shape
+      and world.works.network.pipes.keys() == left.works.network.pipes.keys()
+      and world.fire == left.fire
+  }
+}

@@ -37,6 +37,10 @@ pub fn Placard.fit(self, stage: Extent, others: [Placard]) -> Placard {
   }
 
   for shift in 0..=last_top {
+    invariant every top in 0..=last_top {
+      if (top - start.top).abs() < shift { not (Placard { ..start, top }).is_clear_of(others) }
+    }
+
     (below, above) =
       (Placard { ..start, top: start.top + shift }, Placard { ..start, top: start.top - shift })
     if below.top <= last_top and below.is_clear_of(others) { return below }

@@ -1,6 +1,9 @@
 import json
 import test_tabs { BrowserTab, css, open_blank_tab, open_tab, wait }
-import ./looking { drag_through, figure, hurry, open_town }
+import ./grid { cell }
+import ./looking { color, drag_through, figure, hurry, is_snow, look, open_town }
+import ./network { Network, Pipe }
+import ./town { Town }
 import ./workshop { Workshop }
 
 with test_tabs
@@ -137,6 +140,42 @@ test "pipes that aren't on a circuit open the first town as on a first visit, so
   reload(tab)
   expect tab.is_visible(damaged) and not looks_wide(tab)
   expect kept_by(tab) == Keepsake.of(World(1, :tall))
+}
+
+test "the longest and the deepest nonsense only bring the message" {
+  set_time_limit(6m)
+  pipe = `{"from":{"x":16,"y":9},"to":{"x":16,"y":8}}`
+  start = `{"seed":1,"shape":"wide","fire":77,"pipes":`
+  tab = open_blank_tab()
+  tab.store(:local, key, match each(0..3) {
+    0 => start + "[" + (pipe + ",").repeat(100_000) + pipe + "]}"
+    1 => start + "[".repeat(1_000_000) + "]".repeat(1_000_000) + "}"
+    else =>
+      start + `[{"from":{"x":9223372036854775807,"y":0},"to":{"x":-9223372036854775808,"y":0}}]}`
+  })
+
+  tab.visit("/")
+  expect tab.is_visible(damaged) and tab.is_visible("Fire 90°")
+}
+
+test "a town with pipes in every street opens, and is drawn" {
+  set_time_limit(6m)
+  town = Town(1)
+  var wanted = List<Pipe>()
+  for at in town.bounds.cells() {
+    wanted.push(Pipe { from: at, to: cell(at.x + 1 - at.y % 2 * 2, at.y) })
+    wanted.push(Pipe { from: at, to: cell(at.x, at.y - 1 + at.x % 2 * 2) })
+  }
+
+  pipes = Network(town, wanted).pipes.keys()
+  expect pipes.size > 900
+  tab = open_town()
+  tab.store(:local, key, Keepsake { seed: 1, shape: :wide, pipes, fire: 100 }.text())
+  reload(tab)
+  look(tab)
+  expect tab.is_visible("Fire 100°")
+    and unpiped(tab).is_empty()
+    and not is_snow(color(tab, 12.5, 6.5))
 }
 
 test "of two tabs, the latest change wins, and a deed that changes nothing doesn't count" {

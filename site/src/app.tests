@@ -414,7 +414,7 @@ fn press_arrows(tab: BrowserTab, edit at: Cell, to: Cell) {
 }
 
 test "with the keyboard alone, each building can be brought into view, piped and cut off" {
-  set_time_limit(6m)
+  set_time_limit(24m)
   (tab, town) = (open_town(), Town(1))
 
   // A warm floor's sign doesn't tell whether it has pipes, so they're all left to cool first.

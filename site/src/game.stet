@@ -46,7 +46,7 @@ var key_cursor = @world.town.furnace.middle()
 // the view can move under a pointer that's still.
 var pointer_across: Vec2? = none
 
-// The cell that was tapped, if that was the latest touch.
+// The cell of a building that was tapped, if that was the latest touch.
 var tapped: Cell? = none
 
 // The names of the buildings that the pointer, the keys' cursor and the latest tap are on.
@@ -137,12 +137,11 @@ pub fn press(across: Vec2) { @workshop.press(@world, cell_under(across)) }
 
 pub fn move(across: Vec2) { @workshop.move(@world, cell_under(across)) }
 
-// A tap on a building asks for its name, and isn't a try at laying pipe. So it lays none if the
-// finger slips into the next cell, and gets no hint, since a few of those would cover the town.
-pub fn tap(across: Vec2) {
-  at = cell_under(across)
-  @tapped = at
-  if @workshop.tool == :lay and @world.town.name_at(at) is not none { cancel() }
+// A tap on a building only asks for its name, whichever tool is in hand. So it changes no pipe if the
+// finger slips on or off the building, and gets no hint, since a few of those would cover the town.
+pub fn tap(pressed: Vec2, lifted: Vec2) {
+  @tapped = [lifted, pressed].map(cell_under).first_where(at => @world.town.name_at(at) is not none)
+  if @tapped is not none { cancel() }
 }
 
 pub fn forget_tap() { @tapped = none }

@@ -6,6 +6,7 @@ import ./game
 
 var pointers = gestures.Pointers.new()
 var is_panning = false
+var pressed_across = vec2(0, 0)
 
 fn across(event: PointerEvent) -> Vec2 {
   vec2(F32(event.x / max(event.width, 1.0)), F32(event.y / max(event.height, 1.0)))
@@ -22,6 +23,7 @@ fn track(event: PointerEvent) {
 pub fn press(event: PointerEvent) {
   @pointers.press(event)
   track(event)
+  @pressed_across = across(event)
   @is_panning = event.button != 0 or @pointers.count() > 1
   if @is_panning { game.cancel() } else { game.press(across(event)) }
 }
@@ -39,7 +41,7 @@ pub fn move(event: PointerEvent) {
 
 pub fn lift(event: PointerEvent) {
   is_tap = @pointers.lift(event)
-  if is_tap and not @is_panning and (event.touch or event.pen) { game.tap(across(event)) }
+  if is_tap and not @is_panning and (event.touch or event.pen) { game.tap(@pressed_across, across(event)) }
   if not @is_panning { game.release("Hold and drag to lay pipe.") }
   if @pointers.count() == 0 { @is_panning = false }
 }

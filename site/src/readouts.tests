@@ -151,6 +151,40 @@ test "a tap shows a building's name until the next touch, and changes no pipe" {
   expect names(tab).is_empty() and tab.is_enabled("Undo")
 }
 
+test "with Remove in hand, a finger's tap on a building only names it, and a drag still erases" {
+  set_time_limit(6m)
+  (tab, canvas) = (open_town(390, 800), css("canvas"))
+  kept = tab.stored(:local, "town")
+  tab.tap("Remove")
+
+  // A pipe enters Vulcan's Steam Room at (17, 18), from the street to its west.
+  tap(tab, 17.5, 18.5)
+  expect names(tab) == ["Vulcan's Steam Room"]
+
+  // These fingers slip off the building, and onto it.
+  (x, y) = pixel_in_tall_town(tab, 17, 18.5)
+  for slip in [-2.0, 2.0] {
+    tab.finger_down(canvas, x - slip, y)
+    tab.finger_move(canvas, x + slip, y)
+    tab.finger_up()
+    expect names(tab) == ["Vulcan's Steam Room"]
+  }
+
+  expect tab.is_disabled("Undo") and kept is not none and tab.stored(:local, "town") == kept
+
+  tab.finger_down(canvas, x + 40, y)
+  tab.finger_move(canvas, x + 5, y)
+  tab.finger_up()
+  expect tab.is_enabled("Undo")
+
+  // A mouse can name a building without a click, so its click still cuts.
+  tab.click("Undo")
+  tab.point_at(canvas, x + 5, y)
+  tab.pointer_down()
+  tab.pointer_up()
+  expect tab.is_enabled("Undo")
+}
+
 test "a named sign stays in view for as long as any of its building does" {
   set_time_limit(6m)
   tab = open_town()

@@ -122,7 +122,7 @@ pub fn toggle_following() {
 pub fn set_pace(chosen: Pace) { @pace = chosen }
 
 pub fn stoke(degrees: Int) {
-  @world.fire = Degrees.of(degrees) else return
+  @world.stoke(Degrees.of(degrees) else return)
   keep_changes()
 }
 

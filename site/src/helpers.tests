@@ -1,5 +1,10 @@
-// Paths through Town(1), for the tests to share. Its furnace covers (16, 9) to (19, 12).
+// Paths and trials for the tests to share. Town(1)'s furnace covers (16, 9) to (19, 12).
+import ./floors { Degrees }
 import ./grid { Cell, cell }
+import ./town { Shape }
+import ./trial { Verdict }
+import ./workshop { Workshop }
+import ./world { World }
 
 pub const near_steam_room = 0    // It covers (24, 9) to (27, 12).
 pub const north_pool = 6         // It covers (15, 2) to (19, 5).
@@ -25,3 +30,32 @@ pub fn east_circuit() -> List<Cell> {
 
 // Through the north pool.
 pub fn north_circuit() -> List<Cell> { path_through([(16, 9), (16, 5), (17, 5), (17, 9)]) }
+
+// A new town once the keeper has been asked until there's nothing to add.
+pub fn keepers_town(fire: Degrees, seed: u32 = 1, shape: Shape = :wide) -> World {
+  var world = World(seed, shape), workshop = Workshop()
+  while workshop.ask_keeper(edit world) {}
+  world.stoke(fire)
+  world
+}
+
+// The first town on the keeper's pipes, and one drag through the Salamander and the Orange House.
+pub fn improved_town(fire: Degrees) -> World {
+  var world = keepers_town(fire), workshop = Workshop()
+  workshop.press(world, cell(18, 11))
+  for at in [cell(11, 17), cell(19, 17)] { workshop.move(world, at) }
+  expect workshop.release(edit world) == :done
+  world
+}
+
+pub fn finish_trial(edit world: World) -> Verdict {
+  loop {
+    expect world.trial is not none
+    if world.step() is some(verdict) { return verdict }
+  }
+}
+
+pub fn verdict_on(take world: World) -> Verdict {
+  world.face_blizzard()
+  finish_trial(edit world)
+}

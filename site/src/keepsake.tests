@@ -112,7 +112,7 @@ test "whatever a player leaves is opened just as it was" (
       :keeper => _ = workshop.ask_keeper(edit world)
       :undo => workshop.undo(edit world)
       :redo => workshop.redo(edit world)
-      :stoke(fire) => world.fire = fire
+      :stoke(fire) => world.stoke(fire)
     }
   }
 

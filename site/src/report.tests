@@ -32,10 +32,10 @@ test "the advice follows the game" {
   var world = World(1), workshop = Workshop()
   expect Report.of(world).advice.starts_with("Drag from the furnace")
 
-  world.fire = 60
+  world.stoke(60)
   expect Report.of(world).advice == "Vulcan's Steam Room needs a fire of at least 73°."
 
-  world.fire = 100
+  world.stoke(100)
   while workshop.ask_keeper(edit world) {}
   expect Report.of(world).advice.starts_with("The Sun Rotunda is still cold.")
 
@@ -52,7 +52,7 @@ test "the advice names the fire that a cold floor takes, until the fire is that 
   // The steam rooms have no pipes, so no fire would help them.
   var world = World(1)
   world.relay(Network(world.town).with_path(world.town, north_circuit()))
-  world.fire = fire
+  world.stoke(fire)
   expect Report.of(world).advice == advice
 }
 
@@ -64,7 +64,7 @@ test "at 60°, the advice is about the steam room that the other floors no longe
     world.relay(world.works.network.with_path(world.town, path))
   }
 
-  world.fire = 60
+  world.stoke(60)
   run(edit world, 120)
   report = Report.of(world)
   expect report.signs.filter(sign => sign.condition == :warm).map(sign => sign.name)
@@ -80,10 +80,11 @@ fn spoken_of(world: World) -> List<Text> {
 test "the advice speaks of just the building that it's about, in a parcel's story too" {
   var world = World(1), story = List<List<Text>>()
   expect spoken_of(world).is_empty()
-  world.fire = 72
+  world.stoke(72)
   expect spoken_of(world) == ["Vulcan's Steam Room"]
 
-  (world.fire, world.followed) = (90, 40)
+  world.stoke(90)
+  world.followed = 40
   while world.works.parcels[40].leg is not none {
     if story.last() != spoken_of(world) { story.push(spoken_of(world)) }
     world.step()
@@ -120,7 +121,7 @@ test "the water is only said to return at a temperature within those that it has
   workshop.clear(edit world)
   workshop.undo(edit world)
   for fire in fires {
-    world.fire = fire
+    world.stoke(fire)
     for _ in 0..8 * ticks_per_second {
       arrivals = step_and_collect(edit world)
       home.extend(arrivals)

@@ -1,11 +1,14 @@
 // The time of day and the snow, which follow from the clock alone.
 import math { tau }
 import shading { cos, smoothstep }
-import ./waterworks { Cold }
+import ./waterworks { Cold, ticks_per_second }
 
 pub const day_seconds = 200.0
 
-// The clock starts at sunset.
+// A new town has been running for this long, so that there's something to see at once.
+pub const head_start_seconds = 12
+
+// The clock starts at sunset, once the head start is over.
 const first_hour = 0.25
 
 // `night` and `storm` run from 0 to 1. `twilight` is 1 at sunrise and sunset.
@@ -24,6 +27,10 @@ pub fn Weather.at(seconds: F64) -> Weather {
     twilight: smoothstep(0.6, 0.05, sun.abs()),
     storm: smoothstep(0.26, 0.16, from_blizzard),
   }
+}
+
+pub fn Weather.at_tick(tick: Int) -> Weather {
+  Weather.at(F64(tick) / ticks_per_second - head_start_seconds)
 }
 
 pub fn Weather.cold(self) -> Cold { (85 + @night * 30 + @storm * 50).to_int_clamped(0, 200) }

@@ -8,11 +8,9 @@ import ./network { Network }
 import ./town { Shape, Town }
 import ./townsfolk { Townsfolk }
 import ./traces { Traces }
+import ./trial { Trial, Verdict, sunset_tick }
 import ./waterworks { Waterworks, ticks_per_second }
-import ./weather { Weather }
-
-// A new town has been running for this long, so that there's something to see at once.
-const head_start_seconds = 12
+import ./weather { Weather, head_start_seconds }
 
 // The player can't turn the fire any lower.
 pub const lowest_fire = 30
@@ -22,7 +20,8 @@ const tick_seconds: F32 = 1.0 / ticks_per_second
 const seconds_to_bloom: F32 = 40
 
 // `growth` is how far each building's plants have come, from 0 to 1, if it's a greenhouse.
-// `followed` is the parcel that the player is keeping an eye on.
+// `followed` is the parcel that the player is keeping an eye on. Any change to the pipes or the
+// fire calls off the `trial`.
 pub type World {
   pub readonly town: Town,
   pub readonly works: Waterworks,
@@ -30,7 +29,8 @@ pub type World {
   pub readonly townsfolk: Townsfolk,
   pub readonly cats: Cats,
   pub readonly growth: List<F32>,
-  pub fire: Degrees,
+  pub readonly fire: Degrees,
+  pub readonly trial: Trial? = none,
   pub followed: ParcelId? = none,
 }
   // The pipes were laid in this town, so all that's claimed of a Network is true here.
@@ -56,8 +56,17 @@ pub fn World.start(town: Town, take network: Network, fire: Degrees) -> World {
   claim identical(result.town, town) and identical(result.works.network, old network)
   claim result.fire == fire
 
+  var world = World.cold(town, network, fire)
+  for _ in 0..head_start_seconds * ticks_per_second { world.step() }
+  world
+}
+
+// A town before its first tick.
+fn World.cold(town: Town, take network: Network, fire: Degrees) -> World {
+  proved require identical(network.town, town)
+
   var world = World {
-    town,
+    town: copy town,
     works: Waterworks(town),
     townsfolk: Townsfolk(town),
     cats: Cats(town),
@@ -66,8 +75,21 @@ pub fn World.start(town: Town, take network: Network, fire: Degrees) -> World {
   }
 
   world.relay(network)
-  for _ in 0..head_start_seconds * ticks_per_second { world.step() }
   world
+}
+
+// Begins afresh as a reload would, and plays as far as the sunset before the first blizzard.
+pub fn World.face_blizzard(edit self) {
+  pipes = @works.network.pipes.keys()
+  self = World.cold(@town, Network(@town, pipes), @fire)
+  @trial = Trial(@town, pipes, @fire)
+  for _ in 0..sunset_tick { @step() }
+}
+
+pub fn World.give_up(edit self) { @trial = none }
+
+pub fn World.stoke(edit self, fire: Degrees) {
+  if fire != @fire { (@fire, @trial) = (fire, none) }
 }
 
 pub fn World.has_founding_pipes(self) -> Bool {
@@ -78,15 +100,17 @@ pub fn World.relay(edit self, take network: Network) {
   proved require identical(network.town, @town)
   claim identical(@works.ledger, old @works.ledger) and identical(@works.network, old network)
 
+  @trial = none
   @traces.keep(network.pipes)
   @works.relay(network)
 }
 
 pub fn World.seconds(self) -> F64 { F64(@works.ticks) / ticks_per_second }
 
-pub fn World.weather(self) -> Weather { Weather.at(@seconds() - head_start_seconds) }
+pub fn World.weather(self) -> Weather { Weather.at_tick(@works.ticks) }
 
-pub fn World.step(edit self) {
+// Gives a verdict if this tick ends a trial.
+pub fn World.step(edit self) -> ignorable Verdict? {
   @traces.follow(@works.tick(@town, @fire, @weather().cold()))
   @townsfolk.step(@town, @works.ledger.floors, tick_seconds)
   @cats.step(@town, @works.network, @traces, tick_seconds)
@@ -94,4 +118,8 @@ pub fn World.step(edit self) {
     change = if floor.is_warm() { tick_seconds } else { -tick_seconds }
     @growth[index] = saturate(@growth[index] + change / seconds_to_bloom)
   }
+
+  verdict = if edit @trial is some(trial) { trial.watch(@works) } else { none }
+  if verdict is not none { @trial = none }
+  verdict
 }

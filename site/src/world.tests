@@ -22,7 +22,7 @@ fn fully_piped(fire: Degrees) -> World {
     world.relay(world.works.network.with_path(world.town, circuit))
   }
 
-  world.fire = fire
+  world.stoke(fire)
   world
 }
 
@@ -46,7 +46,7 @@ test "a fire of 100° warms all of the keeper's town, and keeps it so through th
 
 test "the waterworks run on the player's fire and the hour's weather, through a blizzard" {
   var world = World(1), works = copy world.works, coldest = 0
-  world.fire = 70
+  world.stoke(70)
   for tick in 0..260 * ticks_per_second {
     cold = Weather.at(F64(tick + 12 * 60) / 60 - 12).cold()
     coldest = max(coldest, cold)

@@ -28,3 +28,10 @@ pub fn next_circuit(town: Town, network: Network) -> List<Cell>? {
 
   circuit
 }
+
+// The pipes that a new town has once the keeper has nothing to add.
+pub fn all_circuits(town: Town) -> Network {
+  var network = Network(town)
+  while next_circuit(town, network) is some(circuit) { network = network.with_path(town, circuit) }
+  network
+}

@@ -1,0 +1,32 @@
+// The keeper's mark, which is the result that a player tries to beat.
+import ./floors { Degrees }
+import ./keeper
+import ./network { Network, Pipe }
+import ./score { Score }
+import ./town { Town }
+import ./trial { Trial, Verdict }
+import ./waterworks { Waterworks }
+import ./weather { Weather }
+import ./world { lowest_fire }
+
+// It takes seconds. Every fire is tried, since a hotter one may hold fewer floors.
+pub fn work_out(town: Town) -> Score {
+  pipes = keeper.all_circuits(town).pipes.keys()
+  var best = judge(town, pipes, lowest_fire).score
+  for fire in lowest_fire + 1..=100 {
+    score = judge(town, pipes, fire).score
+    if score.beats(best) { best = score }
+  }
+
+  best
+}
+
+// A trial that nobody watches. It's six times as quick without the townsfolk and the traces.
+fn judge(town: Town, pipes: List<Pipe>, fire: Degrees) -> Verdict {
+  var works = Waterworks(town), trial = Trial(town, pipes, fire)
+  works.relay(Network(town, pipes))
+  loop {
+    _ = works.tick(town, fire, Weather.at_tick(works.ticks).cold())
+    if trial.watch(works) is some(verdict) { return verdict }
+  }
+}

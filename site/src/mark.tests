@@ -1,0 +1,33 @@
+import ./helpers { keepers_town, verdict_on }
+import ./town { Shape }
+
+test "the keeper's mark is the best that the keeper's pipes do at any fire" {
+  set_time_limit(6m)
+  marks: List<(u32, Shape, Text)> = [
+    (1, :wide, "12 floors at 91°"),
+    (1, :tall, "12 floors at 86°"),
+    (3, :tall, "11 floors at 89°"),
+    (2, :wide, "12 floors at 90°"),
+  ]
+
+  (seed, shape, expected) = marks[each(0..4)]
+  mark = work_out(Town(seed, shape))
+  expect mark.describe() == expected
+
+  // A player who asks the keeper gets just that.
+  expect verdict_on(keepers_town(mark.fire, seed, shape)).score == mark
+}
+
+test "the second town's keeper holds fewer floors at 100° than at the mark's 90°" {
+  expect verdict_on(keepers_town(100, 2)).score.floors == 11
+  expect verdict_on(keepers_town(90, 2)).score == Score { floors: 12, fire: 90, added: 93_444 }
+}
+
+test "the mark is worked out on the pipes that asking the keeper lays, in the same order" (
+  seed: u32,
+  shape: Shape,
+) {
+  set_time_limit(120s)
+  expect keeper.all_circuits(Town(seed, shape)).pipes.keys()
+    == keepers_town(90, seed, shape).works.network.pipes.keys()
+}

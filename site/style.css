@@ -26,7 +26,7 @@ main {
 }
 
 .toolbar .group { display: flex; align-items: center; }
-.toasts { --toasts-inset: auto 1rem 4.5rem auto; }
+.toasts { --toasts-inset: auto 1rem 6.5rem auto; }
 
 .fire { display: flex; align-items: center; gap: 0.5rem; margin: 0; }
 .fire input { width: 8rem; }
@@ -87,6 +87,32 @@ main {
 .signs li:has(.name):not(.warm) { background-image: linear-gradient(#111a33, #111a33); }
 .signs .cold { color: #ffd08a; }
 .signs .warm { color: #3a1c00; background: #ffc46b; }
+.signs li.failed, .signs li.failed:has(.name):not(.warm) { color: #fff; background: #b3202e; }
+
+/* Its height is fixed too. */
+.scoreboard {
+  display: flex;
+  align-items: center;
+  justify-content: center;
+  gap: 1.25rem;
+  height: 2.5rem;
+  padding: 0.4rem 0.75rem 0;
+  font-size: 0.85rem;
+  font-variant-numeric: tabular-nums;
+  line-height: 1.3;
+  white-space: nowrap;
+}
+
+.scoreboard p { display: flex; gap: 0 1.25rem; margin: 0; color: #a9b6d6; }
+.scoreboard button { flex: none; min-height: 2rem; height: 100%; padding-block: 0; }
+.scoreboard b { color: #e4e9f7; }
+.scoreboard .progress, .scoreboard .progress b { color: #8ecbff; }
+
+.verdict { width: 26rem; }
+.verdict h2 { outline: none; }
+.verdict p { color: inherit; }
+.verdict .failures { margin: 0; padding: 0; list-style: none; font-variant-numeric: tabular-nums; }
+.verdict .failures li { display: flex; justify-content: space-between; gap: 1rem; margin: 0; }
 
 @media (max-width: 62rem) {
   .masthead { flex-wrap: wrap; align-content: center; height: 5.25rem; }
@@ -101,6 +127,9 @@ main {
   .stage > div { flex-direction: column; right: 0.15rem; }
   .books { font-size: 0.8rem; }
   .books div { margin-left: 1.2rem; }
+  .scoreboard { justify-content: space-between; gap: 0.5rem; padding-inline: 0.5rem; font-size: 0.75rem; }
+  .scoreboard p { flex-direction: column; }
+  .toasts { --toasts-inset: auto 1rem 4.5rem auto; }
   .toolbar { column-gap: 0.4rem; padding-inline: 0.25rem; }
 }
 

@@ -12,6 +12,7 @@ import ./game
 import ./keys
 import ./pointer
 import ./readouts { Masthead, Signs }
+import ./scoreboard { Scoreboard }
 import ./toolbar { Toolbar }
 import ./world { World }
 
@@ -84,6 +85,7 @@ view Page() {
       />
       if @has_gpu == false { <p class="missing">"This page needs WebGPU."</p> }
     </div>
+    <Scoreboard/>
     <Toolbar/>
     <dialog.ConfirmDialog/>
     <toasts.ToastList/>

@@ -9,6 +9,7 @@ import ./keepsake { Keepsake }
 import ./lens { Lens }
 import ./places
 import ./report { Report }
+import ./trial { Verdict }
 import ./waterworks { ticks_per_second }
 import ./workshop { Tool, Workshop }
 import ./world { World }
@@ -29,6 +30,9 @@ pub var world = @reopened else World(1)
 pub var workshop = Workshop()
 pub var report = Report.of(@world)
 pub var pace = Pace.normal
+
+// The latest trial's, until it's dismissed.
+pub var verdict: Verdict? = none
 
 pub var lens = Lens {}
 pub live camera = @lens.camera(@world.town.bounds)
@@ -69,18 +73,47 @@ task tell_of_damage {
 fn keep_changes() {
   now = Keepsake.of(@world)
   if replace(edit @latest, now) != now { cupboard.put_away(now) }
+
+  // The world calls its own trial off, and the report hasn't heard of that yet.
+  if @report.seconds_left is not none and @world.trial is none {
+    toasts.show("The trial was called off.")
+    renew_report()
+  }
 }
+
+fn renew_report() { (@report, @report_age) = (Report.of(@world), 0.0) }
 
 pub fn advance(seconds: F64) {
   @ticks_due += seconds * @pace.factor * ticks_per_second
   while @ticks_due >= 1 {
-    @world.step()
+    if @world.step() is some(ended) { conclude(ended) }
     @ticks_due -= 1
   }
 
   @report_age += seconds
-  if @report_age >= seconds_between_reports { (@report, @report_age) = (Report.of(@world), 0.0) }
+  if @report_age >= seconds_between_reports { renew_report() }
 }
+
+// A second press would throw away the trial that's going, so it does nothing.
+pub fn face_blizzard() {
+  if @world.trial is not none { return }
+  cancel()
+  @world.face_blizzard()
+  if @pace == :paused { @pace = :normal }
+  renew_report()
+}
+
+pub fn give_up() {
+  @world.give_up()
+  keep_changes()
+}
+
+fn conclude(ended: Verdict) {
+  @verdict = ended
+  renew_report()
+}
+
+pub fn dismiss_verdict() { @verdict = none }
 
 // The first town is built again if the window turns out to be tall, unless someone has already
 // begun on it. After that it's left alone, so that turning a phone doesn't lose anyone's pipes. A
@@ -88,7 +121,8 @@ pub fn advance(seconds: F64) {
 pub fn resize(width: Int, height: Int) {
   @lens.aspect = F32(max(width, 1)) / F32(max(height, 1))
   if replace(edit @has_been_sized, true) or @reopened is not none { return }
-  if height > width and not @workshop.has_work(@world) { found_town(@world.town.seed) }
+  has_begun = @workshop.has_work(@world) or @world.trial is not none
+  if height > width and not has_begun { found_town(@world.town.seed) }
 
   // A hidden tab gets here late, and the player may have begun in another since it was opened.
   @latest = Keepsake.of(@world)
@@ -111,7 +145,7 @@ fn found_town(seed: u32) {
   @workshop = Workshop()
   @key_cursor = @world.town.furnace.middle()
   @lens.magnify(0)
-  @report = Report.of(@world)
+  renew_report()
 }
 
 // Begins to follow the next parcel that will leave the furnace, or stops following.
@@ -137,8 +171,9 @@ pub fn press(across: Vec2) { @workshop.press(@world, cell_under(across)) }
 
 pub fn move(across: Vec2) { @workshop.move(@world, cell_under(across)) }
 
-// A tap on a building only asks for its name, whichever tool is in hand. So it changes no pipe if the
-// finger slips on or off the building, and gets no hint, since a few of those would cover the town.
+// A tap on a building only asks for its name, whichever tool is in hand. So it changes no pipe if
+// the finger slips on or off the building, and gets no hint, since a few of those would cover the
+// town.
 pub fn tap(pressed: Vec2, lifted: Vec2) {
   @tapped = [lifted, pressed].map(cell_under).first_where(at => @world.town.name_at(at) is not none)
   if @tapped is not none { cancel() }

@@ -2,7 +2,7 @@
 import widgets/shortcuts { Command }
 import ./game
 
-pub type Shortcut = lay | remove | drop | undo | redo | keeper | pause | hurry | follow
+pub type Shortcut = lay | remove | drop | undo | redo | keeper | trial | pause | hurry | follow
 
 pub live commands: List<Command<Shortcut>> = [
   Command { id: :lay, label: "Lay pipe", keys: "l" },
@@ -11,6 +11,7 @@ pub live commands: List<Command<Shortcut>> = [
   Command { id: :undo, label: "Undo", keys: "mod+z" },
   Command { id: :redo, label: "Redo", keys: "mod+shift+z" },
   Command { id: :keeper, label: "Ask the keeper", keys: "k" },
+  Command { id: :trial, label: "Face the blizzard", keys: "b" },
   Command { id: :pause, label: "Pause or play", keys: "p" },
   Command { id: :hurry, label: "Fast forward or play", keys: "f" },
   Command { id: :follow, label: "Follow a parcel", keys: "w" },
@@ -27,6 +28,7 @@ pub fn press(event: KeyEvent) {
     :undo => game.undo()
     :redo => game.redo()
     :keeper => game.ask_keeper()
+    :trial => game.face_blizzard()
     :pause => game.set_pace(if game.pace == :paused { :normal } else { :paused })
     :hurry => game.set_pace(if game.pace == :fast { :normal } else { :fast })
     :follow => game.toggle_following()

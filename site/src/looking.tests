@@ -1,7 +1,7 @@
 // Helpers for the tests that open the page and look at its picture. Places are in cells of Town(1),
 // whose plan is 36 cells by 22.
 import shading { Vec2 }
-import test_tabs { BrowserTab, TestColor, css, open_blank_tab, wait }
+import test_tabs { BrowserTab, TestColor, becomes_true, css, open_blank_tab, wait }
 import ./world { World }
 
 // The GPU is slow in tests, so the tab only draws when it's asked to look.
@@ -27,6 +27,33 @@ pub fn hurry(tab: BrowserTab, time: Duration) {
   tab.click("Fast forward")
   wait(time / 4)
   tab.click("Play")
+}
+
+// The keeper has four circuits to add to the first wide town.
+pub fn lay_keepers_pipes(tab: BrowserTab) {
+  for _ in 0..4 { tab.click("Ask the keeper") }
+}
+
+pub fn messages(tab: BrowserTab) -> List<Text> {
+  tab.texts(css(".toast")).map(text => text.replace(" ×", ""))
+}
+
+pub fn has_verdict(tab: BrowserTab) -> Bool { tab.count(css(".verdict")) == 1 }
+
+// Hurries a trial to its end, and gives the verdict's lines.
+pub fn await_verdict(tab: BrowserTab) -> List<Text> {
+  tab.click("Fast forward")
+  expect becomes_true(25s, () => has_verdict(tab))
+  tab.texts(css(".verdict p, .verdict li"))
+}
+
+// Plays a whole trial at this fire, and dismisses the verdict.
+pub fn try_fire(tab: BrowserTab, fire: Int) -> List<Text> {
+  tab.type("Fire", "{fire}")
+  tab.click("Face the blizzard")
+  lines = await_verdict(tab)
+  tab.click("Back to town")
+  lines
 }
 
 // This is worked out apart from the page's own camera, so that a mistake there shows.

@@ -41,7 +41,10 @@ pub fn move(event: PointerEvent) {
 
 pub fn lift(event: PointerEvent) {
   is_tap = @pointers.lift(event)
-  if is_tap and not @is_panning and (event.touch or event.pen) { game.tap(@pressed_across, across(event)) }
+  if is_tap and not @is_panning and (event.touch or event.pen) {
+    game.tap(@pressed_across, across(event))
+  }
+
   if not @is_panning { game.release("Hold and drag to lay pipe.") }
   if @pointers.count() == 0 { @is_panning = false }
 }

@@ -103,6 +103,7 @@ view Signboard(sign: Sign) {
 
   <li
     class={sign.condition.name}
+    class.failed={sign.has_failed}
     data-placed={placard is not none}
     style.left={if placard is some(it) { "{it.left}px" } else { "{at.x}%" }}
     style.top={if placard is some(it) { "{it.top}px" } else { "{at.y}%" }}
@@ -114,6 +115,9 @@ view Signboard(sign: Sign) {
     </span>
     <b>"{sign.degrees}°"</b>
     if sign.condition != :warm { <small>" of {sign.kind.need}°"</small> }
+    if sign.has_failed {
+      <Icon name={icons.snowflake}/><span class="sr-only">", failed"</span>
+    }
   </li>
 }
 

@@ -2,15 +2,24 @@
 import ./diary
 import ./floors { Kind }
 import ./places { Footprint }
+import ./trial
 import ./valve { lead_to_send }
 import ./world { World }
 
 pub type Condition = unpiped | cold | warm
 
-// The sign over a building.
-pub data Sign { key name: Text, kind: Kind, degrees: Int, condition: Condition, ground: Footprint }
+// The sign over a building. `has_failed` is only for a trial that's still going.
+pub data Sign {
+  key name: Text,
+  kind: Kind,
+  degrees: Int,
+  condition: Condition,
+  has_failed: Bool,
+  ground: Footprint,
+}
 
 // `returning` is the temperature of the water that comes back to the furnace, if any has.
+// `seconds_left` is none outside a trial.
 pub data Report {
   signs: List<Sign>,
   weather: Text,
@@ -19,6 +28,7 @@ pub data Report {
   delivered: Int,
   lost: Int,
   returning: Int?,
+  seconds_left: Int?,
   advice: Text,
 }
 
@@ -50,10 +60,13 @@ pub fn Report.of(world: World) -> Report {
     delivered: ledger.delivered,
     lost: ledger.lost,
     returning: world.traces.returning().map(degrees => degrees.round().to_int_clamped()),
+    seconds_left: if world.trial is none { none } else { trial.seconds_left(world.works) },
   }
 }
 
 pub fn Report.warm_count(self) -> Int { @signs.count(sign => sign.condition == :warm) }
+
+pub fn Report.holding_count(self) -> Int { @signs.count(sign => not sign.has_failed) }
 
 // No building's name is a part of another's.
 pub fn Report.speaks_of(self, sign: Sign) -> Bool { @advice.contains(sign.name) }
@@ -66,6 +79,7 @@ fn Sign.of(world: World, index: Size) -> Sign {
     kind: building.kind,
     degrees: floor.degrees(),
     condition: if floor.is_warm() { :warm } else if has_pipes { :cold } else { :unpiped },
+    has_failed: world.trial?.has_failed(index) else false,
     ground: Footprint.of(building.lot),
   }
 }
@@ -91,6 +105,10 @@ fn advice(world: World, signs: [Sign]) -> Text {
     }
   }
 
+  if world.trial is none {
+    return "Every floor is warm. Face the blizzard, and see how low a fire will keep them so."
+  }
+
   if world.weather().storm > 0.3 { return "Every floor is warm, even in the blizzard." }
-  "Every floor is warm. How low can you turn the fire, and will that last through a blizzard?"
+  "Every floor is warm, and the blizzard is coming."
 }

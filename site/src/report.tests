@@ -1,5 +1,5 @@
 import ./floors { Degrees }
-import ./helpers { east_circuit, north_circuit }
+import ./helpers { east_circuit, keepers_town, north_circuit }
 import ./network { Network }
 import ./waterworks { ticks_per_second }
 import ./workshop { Workshop }
@@ -41,6 +41,38 @@ test "the advice follows the game" {
 
   run(edit world, 170)
   expect Report.of(world).advice.starts_with("Every floor is warm.")
+}
+
+test "once every floor is warm, the advice suggests a trial, unless one is going" {
+  suggestion = "Every floor is warm. Face the blizzard, and see how low a fire will keep them so."
+  var world = keepers_town(100)
+  world.face_blizzard()
+  expect Report.of(world).advice == "Every floor is warm, and the blizzard is coming."
+  run(edit world, 30)
+  expect Report.of(world).advice == "Every floor is warm, even in the blizzard."
+  world.give_up()
+  expect Report.of(world).advice == suggestion
+  run(edit world, 90)
+  expect Report.of(world).advice == suggestion
+}
+
+test "a failed floor's sign stays marked until the trial ends, even once it's warm again" {
+  orange_house = 9
+  var world = keepers_town(90), has_been_cold = false
+  world.face_blizzard()
+  while world.trial is not none {
+    report = Report.of(world)
+    is_cold = report.signs[orange_house].condition == :cold
+    if is_cold and report.weather.starts_with("Blizzard") { has_been_cold = true }
+    expect report.signs[orange_house].has_failed == has_been_cold
+    expect report.holding_count() == if has_been_cold { 11 } else { 12 }
+    expect report.seconds_left is some(1..=95)
+    world.step()
+  }
+
+  report = Report.of(world)
+  expect has_been_cold and report.warm_count() == 12
+  expect report.holding_count() == 12 and report.seconds_left is none
 }
 
 test "the advice names the fire that a cold floor takes, until the fire is that hot" {

@@ -1,0 +1,49 @@
+// The strip under the town, where a trial is begun and followed, and the verdict that ends one.
+import widgets/dialog
+import ./game
+import ./trial { Verdict }
+
+pub view Scoreboard() {
+  report = game.report
+  is_on_trial = report.seconds_left is not none
+
+  <section class="scoreboard" aria-label="Trial">
+    <p class="standing"><b>"Town {game.world.town.seed}"</b></p>
+    if report.seconds_left is some(seconds) {
+      <p class="progress">
+        <b role="timer">"{seconds / 60}:{(seconds % 60).zero_pad(2)} left"</b>
+        <span>"{report.holding_count()} of {report.signs.size} hold"</span>
+      </p>
+    }
+
+    // It's one button, so that it keeps the focus.
+    <button
+      class.primary={not is_on_trial}
+      on.click={if is_on_trial { game.give_up() } else { game.face_blizzard() }}
+    >
+      if is_on_trial { "Give up" } else { "Face the blizzard" }
+    </button>
+  </section>
+  if game.verdict is some(verdict) { <VerdictDialog verdict={verdict}/> }
+}
+
+// It comes unasked, so neither a tap on the town nor a Space that was meant for it dismisses it.
+view VerdictDialog(verdict: Verdict) {
+  score = verdict.score
+
+  <dialog.AlertDialog class="verdict" aria-label="Verdict" on.close={game.dismiss_verdict()}>
+    <h2 tabindex="-1" autofocus>"The blizzard has passed"</h2>
+    <p>"You held " <b>"{score.describe()}"</b> ", with {score.added.with_commas()} heat added."</p>
+    if not verdict.failures.is_empty() {
+      <h3>"Floors that failed, at their lowest"</h3>
+      <ul class="failures">
+        for failure in verdict.failures {
+          <li><span>{failure.name}</span> " " <b>"{failure.lowest}°"</b></li>
+        }
+      </ul>
+    }
+    <footer>
+      <button class="primary" on.click={game.dismiss_verdict()}>"Back to town"</button>
+    </footer>
+  </dialog.AlertDialog>
+}

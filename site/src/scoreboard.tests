@@ -1,0 +1,140 @@
+import test_tabs { BrowserTab, becomes_true, css, open_blank_tab, open_tab, wait }
+import ./looking {
+  await_verdict, drag_through, figure, has_verdict, lay_keepers_pipes, messages, open_town, point,
+  try_fire,
+}
+
+with test_tabs
+
+const called_off = "The trial was called off."
+
+fn progress(tab: BrowserTab) -> List<Text> { tab.texts(css(".progress > *")) }
+
+fn is_on_trial(tab: BrowserTab) -> Bool { tab.count(css(".progress")) == 1 }
+
+test "a trial skips to the sunset, marks the floor that fails, and ends the same at any pace" {
+  set_time_limit(12m)
+  tab = open_town()
+  lay_keepers_pipes(tab)
+  for label in ["Undo", "Redo", "Pause", "Face the blizzard"] { tab.click(label) }
+  expect ["added", "held", "delivered", "lost"].map(name => figure(tab, name))
+    == [62_942, 8_276, 47_302, 7_364]
+  expect tab.is_visible("Twilight, day 2") and progress(tab) == ["1:35 left", "12 of 12 hold"]
+  expect tab.attribute("Play", "aria-pressed") == "true" and tab.is_enabled("Undo")
+
+  wait(94s)
+  expect progress(tab) == ["0:01 left", "11 of 12 hold"] and tab.is_visible("12 of 12 floors warm")
+  expect tab.texts(css(".signs .failed")) is [sign] and sign.starts_with("The Orange House")
+  wait(2s)
+  expect tab.texts(css(".verdict p, .verdict li"))
+    == ["You held 11 floors at 90°, with 91,630 heat added.", "The Orange House 18°"]
+  expect not is_on_trial(tab) and tab.count(css(".signs .failed")) == 0
+
+  // The verdict stays, and the town plays on.
+  tab.press("space")
+  wait(1m)
+  expect has_verdict(tab) and figure(tab, "added") > 100_000
+  tab.press("escape")
+  expect not has_verdict(tab)
+
+  tab.set_frame_rate(7)
+  for key in ["f", "b"] { tab.press(key) }
+  wait(10s)
+  tab.press("p")
+  wait(1s)
+  paused_at = progress(tab)
+  wait(5s)
+  tab.press("b")
+  expect progress(tab) == paused_at and paused_at[0] is "0:55 left" | "0:56 left"
+  expect await_verdict(tab)
+    == ["You held 11 floors at 90°, with 91,630 heat added.", "The Orange House 18°"]
+}
+
+test "only a deed that changes the pipes or the fire calls a trial off" {
+  set_time_limit(12m)
+  tab = open_town()
+  lay_keepers_pipes(tab)
+  tab.type("Fire", "91")
+  tab.click("Face the blizzard")
+  tab.click("Ask the keeper")
+  drag_through(tab, [(18.5, 11.5), (11.5, 17.5)])
+  tab.press("escape")
+  tab.pointer_up()
+  wait(1s)
+  expect is_on_trial(tab) and messages(tab) == ["The keeper has nothing to add."]
+
+  tab.type("Fire", "92")
+  tab.type("Fire", "91")
+  expect not is_on_trial(tab) and tab.count(css(".toast"), showing: called_off) == 1
+  tab.click("Fast forward")
+  wait(25s)
+  expect not has_verdict(tab) and tab.is_visible("Twilight, day 3")
+
+  tab.click("Remove all pipes")
+  lines = try_fire(tab, 91)
+  expect lines[0] == "You held 0 floors at 91°, with 0 heat added."
+}
+
+test "Give up and each change of the pipes call a trial off, with one message" {
+  tab = open_tab("/")
+  for label in ["Ask the keeper", "Ask the keeper", "Undo", "Face the blizzard"] {
+    tab.click(label)
+  }
+
+  expect is_on_trial(tab) and tab.is_enabled("Undo") and tab.is_enabled("Redo")
+  tab.click(each("Give up", "Undo", "Redo", "Ask the keeper", "Remove all pipes"))
+  tab.type("Fire", "60")
+  expect not is_on_trial(tab) and messages(tab) == [called_off]
+  expect tab.is_visible("Twilight, day 2") and tab.is_visible("Face the blizzard")
+}
+
+test "a reload or the next town ends a trial, and the town's number always shows" {
+  tab = open_tab("/")
+  tab.press("b")
+  expect is_on_trial(tab) and tab.is_visible("Town 1")
+  tab.reload()
+  expect not is_on_trial(tab) and tab.is_visible("Twilight, day 1")
+  tab.press("b")
+  tab.click("Next town")
+  expect not is_on_trial(tab) and tab.is_visible("Town 2") and tab.count(css(".toast")) == 0
+}
+
+test "a trial can be begun and given up from the keyboard, which keeps its place" {
+  tab = open_tab("/")
+  tab.press_in("Face the blizzard", "enter")
+  expect tab.is_focused("Give up")
+  tab.press("enter")
+  expect tab.is_focused("Face the blizzard") and tab.is_visible(called_off)
+}
+
+test "on a phone, a trial that's begun before the GPU is ready goes on" {
+  set_time_limit(6m)
+  tab = open_blank_tab()
+  tab.add_gpu()
+  tab.resize(390, 800)
+  tab.set_frame_rate(5)
+  tab.set_gpu_drawing(false)
+  tab.lose_gpu(missing_for: 1s)
+  tab.visit("/")
+  tab.click("Face the blizzard")
+  wait(10s)
+  expect progress(tab)[1] == "3 of 12 hold"
+}
+
+test "a verdict that comes in the middle of a drag leaves no finger stuck down" {
+  set_time_limit(12m)
+  (tab, canvas) = (open_town(), css("canvas"))
+  for key in ["b", "f"] { tab.press(key) }
+  tab.finger_down(canvas, 100, 200)
+  tab.finger_move(canvas, 100, 300)
+  expect becomes_true(25s, () => has_verdict(tab))
+  tab.finger_up()
+  expect has_verdict(tab)
+  tab.tap("Back to town")
+
+  tab.tap("Remove all pipes")
+  tab.finger_down(canvas, 480, 280)
+  tab.finger_move(canvas, 480, 120)
+  tab.finger_up()
+  expect tab.stored(:local, "town") is some(kept) and kept.contains("from")
+}

@@ -37,11 +37,20 @@ pub fn reopen(text: Str) -> World? {
 
   claim if json.try_decode<Keepsake>(text) is none { result is none }
 
-  kept = try json.try_decode<Keepsake>(text)
-  town = Town(kept.seed, kept.shape)
-  network = Network(town, kept.pipes)
-  if network.pipes.keys() != kept.pipes or kept.fire < lowest_fire { return none }
-  World.start(town, network, kept.fire)
+  (try json.try_decode<Keepsake>(text)).open()
+}
+
+pub fn Keepsake.open(self) -> World? {
+  claim if result is some(world) { Keepsake.of(world) == self and world.trial is none }
+
+  town = Town(@seed, @shape)
+  World.start(town, try @network_in(town), @fire)
+}
+
+// It's none if no player could have left these pipes and this fire there.
+pub fn Keepsake.network_in(self, town: Town) -> Network? {
+  network = Network(town, @pipes)
+  if network.pipes.keys() != @pipes or @fire < lowest_fire { none } else { network }
 }
 
 // A town that opens is the one that was left, with the same pipes and the same fire.

@@ -26,6 +26,9 @@ const tenants: List<(Kind, Text)> = [
 pub type Shape = wide | tall
 Shape is Json
 
+// A town's number and its shape, which together settle its plan.
+pub data TownId { seed: u32, shape: Shape }
+
 pub data Building { name: Text, kind: Kind, lot: Lot }
 
 // What stands on a cell. Pipes can go anywhere that isn't blocked.
@@ -77,6 +80,8 @@ pub fn Town.new(seed: u32, shape: Shape = :wide) -> Town {
   town.trees = town.scatter([(1, 1)], 9, edit rng)
   town
 }
+
+pub fn Town.id(self) -> TownId { TownId { seed: @seed, shape: @shape } }
 
 // A plot's first row and column are left clear, so a street runs between any two buildings.
 fn place_in_plot(plot: Cell, kind: Kind, edit rng: random.Rng) -> Lot {

@@ -9,7 +9,7 @@ import ./town { Town }
 
 pub const ticks_per_second = 60
 
-const ticks_between_parcels = 9
+pub const ticks_between_parcels = 9
 const ticks_per_cell = 18
 const ticks_under_floor = 150
 

@@ -111,6 +111,7 @@ main {
 .verdict { width: 26rem; }
 .verdict h2 { outline: none; }
 .verdict p { color: inherit; }
+.verdict .best { font-weight: 600; color: #ffc46b; }
 .verdict .failures { margin: 0; padding: 0; list-style: none; font-variant-numeric: tabular-nums; }
 .verdict .failures li { display: flex; justify-content: space-between; gap: 1rem; margin: 0; }
 

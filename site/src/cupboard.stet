@@ -19,9 +19,15 @@ pub fn is_empty() -> Bool { @last_seen is none }
 
 pub fn put_away(kept: Keepsake) {
   text = kept.text()
-  if Storage.set(:local, key, text) {
-    @last_seen = text
-  } else if not replace(edit @has_been_refused, true) {
+  if store(key, text) { @last_seen = text }
+}
+
+// Returns false if the browser refuses, and says so the first time.
+pub fn store(name: Str, text: Str) -> Bool {
+  if Storage.set(:local, name, text) { return true }
+  if not replace(edit @has_been_refused, true) {
     toasts.show("This browser won't store anything, so the town won't be kept.", kind: :warning)
   }
+
+  false
 }

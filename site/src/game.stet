@@ -9,6 +9,7 @@ import ./keepsake { Keepsake }
 import ./lens { Lens }
 import ./places
 import ./report { Report }
+import ./shelf
 import ./trial { Verdict }
 import ./waterworks { ticks_per_second }
 import ./workshop { Tool, Workshop }
@@ -33,6 +34,7 @@ pub var pace = Pace.normal
 
 // The latest trial's, until it's dismissed.
 pub var verdict: Verdict? = none
+pub var is_new_best = false
 
 pub var lens = Lens {}
 pub live camera = @lens.camera(@world.town.bounds)
@@ -68,6 +70,8 @@ task tell_of_damage {
     toasts.show("The kept town couldn't be opened.", kind: :warning)
   }
 }
+
+task read_records { shelf.catch_up() }
 
 // A deed that changes nothing isn't kept, or it would undo another tab's work.
 fn keep_changes() {
@@ -109,7 +113,7 @@ pub fn give_up() {
 }
 
 fn conclude(ended: Verdict) {
-  @verdict = ended
+  (@verdict, @is_new_best) = (ended, shelf.enter(ended))
   renew_report()
 }
 
@@ -145,6 +149,7 @@ fn found_town(seed: u32) {
   @workshop = Workshop()
   @key_cursor = @world.town.furnace.middle()
   @lens.magnify(0)
+  shelf.catch_up(@world.town.id())
   renew_report()
 }
 

@@ -38,6 +38,12 @@ pub fn messages(tab: BrowserTab) -> List<Text> {
   tab.texts(css(".toast")).map(text => text.replace(" ×", ""))
 }
 
+pub fn standing(tab: BrowserTab) -> Text { tab.texts(css(".standing")).join("") }
+
+pub fn record_keys(tab: BrowserTab) -> List<Text> {
+  tab.stored_keys(:local).filter(key => key.starts_with("best/"))
+}
+
 pub fn has_verdict(tab: BrowserTab) -> Bool { tab.count(css(".verdict")) == 1 }
 
 // Hurries a trial to its end, and gives the verdict's lines.

@@ -1,6 +1,8 @@
 // The strip under the town, where a trial is begun and followed, and the verdict that ends one.
 import widgets/dialog
 import ./game
+import ./shelf
+import ./town { TownId }
 import ./trial { Verdict }
 
 pub view Scoreboard() {
@@ -8,7 +10,7 @@ pub view Scoreboard() {
   is_on_trial = report.seconds_left is not none
 
   <section class="scoreboard" aria-label="Trial">
-    <p class="standing"><b>"Town {game.world.town.seed}"</b></p>
+    <Standing id={game.world.town.id()}/>
     if report.seconds_left is some(seconds) {
       <p class="progress">
         <b role="timer">"{seconds / 60}:{(seconds % 60).zero_pad(2)} left"</b>
@@ -24,16 +26,35 @@ pub view Scoreboard() {
       if is_on_trial { "Give up" } else { "Face the blizzard" }
     </button>
   </section>
-  if game.verdict is some(verdict) { <VerdictDialog verdict={verdict}/> }
+  if game.verdict is some(verdict) {
+    <VerdictDialog verdict={verdict} is_new_best={game.is_new_best}/>
+  }
+}
+
+view Standing(id: TownId) {
+  best = shelf.records.bests.get(id)?.score()
+
+  <p class="standing">
+    <span>
+      <b>"Town {id.seed}"</b>
+      if best is some(score) {
+        " · Best: {score.describe()}"
+        <span class="wide-only">", {score.added.with_commas()} added"</span>
+      }
+    </span>
+  </p>
 }
 
 // It comes unasked, so neither a tap on the town nor a Space that was meant for it dismisses it.
-view VerdictDialog(verdict: Verdict) {
+view VerdictDialog(verdict: Verdict, is_new_best: Bool) {
   score = verdict.score
 
   <dialog.AlertDialog class="verdict" aria-label="Verdict" on.close={game.dismiss_verdict()}>
     <h2 tabindex="-1" autofocus>"The blizzard has passed"</h2>
     <p>"You held " <b>"{score.describe()}"</b> ", with {score.added.with_commas()} heat added."</p>
+    <p class.best={is_new_best}>
+      if is_new_best { "It's a new best." } else { "It's no new best." }
+    </p>
     if not verdict.failures.is_empty() {
       <h3>"Floors that failed, at their lowest"</h3>
       <ul class="failures">

@@ -1,7 +1,7 @@
 import test_tabs { BrowserTab, becomes_true, css, open_blank_tab, open_tab, wait }
 import ./looking {
   await_verdict, drag_through, figure, has_verdict, lay_keepers_pipes, messages, open_town, point,
-  try_fire,
+  record_keys, standing, try_fire,
 }
 
 with test_tabs
@@ -26,8 +26,11 @@ test "a trial skips to the sunset, marks the floor that fails, and ends the same
   expect progress(tab) == ["0:01 left", "11 of 12 hold"] and tab.is_visible("12 of 12 floors warm")
   expect tab.texts(css(".signs .failed")) is [sign] and sign.starts_with("The Orange House")
   wait(2s)
-  expect tab.texts(css(".verdict p, .verdict li"))
-    == ["You held 11 floors at 90°, with 91,630 heat added.", "The Orange House 18°"]
+  expect tab.texts(css(".verdict p, .verdict li")) == [
+    "You held 11 floors at 90°, with 91,630 heat added.",
+    "It's a new best.",
+    "The Orange House 18°",
+  ]
   expect not is_on_trial(tab) and tab.count(css(".signs .failed")) == 0
 
   // The verdict stays, and the town plays on.
@@ -46,8 +49,11 @@ test "a trial skips to the sunset, marks the floor that fails, and ends the same
   wait(5s)
   tab.press("b")
   expect progress(tab) == paused_at and paused_at[0] is "0:55 left" | "0:56 left"
-  expect await_verdict(tab)
-    == ["You held 11 floors at 90°, with 91,630 heat added.", "The Orange House 18°"]
+  expect await_verdict(tab) == [
+    "You held 11 floors at 90°, with 91,630 heat added.",
+    "It's no new best.",
+    "The Orange House 18°",
+  ]
 }
 
 test "only a deed that changes the pipes or the fire calls a trial off" {
@@ -69,10 +75,12 @@ test "only a deed that changes the pipes or the fire calls a trial off" {
   tab.click("Fast forward")
   wait(25s)
   expect not has_verdict(tab) and tab.is_visible("Twilight, day 3")
+  expect standing(tab) == "Town 1"
 
   tab.click("Remove all pipes")
   lines = try_fire(tab, 91)
-  expect lines[0] == "You held 0 floors at 91°, with 0 heat added."
+  expect lines[..2] == ["You held 0 floors at 91°, with 0 heat added.", "It's no new best."]
+  expect standing(tab) == "Town 1" and record_keys(tab).is_empty()
 }
 
 test "Give up and each change of the pipes call a trial off, with one message" {

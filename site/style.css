@@ -108,6 +108,9 @@ main {
 .scoreboard b { color: #e4e9f7; }
 .scoreboard .progress, .scoreboard .progress b { color: #8ecbff; }
 
+.laurel { font-weight: 600; white-space: nowrap; color: #8fe08a; }
+.laurel svg { display: inline; margin-right: 0.2em; vertical-align: -0.15em; }
+
 .verdict { width: 26rem; }
 .verdict h2 { outline: none; }
 .verdict p { color: inherit; }
@@ -118,6 +121,7 @@ main {
 @media (max-width: 62rem) {
   .masthead { flex-wrap: wrap; align-content: center; height: 5.25rem; }
   .masthead .advice { order: 1; width: 100%; margin-top: 0.25rem; }
+  .scoreboard p { flex-direction: column; }
 }
 
 @media (max-width: 44rem) {
@@ -129,7 +133,7 @@ main {
   .books { font-size: 0.8rem; }
   .books div { margin-left: 1.2rem; }
   .scoreboard { justify-content: space-between; gap: 0.5rem; padding-inline: 0.5rem; font-size: 0.75rem; }
-  .scoreboard p { flex-direction: column; }
+  .scoreboard .laurel span { font-size: 0; }
   .toasts { --toasts-inset: auto 1rem 4.5rem auto; }
   .toolbar { column-gap: 0.4rem; padding-inline: 0.25rem; }
 }

@@ -7,9 +7,11 @@ import ./floors { Degrees }
 import ./grid { Cell, cell }
 import ./keepsake { Keepsake }
 import ./lens { Lens }
+import ./marks
 import ./places
 import ./report { Report }
 import ./shelf
+import ./town { TownId }
 import ./trial { Verdict }
 import ./waterworks { ticks_per_second }
 import ./workshop { Tool, Workshop }
@@ -72,6 +74,18 @@ task tell_of_damage {
 }
 
 task read_records { shelf.catch_up() }
+
+// The mark is shown beside a best and in a verdict, so a town that has had no trial does without.
+live id_to_mark: TownId? = {
+  id = @world.town.id()
+  if @world.trial is not none or shelf.records.bests.has(id) { id } else { none }
+}
+
+task find_mark {
+  run while @id_to_mark is some(id)
+
+  marks.find(id)
+}
 
 // A deed that changes nothing isn't kept, or it would undo another tab's work.
 fn keep_changes() {

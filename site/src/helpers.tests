@@ -1,6 +1,8 @@
 // Paths and trials for the tests to share. Town(1)'s furnace covers (16, 9) to (19, 12).
 import ./floors { Degrees }
 import ./grid { Cell, cell }
+import ./keepsake { Keepsake }
+import ./records { Record }
 import ./town { Shape }
 import ./trial { Verdict }
 import ./workshop { Workshop }
@@ -59,3 +61,13 @@ pub fn verdict_on(take world: World) -> Verdict {
   world.face_blizzard()
   finish_trial(edit world)
 }
+
+// A record with these figures, which is quicker to make than by a trial.
+pub fn record_of(world: World, floors: Int, added: Int) -> Record {
+  text = "\{\"town\":{Keepsake.of(world).text()},\"floors\":{floors},\"added\":{added}}"
+  Record.read(text) else panic("those figures are impossible")
+}
+
+pub fn first_towns_best() -> Record { record_of(improved_town(88), 12, 90_718) }
+
+pub fn second_towns_best() -> Record { record_of(keepers_town(90, 2), 12, 93_444) }

@@ -2,6 +2,7 @@
 // whose plan is 36 cells by 22.
 import shading { Vec2 }
 import test_tabs { BrowserTab, TestColor, becomes_true, css, open_blank_tab, wait }
+import ./records { Record }
 import ./world { World }
 
 // The GPU is slow in tests, so the tab only draws when it's asked to look.
@@ -14,6 +15,29 @@ pub fn open_town(width: Int = 1000, height: Int = 720) -> BrowserTab {
   tab.visit("/")
   wait(400ms)
   tab
+}
+
+// A test's worker takes many seconds over a mark, so most tests begin with the marks that they need.
+pub fn with_marks(tab: BrowserTab) -> BrowserTab {
+  tab.store(:local, "mark/1/wide", `{"floors":12,"fire":91,"added":92252}`)
+  tab.store(:local, "mark/1/tall", `{"floors":12,"fire":86,"added":93078}`)
+  tab.store(:local, "mark/2/wide", `{"floors":12,"fire":90,"added":93444}`)
+  tab
+}
+
+// A tab with no GPU, in a browser that has these records.
+pub fn open_with(kept: [Record]) -> BrowserTab {
+  tab = with_marks(open_blank_tab())
+  for record in kept { put(tab, record) }
+  tab.visit("/")
+  tab
+}
+
+pub fn put(tab: BrowserTab, record: Record) { tab.store(:local, key_for(record), record.text()) }
+
+pub fn key_for(record: Record) -> Text {
+  (id, score) = (record.id(), record.score())
+  "best/{id.seed}/{id.shape.name}/{score.floors}-{score.fire}-{score.added}"
 }
 
 pub fn look(tab: BrowserTab) {
@@ -38,7 +62,7 @@ pub fn messages(tab: BrowserTab) -> List<Text> {
   tab.texts(css(".toast")).map(text => text.replace(" ×", ""))
 }
 
-pub fn standing(tab: BrowserTab) -> Text { tab.texts(css(".standing")).join("") }
+pub fn standing(tab: BrowserTab) -> Text { tab.texts(css(".standing > :not(.mark)")).join("") }
 
 pub fn record_keys(tab: BrowserTab) -> List<Text> {
   tab.stored_keys(:local).filter(key => key.starts_with("best/"))
@@ -50,7 +74,7 @@ pub fn has_verdict(tab: BrowserTab) -> Bool { tab.count(css(".verdict")) == 1 }
 pub fn await_verdict(tab: BrowserTab) -> List<Text> {
   tab.click("Fast forward")
   expect becomes_true(25s, () => has_verdict(tab))
-  tab.texts(css(".verdict p, .verdict li"))
+  tab.texts(css(".verdict p:not(.mark), .verdict li"))
 }
 
 // Plays a whole trial at this fire, and dismisses the verdict.

@@ -1,9 +1,10 @@
 // The keeper's mark, which is the result that a player tries to beat.
+import json
 import ./floors { Degrees }
 import ./keeper
 import ./network { Network, Pipe }
 import ./score { Score }
-import ./town { Town }
+import ./town { Town, building_count }
 import ./trial { Trial, Verdict }
 import ./waterworks { Waterworks }
 import ./weather { Weather }
@@ -19,6 +20,13 @@ pub fn work_out(town: Town) -> Score {
   }
 
   best
+}
+
+// It's none if the text is damaged, or isn't a mark that a town could have.
+pub fn read(text: Str) -> Score? {
+  kept = try json.try_decode<Score>(text)
+  is_possible = 1 <= kept.floors <= building_count and kept.fire >= lowest_fire and kept.added > 0
+  if is_possible { kept } else { none }
 }
 
 // A trial that nobody watches. It's six times as quick without the townsfolk and the traces.

@@ -31,3 +31,10 @@ test "the mark is worked out on the pipes that asking the keeper lays, in the sa
   expect keeper.all_circuits(Town(seed, shape)).pipes.keys()
     == keepers_town(90, seed, shape).works.network.pipes.keys()
 }
+
+test "a kept mark is read back unless it's damaged or impossible" {
+  good = `{"floors":12,"fire":91,"added":92252}`
+  expect read(good) == Score { floors: 12, fire: 91, added: 92_252 }
+  (was, now) = each((":12", ":13"), (":12", ":0"), (":91", ":29"), (":92", ":-92"), ("}", ""))
+  expect read(good.replace(was, now)) is none
+}

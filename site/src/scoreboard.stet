@@ -1,6 +1,8 @@
 // The strip under the town, where a trial is begun and followed, and the verdict that ends one.
+import icons { Icon }
 import widgets/dialog
 import ./game
+import ./marks
 import ./shelf
 import ./town { TownId }
 import ./trial { Verdict }
@@ -40,21 +42,36 @@ view Standing(id: TownId) {
       if best is some(score) {
         " · Best: {score.describe()}"
         <span class="wide-only">", {score.added.with_commas()} added"</span>
+        if marks.earns_laurel(id, score) { " " <Laurel/> }
       }
     </span>
+    if best is not none {
+      " " <span class="mark">"Keeper's mark: {marks.describe(id)}"</span>
+    }
   </p>
+}
+
+pub view Laurel() {
+  <span class="laurel"><Icon name={icons.leaf}/><span>"Laurel"</span></span>
 }
 
 // It comes unasked, so neither a tap on the town nor a Space that was meant for it dismisses it.
 view VerdictDialog(verdict: Verdict, is_new_best: Bool) {
-  score = verdict.score
+  (id, score) = (verdict.town.id(), verdict.score)
 
   <dialog.AlertDialog class="verdict" aria-label="Verdict" on.close={game.dismiss_verdict()}>
     <h2 tabindex="-1" autofocus>"The blizzard has passed"</h2>
     <p>"You held " <b>"{score.describe()}"</b> ", with {score.added.with_commas()} heat added."</p>
     <p class.best={is_new_best}>
-      if is_new_best { "It's a new best." } else { "It's no new best." }
+      if not is_new_best {
+        "It's no new best."
+      } else if marks.earns_laurel(id, score) {
+        "It's a new best, and it beats the keeper! " <Laurel/>
+      } else {
+        "It's a new best."
+      }
     </p>
+    <p class="mark">"Keeper's mark: {marks.describe(id)}"</p>
     if not verdict.failures.is_empty() {
       <h3>"Floors that failed, at their lowest"</h3>
       <ul class="failures">

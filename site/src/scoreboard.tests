@@ -1,7 +1,7 @@
-import test_tabs { BrowserTab, becomes_true, css, open_blank_tab, open_tab, wait }
+import test_tabs { BrowserTab, becomes_true, css, open_blank_tab, wait }
 import ./looking {
-  await_verdict, drag_through, figure, has_verdict, lay_keepers_pipes, messages, open_town, point,
-  record_keys, standing, try_fire,
+  await_verdict, drag_through, figure, has_verdict, lay_keepers_pipes, messages, open_town,
+  open_with, record_keys, standing, try_fire, with_marks,
 }
 
 with test_tabs
@@ -26,12 +26,13 @@ test "a trial skips to the sunset, marks the floor that fails, and ends the same
   expect progress(tab) == ["0:01 left", "11 of 12 hold"] and tab.is_visible("12 of 12 floors warm")
   expect tab.texts(css(".signs .failed")) is [sign] and sign.starts_with("The Orange House")
   wait(2s)
-  expect tab.texts(css(".verdict p, .verdict li")) == [
+  expect tab.texts(css(".verdict p:not(.mark), .verdict li")) == [
     "You held 11 floors at 90°, with 91,630 heat added.",
     "It's a new best.",
     "The Orange House 18°",
   ]
   expect not is_on_trial(tab) and tab.count(css(".signs .failed")) == 0
+  expect tab.texts(css(".verdict .mark")) == ["Keeper's mark: 12 floors at 91°"]
 
   // The verdict stays, and the town plays on.
   tab.press("space")
@@ -58,7 +59,7 @@ test "a trial skips to the sunset, marks the floor that fails, and ends the same
 
 test "only a deed that changes the pipes or the fire calls a trial off" {
   set_time_limit(12m)
-  tab = open_town()
+  tab = with_marks(open_town())
   lay_keepers_pipes(tab)
   tab.type("Fire", "91")
   tab.click("Face the blizzard")
@@ -84,7 +85,8 @@ test "only a deed that changes the pipes or the fire calls a trial off" {
 }
 
 test "Give up and each change of the pipes call a trial off, with one message" {
-  tab = open_tab("/")
+  set_time_limit(3m)
+  tab = open_with([])
   for label in ["Ask the keeper", "Ask the keeper", "Undo", "Face the blizzard"] {
     tab.click(label)
   }
@@ -97,7 +99,8 @@ test "Give up and each change of the pipes call a trial off, with one message" {
 }
 
 test "a reload or the next town ends a trial, and the town's number always shows" {
-  tab = open_tab("/")
+  set_time_limit(3m)
+  tab = open_with([])
   tab.press("b")
   expect is_on_trial(tab) and tab.is_visible("Town 1")
   tab.reload()
@@ -108,7 +111,8 @@ test "a reload or the next town ends a trial, and the town's number always shows
 }
 
 test "a trial can be begun and given up from the keyboard, which keeps its place" {
-  tab = open_tab("/")
+  set_time_limit(3m)
+  tab = open_with([])
   tab.press_in("Face the blizzard", "enter")
   expect tab.is_focused("Give up")
   tab.press("enter")
@@ -117,7 +121,7 @@ test "a trial can be begun and given up from the keyboard, which keeps its place
 
 test "on a phone, a trial that's begun before the GPU is ready goes on" {
   set_time_limit(6m)
-  tab = open_blank_tab()
+  tab = with_marks(open_blank_tab())
   tab.add_gpu()
   tab.resize(390, 800)
   tab.set_frame_rate(5)
@@ -131,7 +135,7 @@ test "on a phone, a trial that's begun before the GPU is ready goes on" {
 
 test "a verdict that comes in the middle of a drag leaves no finger stuck down" {
   set_time_limit(12m)
-  (tab, canvas) = (open_town(), css("canvas"))
+  (tab, canvas) = (with_marks(open_town()), css("canvas"))
   for key in ["b", "f"] { tab.press(key) }
   tab.finger_down(canvas, 100, 200)
   tab.finger_move(canvas, 100, 300)

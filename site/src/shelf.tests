@@ -1,9 +1,9 @@
-import test_tabs { BrowserTab, css, open_blank_tab, open_tab, wait }
-import ./helpers { improved_town, keepers_town, verdict_on }
+import test_tabs
+import ./helpers { first_towns_best, keepers_town, record_of, second_towns_best }
 import ./keepsake { Keepsake }
 import ./looking {
-  await_verdict, drag_through, lay_keepers_pipes, messages, open_town, record_keys, standing,
-  try_fire,
+  await_verdict, drag_through, key_for, lay_keepers_pipes, messages, open_town, open_with, put,
+  record_keys, standing, try_fire, with_marks,
 }
 import ./world { World }
 
@@ -12,21 +12,9 @@ with test_tabs
 const new_best = "It's a new best."
 const no_new_best = "It's no new best."
 
-fn record_of(world: World) -> Record { Record.of(verdict_on(world)) }
-
-fn put(tab: BrowserTab, record: Record) { tab.store(:local, key_of(record), record.text()) }
-
-// A tab with no GPU, in a browser that has these records.
-fn open_with(kept: [Record]) -> BrowserTab {
-  tab = open_blank_tab()
-  for record in kept { put(tab, record) }
-  tab.visit("/")
-  tab
-}
-
 test "a better result replaces the best, and a worse one doesn't" {
   set_time_limit(20m)
-  tab = open_town()
+  tab = with_marks(open_town())
   lay_keepers_pipes(tab)
   expect try_fire(tab, 100) == ["You held 12 floors at 100°, with 94,853 heat added.", new_best]
   expect try_fire(tab, 91) == ["You held 12 floors at 91°, with 92,252 heat added.", new_best]
@@ -45,18 +33,20 @@ test "a better result replaces the best, and a worse one doesn't" {
   drag_through(tab, [(18.5, 11.5), (11.5, 17.5), (19.5, 17.5)])
   tab.pointer_up()
   expect try_fire(tab, 91) == ["You held 12 floors at 91°, with 91,779 heat added.", new_best]
-  expect try_fire(tab, 88) == ["You held 12 floors at 88°, with 90,718 heat added.", new_best]
+  expect try_fire(tab, 88) == [
+    "You held 12 floors at 88°, with 90,718 heat added.",
+    "It's a new best, and it beats the keeper! Laurel",
+  ]
 
   tab.click("Remove all pipes")
   tab.reload()
-  expect standing(tab) == "Town 1 · Best: 12 floors at 88°, 90,718 added"
-  expect record_keys(tab) is [key]
-    and tab.stored(:local, key) == record_of(improved_town(88)).text()
+  expect standing(tab) == "Town 1 · Best: 12 floors at 88°, 90,718 added Laurel"
+  expect record_keys(tab) is [key] and tab.stored(:local, key) == first_towns_best().text()
 }
 
 test "of two tabs, the better result wins, whether they finish in turn or together" {
   set_time_limit(20m)
-  first = open_town()
+  first = with_marks(open_town())
   lay_keepers_pipes(first)
   second = open_town()
   if each(true, false) {
@@ -79,31 +69,34 @@ test "of two tabs, the better result wins, whether they finish in turn or togeth
 }
 
 test "if two tabs each stored a best before it heard of the other's, the better one counts" {
-  tab = open_with([record_of(keepers_town(100)), record_of(keepers_town(91)), record_of(World(1))])
+  tab = open_with([
+    record_of(keepers_town(100), 12, 94_853), record_of(keepers_town(91), 12, 92_252),
+    record_of(World(1), 3, 40_879),
+  ])
   expect standing(tab) == "Town 1 · Best: 12 floors at 91°, 92,252 added" and messages(tab) == []
 }
 
 test "a best that another tab has set shows on coming to its town, and only in its own shape" {
-  tab = open_with([record_of(World(1, :tall))])
+  tab = open_with([record_of(World(1, :tall), 3, 41_270)])
   expect standing(tab) == "Town 1"
-  put(tab, record_of(keepers_town(90, 2)))
+  put(tab, second_towns_best())
   tab.click("Next town")
   expect standing(tab) == "Town 2 · Best: 12 floors at 90°, 93,444 added"
 }
 
 test "a record with a pipe taken out is dropped with one message, and costs nothing else" {
-  (first, second) = (record_of(improved_town(88)), record_of(keepers_town(90, 2)))
+  (first, second) = (first_towns_best(), second_towns_best())
   tab = open_with([first, second])
   tab.click("Ask the keeper")
   town = tab.stored(:local, "town")
 
   cut = Keepsake { ..second.town, pipes: second.town.pipes[1..] }
-  tab.store(:local, key_of(second), second.text().replace(second.town.text(), cut.text()))
+  tab.store(:local, key_for(second), second.text().replace(second.town.text(), cut.text()))
   tab.reload()
-  expect messages(tab) == ["1 damaged record was dropped."] and record_keys(tab) == [key_of(first)]
-  expect tab.stored(:local, key_of(first)) == first.text()
+  expect messages(tab) == ["1 damaged record was dropped."] and record_keys(tab) == [key_for(first)]
+  expect tab.stored(:local, key_for(first)) == first.text()
   expect town is not none and tab.stored(:local, "town") == town
-  expect standing(tab) == "Town 1 · Best: 12 floors at 88°, 90,718 added"
+  expect standing(tab) == "Town 1 · Best: 12 floors at 88°, 90,718 added Laurel"
 
   tab.reload()
   expect messages(tab) == []
@@ -111,7 +104,7 @@ test "a record with a pipe taken out is dropped with one message, and costs noth
 
 test "several damaged records get one message between them, and a damaged town costs no record" {
   set_time_limit(6m)
-  best = record_of(keepers_town(91))
+  best = record_of(keepers_town(91), 12, 92_252)
   tab = open_with([best])
   tab.store(:local, "best/", "")
   tab.store(:local, "best/2/wide/deep", "[".repeat(1_000_000))
@@ -120,12 +113,12 @@ test "several damaged records get one message between them, and a damaged town c
   tab.reload()
   expect messages(tab).sorted()
     == ["3 damaged records were dropped.", "The kept town couldn't be opened."]
-  expect record_keys(tab) == [key_of(best)]
+  expect record_keys(tab) == [key_for(best)]
 }
 
 test "a best that the browser refuses lasts for the visit, with one warning, and is stored later" {
   set_time_limit(12m)
-  tab = open_town()
+  tab = with_marks(open_town())
   tab.set_storage_full(true)
   tab.click("Face the blizzard")
   expect await_verdict(tab)[1] == new_best
@@ -135,5 +128,6 @@ test "a best that the browser refuses lasts for the visit, with one warning, and
   expect standing(tab).starts_with("Town 1 · Best: 3 floors at 90°") and record_keys(tab) == []
 
   tab.set_storage_full(false)
-  expect try_fire(tab, 95)[1] == no_new_best and record_keys(tab) == [key_of(record_of(World(1)))]
+  expect try_fire(tab, 95)[1] == no_new_best
+    and record_keys(tab) == [key_for(record_of(World(1), 3, 40_879))]
 }

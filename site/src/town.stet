@@ -22,6 +22,8 @@ const tenants: List<(Kind, Text)> = [
   (:greenhouse, "The Violet House"),
 ]
 
+pub const building_count = tenants.size
+
 // A tall town suits a phone.
 pub type Shape = wide | tall
 Shape is Json

@@ -1,0 +1,44 @@
+import test_tabs { BrowserTab, becomes_true, css, open_blank_tab, open_tab, wait }
+import ./helpers { first_towns_best }
+import ./looking { messages, put, standing }
+
+with test_tabs
+
+const mark_key = "mark/1/wide"
+
+// The first town's best is 12 floors at 88°.
+fn open_with_mark(kept: Str?) -> BrowserTab {
+  tab = open_blank_tab()
+  put(tab, first_towns_best())
+  tab.store(:local, mark_key, kept)
+  tab.visit("/")
+  tab
+}
+
+fn mark_shown(tab: BrowserTab) -> List<Text> { tab.texts(css(".standing .mark")) }
+
+test "a mark that's missing or damaged is worked out and kept, with no message" {
+  set_time_limit(12m)
+  tab = open_with_mark(each(none, some("nonsense")))
+
+  // The page goes on meanwhile.
+  tab.click("Ask the keeper")
+  expect mark_shown(tab) == ["Keeper's mark: being worked out…"] and tab.is_enabled("Undo")
+  expect not standing(tab).ends_with("Laurel")
+  expect becomes_true(1m, () => mark_shown(tab) == ["Keeper's mark: 12 floors at 91°"])
+  expect messages(tab) == []
+  expect standing(tab).ends_with("Laurel")
+  expect tab.stored(:local, mark_key) == `{"floors":12,"fire":91,"added":92252}`
+}
+
+test "a mark that's kept isn't worked out again, and less heat alone earns no laurel" {
+  tab = open_with_mark(`{"floors":12,"fire":88,"added":99999}`)
+  expect mark_shown(tab) == ["Keeper's mark: 12 floors at 88°"]
+  expect standing(tab) == "Town 1 · Best: 12 floors at 88°, 90,718 added"
+}
+
+test "a town that has had no trial shows no mark, and none is worked out" {
+  tab = open_tab("/")
+  wait(10s)
+  expect mark_shown(tab) == [] and tab.stored(:local, mark_key) is none
+}

@@ -89,14 +89,14 @@ main {
 .signs .warm { color: #3a1c00; background: #ffc46b; }
 .signs li.failed, .signs li.failed:has(.name):not(.warm) { color: #fff; background: #b3202e; }
 
-/* Its height is fixed too. */
+/* Its size is fixed too. */
 .scoreboard {
   display: flex;
   align-items: center;
   justify-content: center;
   gap: 1.25rem;
-  height: 2.5rem;
-  padding: 0.4rem 0.75rem 0;
+  width: 100%;
+  height: 2.1rem;
   font-size: 0.85rem;
   font-variant-numeric: tabular-nums;
   line-height: 1.3;
@@ -105,14 +105,19 @@ main {
 
 .scoreboard p { display: flex; gap: 0 1.25rem; margin: 0; color: #a9b6d6; }
 .scoreboard button { flex: none; min-height: 2rem; height: 100%; padding-block: 0; }
+.scoreboard .standing { overflow: hidden; }
 .scoreboard b { color: #e4e9f7; }
 .scoreboard .progress, .scoreboard .progress b { color: #8ecbff; }
 
 .laurel { font-weight: 600; white-space: nowrap; color: #8fe08a; }
 .laurel svg { display: inline; margin-right: 0.2em; vertical-align: -0.15em; }
 
+.honors { width: 42rem; }
+.honors .row-link { text-decoration: underline; color: #ffc46b; }
+.honors > div { max-height: 55dvh; }
+
 .verdict { width: 26rem; }
-.verdict h2 { outline: none; }
+.verdict h2, .honors h2 { outline: none; }
 .verdict p { color: inherit; }
 .verdict .best { font-weight: 600; color: #ffc46b; }
 .verdict .failures { margin: 0; padding: 0; list-style: none; font-variant-numeric: tabular-nums; }
@@ -132,10 +137,16 @@ main {
   .stage > div { flex-direction: column; right: 0.15rem; }
   .books { font-size: 0.8rem; }
   .books div { margin-left: 1.2rem; }
-  .scoreboard { justify-content: space-between; gap: 0.5rem; padding-inline: 0.5rem; font-size: 0.75rem; }
+  .scoreboard { justify-content: space-between; gap: 0.5rem; padding-inline: 0.25rem; font-size: min(0.75rem, 3.2vw); }
   .scoreboard .laurel span { font-size: 0; }
   .toasts { --toasts-inset: auto 1rem 4.5rem auto; }
   .toolbar { column-gap: 0.4rem; padding-inline: 0.25rem; }
+}
+
+/* On a phone that's on its side, it shares a row with the tools. */
+@media (max-height: 30rem) and (max-width: 62rem) {
+  .scoreboard { justify-content: space-between; gap: 0.5rem; max-width: 23.5rem; font-size: 0.75rem; }
+  .scoreboard .laurel span, .scoreboard .wide-only { font-size: 0; }
 }
 
 .help { width: 36rem; }

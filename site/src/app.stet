@@ -12,13 +12,12 @@ import ./game
 import ./keys
 import ./pointer
 import ./readouts { Masthead, Signs }
-import ./scoreboard { Scoreboard }
 import ./toolbar { Toolbar }
 import ./world { World }
 
 // A town is only replaced if none of the player's work is in Undo, in Redo or in its pipes, or if
 // they agree.
-claim before game.found_town(_) {
+claim before game.move_to(_) {
   dialog.confirm returned true
     or (undo.History.can_undo returned false
       and undo.History.can_redo returned false
@@ -85,7 +84,6 @@ view Page() {
       />
       if @has_gpu == false { <p class="missing">"This page needs WebGPU."</p> }
     </div>
-    <Scoreboard/>
     <Toolbar/>
     <dialog.ConfirmDialog/>
     <toasts.ToastList/>

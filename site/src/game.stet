@@ -9,6 +9,7 @@ import ./keepsake { Keepsake }
 import ./lens { Lens }
 import ./marks
 import ./places
+import ./records { Record }
 import ./report { Report }
 import ./shelf
 import ./town { TownId }
@@ -26,7 +27,8 @@ pub table Pace | label: Str     | factor: F64 {
   fast         | "Fast forward" | 4.0
 }
 
-// The town that an earlier visit left, as it was opened. It's none once the player has moved on.
+// The town that an earlier visit or a record left, as it was opened. It's none once the player has
+// moved on to a new one.
 var reopened = cupboard.take_out()
 
 pub var world = @reopened else World(1)
@@ -156,8 +158,18 @@ pub fn next_town() {
   keep_changes()
 }
 
+pub fn open_record(record: Record) {
+  move_to(record.town.open() else panic("a record's pipes were laid in its town"))
+  (@reopened, @latest) = (@world, record.town)
+  cupboard.put_away(@latest)
+}
+
 fn found_town(seed: u32) {
-  @world = World(seed, if @lens.aspect < 1 { :tall } else { :wide })
+  move_to(World(seed, if @lens.aspect < 1 { :tall } else { :wide }))
+}
+
+fn move_to(take next: World) {
+  @world = next
   @reopened = none
   @tapped = none
   @workshop = Workshop()

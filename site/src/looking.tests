@@ -17,7 +17,8 @@ pub fn open_town(width: Int = 1000, height: Int = 720) -> BrowserTab {
   tab
 }
 
-// A test's worker takes many seconds over a mark, so most tests begin with the marks that they need.
+// A test's worker takes many seconds over a mark, so most tests begin with the marks that they
+// need.
 pub fn with_marks(tab: BrowserTab) -> BrowserTab {
   tab.store(:local, "mark/1/wide", `{"floors":12,"fire":91,"added":92252}`)
   tab.store(:local, "mark/1/tall", `{"floors":12,"fire":86,"added":93078}`)

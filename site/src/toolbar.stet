@@ -3,12 +3,25 @@ import icons { Icon }
 import widgets/dialog
 import ./game { Pace }
 import ./help { Help }
+import ./honors { Honors }
+import ./records { Record }
+import ./scoreboard { Scoreboard }
 import ./world { lowest_fire }
 
 pub view Toolbar() {
   var shows_help = false
+  var shows_records = false
+
+  action open_record(record: Record) {
+    skip if running
+
+    if not await may_leave() { return }
+    game.open_record(record)
+    @shows_records = false
+  }
 
   <footer class="toolbar">
+    <Scoreboard/>
     <Tools/>
     <Fire/>
     <Paces/>
@@ -22,6 +35,7 @@ pub view Toolbar() {
         aria-pressed={game.world.followed is not none}
         on.click={game.toggle_following()}
       />
+      <IconButton label="Records" icon={icons.trophy} on.click={@shows_records = true}/>
       <IconButton label="Next town" icon={icons.map} on.click={move_on()}/>
       <IconButton
         label="How it works"
@@ -30,6 +44,9 @@ pub view Toolbar() {
       />
     </div>
   </footer>
+  if @shows_records {
+    <Honors on.choose={open_record(value)} on.close={@shows_records = false}/>
+  }
   if @shows_help { <Help on.close={@shows_help = false}/> }
 }
 
@@ -100,12 +117,14 @@ table icon_of(pace: Pace) -> icons.Drawing {
   :fast   => icons.fast_forward
 }
 
-// Undo can't bring a town back, so anyone who has worked on this one is asked first.
 action move_on() {
   skip if running
 
+  if await may_leave() { game.next_town() }
+}
+
+// Undo can't bring a town back, so anyone who has worked on this one is asked first.
+fn may_leave() -> Bool {
   has_work = game.workshop.has_work(game.world)
-  if not has_work or await dialog.confirm("Leave this town and its pipes?", accept: "Leave") {
-    game.next_town()
-  }
+  not has_work or await dialog.confirm("Leave this town and its pipes?", accept: "Leave")
 }

@@ -1,0 +1,68 @@
+// The list of every town's best.
+import fields
+import extra/data_table { column }
+import widgets/dialog
+import ./marks
+import ./records { Record }
+import ./scoreboard { Laurel }
+import ./shelf
+import ./town { TownId }
+
+data Row { id: TownId, town: Text, best: Text, added: Text, mark: Text, has_laurel: Bool }
+Row is fields.Fields
+
+pub view Honors(on.choose: Record, on.close) {
+  live bests = shelf.records.in_order()
+  live table = data_table.table(@bests.map(row_of), row => row.town, columns(), is_paged: false)
+
+  // Another tab may have set some since this one last looked.
+  task catch_up {
+    shelf.catch_up()
+    for id, _ in shelf.records.bests { marks.find(id) }
+  }
+
+  fn choose(id: TownId) {
+    on.choose(shelf.records.bests.get(id) else panic("a best is never lost"))
+  }
+
+  <dialog.Dialog class="honors" aria-label="Records" on.close={on.close()}>
+    <h2 tabindex="-1" autofocus>"Records"</h2>
+    if @bests.is_empty() {
+      <p>"There are none yet. Face the blizzard, and this town's best will be kept here."</p>
+    } else {
+      <p>"Choose a town to open it on the pipes and the fire of its best."</p>
+      <data_table.Table table={@table} label="Each town's best">
+        view cell(row, field) {
+          if field == "town" {
+            <button class="link row-link" on.click={choose(row.id)}>{row.town}</button>
+            if row.has_laurel { " " <Laurel/> }
+          } else {
+            "{@table.cell_text(row, field)}"
+          }
+        }
+      </data_table.Table>
+    }
+    <footer><button class="primary" on.click={on.close()}>"Back to town"</button></footer>
+  </dialog.Dialog>
+}
+
+fn columns() -> List<data_table.Column> {
+  [
+    column("town", "Town", sortable: false, width: 200),
+    column("best", "Best", sortable: false),
+    column("added", "Heat added", sortable: false, width: 110),
+    column("mark", "Keeper's mark", sortable: false),
+  ]
+}
+
+fn row_of(record: Record) -> Row {
+  (id, score) = (record.id(), record.score())
+  Row {
+    id,
+    town: "Town {id.seed}, {id.shape.name}",
+    best: score.describe(),
+    added: score.added.with_commas(),
+    mark: marks.describe(id),
+    has_laurel: marks.earns_laurel(id, score),
+  }
+}

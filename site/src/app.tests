@@ -374,6 +374,14 @@ test "the help gives each building's need, and the keys work" {
   expect tab.attribute("Pause", "aria-pressed") == "true"
 }
 
+test "the help explains the trial, the mark, the laurel and the records" {
+  tab = open_tab("/")
+  tab.click("How it works")
+  for words in ["Face the blizzard", "A floor holds if", "keeper's mark", "Laurel", "Records"] {
+    expect tab.has_text(css(".help"), words)
+  }
+}
+
 test "a circuit can be laid with the keyboard alone" {
   set_time_limit(6m)
   tab = open_town()

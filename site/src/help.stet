@@ -6,6 +6,7 @@ import ./floors { Kind, portion }
 import ./keys
 import ./ledger { parcel_count }
 import ./readouts { icon_of }
+import ./scoreboard { Laurel }
 import ./valve { lead_to_send }
 
 pub view Help(on.close) {
@@ -25,6 +26,15 @@ pub view Help(on.close) {
     <p>
       "A " <b class="unused">"violet glow"</b>
       " marks heat that's going back unused. The cats have noticed. Long pipes and a hot fire lose more to the snow, and every third night brings a blizzard."
+    </p>
+    <p>
+      <b>"Face the blizzard"</b>
+      " tries your pipes and your fire. The town begins afresh, and skips to the sunset before the first blizzard. A floor holds if it's warm for all of it. Changing the pipes or the fire calls the trial off."
+    </p>
+    <p>
+      "More floors is better, then a lower fire, then less heat added. The keeper's mark is the best that the keeper's own pipes do at any fire. Hold more floors, or as many on a lower fire, to earn a "
+      <Laurel/> ". " <b>"Records"</b>
+      ", the cup, lists each town's best, and opens the town on those pipes and that fire."
     </p>
     <p>"Scroll or pinch to zoom. Drag with two fingers or the right button to look around."</p>
     <details class="wide-only">

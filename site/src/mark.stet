@@ -3,6 +3,7 @@ import json
 import ./floors { Degrees }
 import ./keeper
 import ./network { Network, Pipe }
+import ./replay { Replay }
 import ./score { Score }
 import ./town { Town, building_count }
 import ./trial { Trial, Verdict }
@@ -31,9 +32,16 @@ pub fn read(text: Str) -> Score? {
 
 // A trial that nobody watches. It's six times as quick without the townsfolk and the traces.
 fn judge(town: Town, pipes: List<Pipe>, fire: Degrees) -> Verdict {
+  claim (Replay { town, pipes, fire }).gives(result.score)
+
   var works = Waterworks(town), trial = Trial(town, pipes, fire)
   works.relay(Network(town, pipes))
   loop {
+    invariant identical(trial.replay(), Replay { town, pipes, fire }) and trial.follows(works)
+    invariant identical(works.network.town, town)
+      and works.ledger.floors.size == town.buildings.size
+    invariant every b, floor in works.ledger.floors { floor.kind == town.buildings[b].kind }
+
     _ = works.tick(town, fire, Weather.at_tick(works.ticks).cold())
     if trial.watch(works) is some(verdict) { return verdict }
   }

@@ -107,7 +107,7 @@ pub fn Waterworks.relay(edit self, take network: Network) {
 
 pub fn Waterworks.tick(edit self, town: Town, fire: Degrees, cold: Cold) -> List<Event> {
   proved require identical(town, @network.town)
-  claim identical(@network, old @network)
+  claim identical(@network, old @network) and @ticks == old @ticks + 1
 
   // The furnace and the weather act at the strength that was asked for.
   claim before Ledger.heat(_, _, degrees) { degrees == fire }

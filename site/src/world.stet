@@ -38,6 +38,11 @@ pub type World {
   // Each building has one floor in the books, of its own kind.
   claim @works.ledger.floors.size == @town.buildings.size
   claim every b, building in @town.buildings { @works.ledger.floors[b].kind == building.kind }
+  // During a trial, the water and the floors are just what its pipes and fire give from a fresh
+  // start.
+  claim if @trial is some(trial) {
+    identical(trial.town, @town) and trial.fire == @fire and trial.follows(@works)
+  }
 
 pub fn World.new(seed: u32, shape: Shape = :wide) -> World {
   town = Town(seed, shape)
@@ -54,7 +59,7 @@ fn founding_network(town: Town) -> Network {
 pub fn World.start(town: Town, take network: Network, fire: Degrees) -> World {
   proved require identical(network.town, town)
   claim identical(result.town, town) and identical(result.works.network, old network)
-  claim result.fire == fire
+  claim result.fire == fire and result.trial is none
 
   var world = World.cold(town, network, fire)
   for _ in 0..head_start_seconds * ticks_per_second { world.step() }
@@ -80,10 +85,18 @@ fn World.cold(town: Town, take network: Network, fire: Degrees) -> World {
 
 // Begins afresh as a reload would, and plays as far as the sunset before the first blizzard.
 pub fn World.face_blizzard(edit self) {
+  claim identical(@town, old @town) and @fire == old @fire and @works.ticks == 12_720
+  claim @trial is some(trial) and trial.pipes == old @works.network.pipes.keys()
+
   pipes = @works.network.pipes.keys()
   self = World.cold(@town, Network(@town, pipes), @fire)
   @trial = Trial(@town, pipes, @fire)
-  for _ in 0..sunset_tick { @step() }
+  for tick in 0..sunset_tick {
+    invariant identical(@town, old @town) and @fire == old @fire and @works.ticks == tick
+    invariant @trial is some(trial) and trial.pipes == pipes
+
+    @step()
+  }
 }
 
 pub fn World.give_up(edit self) { @trial = none }
@@ -111,6 +124,17 @@ pub fn World.weather(self) -> Weather { Weather.at_tick(@works.ticks) }
 
 // Gives a verdict if this tick ends a trial.
 pub fn World.step(edit self) -> ignorable Verdict? {
+  claim identical(@town, old @town) and @fire == old @fire
+  claim identical(@works.network, old @works.network) and @works.ticks == old @works.ticks + 1
+
+  // A trial goes on until the blizzard's last tick, and nothing else gives a verdict.
+  claim (result is not none) == (old @trial is not none and @works.ticks == 18_404)
+  claim if result is some(verdict) {
+    identical(verdict.town, @town) and verdict.pipes == (old @trial)?.pipes and @trial is none
+  } else {
+    @trial?.pipes == (old @trial)?.pipes
+  }
+
   @traces.follow(@works.tick(@town, @fire, @weather().cold()))
   @townsfolk.step(@town, @works.ledger.floors, tick_seconds)
   @cats.step(@town, @works.network, @traces, tick_seconds)

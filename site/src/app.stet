@@ -12,6 +12,8 @@ import ./game
 import ./keys
 import ./pointer
 import ./readouts { Masthead, Signs }
+import ./records { Records }
+import ./shelf
 import ./toolbar { Toolbar }
 import ./world { World }
 
@@ -23,6 +25,9 @@ claim before game.move_to(_) {
       and undo.History.can_redo returned false
       and World.has_founding_pipes returned true)
 }
+
+// A best comes from a verdict or from the browser's storage, and from nowhere else.
+claim never uses Records.offer except [shelf.enter, shelf.catch_up]
 
 var screen: HTMLCanvasElement? = none
 var has_gpu: Bool? = none

@@ -12,10 +12,26 @@ import ./weather { Weather }
 import ./world { lowest_fire }
 
 // It takes seconds. Every fire is tried, since a hotter one may hold fewer floors.
-pub fn work_out(town: Town) -> Score {
-  pipes = keeper.all_circuits(town).pipes.keys()
+pub fn work_out(town: Town) -> Score { best_of(town, keeper.all_circuits(town).pipes.keys()) }
+
+fn best_of(town: Town, pipes: List<Pipe>) -> Score {
+  // These pipes give it at some fire, and nothing better at any other.
+  claim result.fire >= 30 and (Replay { town, pipes, fire: result.fire }).gives(result)
+  claim every score: Score {
+    if score.fire >= 30 and (Replay { town, pipes, fire: score.fire }).gives(score) {
+      not score.beats(result)
+    }
+  }
+
   var best = judge(town, pipes, lowest_fire).score
   for fire in lowest_fire + 1..=100 {
+    invariant best.fire >= 30 and (Replay { town, pipes, fire: best.fire }).gives(best)
+    invariant every tried: Score {
+      if 30 <= tried.fire < fire and (Replay { town, pipes, fire: tried.fire }).gives(tried) {
+        not tried.beats(best)
+      }
+    }
+
     score = judge(town, pipes, fire).score
     if score.beats(best) { best = score }
   }

@@ -49,6 +49,12 @@ pub fn Report.of(world: World) -> Report {
       and (sign.condition == :warm) == (sign.degrees >= sign.kind.need)
   }
 
+  // A sign is marked just if a trial is going, and its floor has been cold in that blizzard.
+  claim every b, sign in result.signs {
+    sign.has_failed
+      == (world.trial is some(going) and not going.replay().holds(b, world.works.ticks))
+  }
+
   ledger = world.works.ledger
   signs = List.filled_by(world.town.buildings.size, index => Sign.of(world, index))
   Report {

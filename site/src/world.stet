@@ -102,6 +102,9 @@ pub fn World.face_blizzard(edit self) {
 pub fn World.give_up(edit self) { @trial = none }
 
 pub fn World.stoke(edit self, fire: Degrees) {
+  claim @fire == fire and identical(@works, old @works)
+  claim if fire == old @fire { identical(@trial, old @trial) } else { @trial is none }
+
   if fire != @fire { (@fire, @trial) = (fire, none) }
 }
 
@@ -112,6 +115,7 @@ pub fn World.has_founding_pipes(self) -> Bool {
 pub fn World.relay(edit self, take network: Network) {
   proved require identical(network.town, @town)
   claim identical(@works.ledger, old @works.ledger) and identical(@works.network, old network)
+  claim @trial is none
 
   @trial = none
   @traces.keep(network.pipes)

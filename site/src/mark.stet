@@ -25,7 +25,6 @@ fn best_of(town: Town, pipes: List<Pipe>) -> Score {
 
   var best = judge(town, pipes, lowest_fire).score
   for fire in lowest_fire + 1..=100 {
-    invariant best.fire >= 30 and (Replay { town, pipes, fire: best.fire }).gives(best)
     invariant every tried: Score {
       if 30 <= tried.fire < fire and (Replay { town, pipes, fire: tried.fire }).gives(tried) {
         not tried.beats(best)

@@ -5,8 +5,9 @@ import test_tabs { BrowserTab, TestColor, becomes_true, css, open_blank_tab, wai
 import ./records { Record }
 import ./world { World }
 
-// The GPU is slow in tests, so the tab only draws when it's asked to look.
-pub fn open_town(width: Int = 1000, height: Int = 720) -> BrowserTab {
+// The GPU is slow in tests, so the tab only draws when it's asked to look. The usual canvas is 612
+// pixels high, and on a smaller one a swimmer's hair is under a pixel wide.
+pub fn open_town(width: Int = 1000, height: Int = 760) -> BrowserTab {
   tab = open_blank_tab()
   tab.add_gpu()
   tab.resize(width, height)

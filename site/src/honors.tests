@@ -79,6 +79,15 @@ test "choosing a record by keyboard ends a trial, and asks first just when Next 
   expect tab.is_disabled("Undo") and tab.is_disabled("Redo") and tab.is_focused("Records")
 }
 
+test "a verdict comes over the open list, which then has the new best" {
+  set_time_limit(12m)
+  tab = with_marks(open_town())
+  for label in ["Fast forward", "Face the blizzard", "Records"] { tab.click(label) }
+  wait(25s)
+  tab.click(css(".verdict button"))
+  expect rows(tab) == ["Town 1, wide 3 floors at 90° 40,879 12 floors at 91°"]
+}
+
 test "on a phone, a record that's chosen before the GPU is ready keeps its shape" {
   set_time_limit(6m)
   (tab, best) = (with_marks(open_blank_tab()), record_of(World(1), 3, 40_879))

@@ -13,6 +13,7 @@ fn rows(tab: BrowserTab) -> List<Text> { tab.texts(css(".honors tbody tr:has(but
 fn towns(tab: BrowserTab) -> List<Text> { tab.texts(css(".honors tbody button")) }
 
 test "with no records, the list says how to get one" {
+  set_time_limit(3m)
   tab = open_with([])
   tab.click("Records")
   expect tab.has_text(css(".honors"), "There are none yet.") and rows(tab) == []

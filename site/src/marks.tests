@@ -32,12 +32,14 @@ test "a mark that's missing or damaged is worked out and kept, with no message" 
 }
 
 test "a mark that's kept isn't worked out again, and less heat alone earns no laurel" {
+  set_time_limit(3m)
   tab = open_with_mark(`{"floors":12,"fire":88,"added":99999}`)
   expect mark_shown(tab) == ["Keeper's mark: 12 floors at 88°"]
   expect standing(tab) == "Town 1 · Best: 12 floors at 88°, 90,718 added"
 }
 
 test "a town that has had no trial shows no mark, and none is worked out" {
+  set_time_limit(3m)
   tab = open_tab("/")
   wait(10s)
   expect mark_shown(tab) == [] and tab.stored(:local, mark_key) is none

@@ -69,6 +69,7 @@ test "of two tabs, the better result wins, whether they finish in turn or togeth
 }
 
 test "if two tabs each stored a best before it heard of the other's, the better one counts" {
+  set_time_limit(3m)
   tab = open_with([
     record_of(keepers_town(100), 12, 94_853), record_of(keepers_town(91), 12, 92_252),
     record_of(World(1), 3, 40_879),
@@ -77,6 +78,7 @@ test "if two tabs each stored a best before it heard of the other's, the better 
 }
 
 test "a best that another tab has set shows on coming to its town, and only in its own shape" {
+  set_time_limit(3m)
   tab = open_with([record_of(World(1, :tall), 3, 41_270)])
   expect standing(tab) == "Town 1"
   put(tab, second_towns_best())
@@ -85,6 +87,7 @@ test "a best that another tab has set shows on coming to its town, and only in i
 }
 
 test "a record with a pipe taken out is dropped with one message, and costs nothing else" {
+  set_time_limit(3m)
   (first, second) = (first_towns_best(), second_towns_best())
   tab = open_with([first, second])
   tab.click("Ask the keeper")

@@ -2,7 +2,7 @@ import ./grid { cell }
 import ./helpers { finish_trial, improved_town, keepers_town, verdict_on }
 import ./keepsake { Keepsake }
 import ./network { Network }
-import ./weather { Weather }
+import ./weather { Weather, WeatherChoice }
 import ./workshop { Workshop }
 import ./world { World }
 
@@ -96,11 +96,20 @@ test "a trial is just what someone would see who reloaded the town and watched i
   expect Set.of(verdict.failures.map(it => it.name)) == failed
 }
 
+test "a trial that's begun in steady weather is in the weather as it comes" {
+  var world = keepers_town(90)
+  world.choose_weather(each(WeatherChoice.noon, :night, :blizzard))
+  world.face_blizzard()
+  expect world.weather().describe() == "Twilight, day 2"
+  expect finish_trial(edit world).score == Score { floors: 11, fire: 90, added: 91_630 }
+}
+
 test "a deed that changes nothing leaves a trial going" {
   var world = keepers_town(91), workshop = Workshop()
   world.face_blizzard()
   expect not workshop.ask_keeper(edit world)
   world.stoke(91)
+  world.choose_weather(:as_it_comes)
   workshop.undo(edit world)
   workshop.redo(edit world)
   workshop.press(world, cell(18, 11))
@@ -116,13 +125,14 @@ test "giving up or any change calls a trial off, even if it's taken back" {
   var world = World(1), workshop = Workshop()
   expect workshop.ask_keeper(edit world)
   world.face_blizzard()
-  match each(0..4) {
+  match each(0..5) {
     0 => world.give_up()
     1 => for fire in [Degrees(92), 90] { world.stoke(fire) }
     2 => {
       workshop.undo(edit world)
       workshop.redo(edit world)
     }
+    3 => for choice in [WeatherChoice.noon, :as_it_comes] { world.choose_weather(choice) }
     else => {
       workshop.clear(edit world)
       workshop.undo(edit world)

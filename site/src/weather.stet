@@ -1,4 +1,4 @@
-// The time of day and the snow, which follow from the clock alone.
+// The time of day and the snow, which follow from the clock unless the player holds them steady.
 import math { tau }
 import shading { cos, smoothstep }
 import ./waterworks { Cold, ticks_per_second }
@@ -11,8 +11,22 @@ pub const head_start_seconds = 12
 // The clock starts at sunset, once the head start is over.
 const first_hour = 0.25
 
+// A steady weather is the one that comes at `steady_seconds`, once the head start is over.
+pub table WeatherChoice | label: Str    | steady_seconds: F64? {
+  as_it_comes           | "As it comes" | none
+  noon                  | "Noon"        | 150.0
+  night                 | "Night"       | 50.0
+  blizzard              | "Blizzard"    | 250.0
+}
+
 // `night` and `storm` run from 0 to 1. `twilight` is 1 at sunrise and sunset.
-pub data Weather { day: Int, night: F32, twilight: F32, storm: F32 }
+pub data Weather {
+  day: Int,
+  night: F32,
+  twilight: F32,
+  storm: F32,
+  choice: WeatherChoice = :as_it_comes,
+}
 
 pub fn Weather.at(seconds: F64) -> Weather {
   // A whole number of days is a noon.
@@ -33,9 +47,15 @@ pub fn Weather.at_tick(tick: Int) -> Weather {
   Weather.at(F64(tick) / ticks_per_second - head_start_seconds)
 }
 
+pub fn Weather.chosen(choice: WeatherChoice, tick: Int) -> Weather {
+  seconds = choice.steady_seconds else return Weather.at_tick(tick)
+  Weather { ..Weather.at(seconds), choice }
+}
+
 pub fn Weather.cold(self) -> Cold { (85 + @night * 30 + @storm * 50).to_int_clamped(0, 200) }
 
 pub fn Weather.describe(self) -> Text {
+  if @choice != :as_it_comes { return "Steady {@choice.name}" }
   if @storm > 0.3 { return "Blizzard on night {@day}" }
   if @twilight > 0.8 { return "Twilight, day {@day}" }
   if @night > 0.5 { "Night {@day}" } else { "Day {@day}" }

@@ -10,7 +10,7 @@ import ./townsfolk { Townsfolk }
 import ./traces { Traces }
 import ./trial { Trial, Verdict, sunset_tick }
 import ./waterworks { Waterworks, ticks_per_second }
-import ./weather { Weather, head_start_seconds }
+import ./weather { Weather, WeatherChoice, head_start_seconds }
 
 // The player can't turn the fire any lower.
 pub const lowest_fire = 30
@@ -20,8 +20,8 @@ const tick_seconds: F32 = 1.0 / ticks_per_second
 const seconds_to_bloom: F32 = 40
 
 // `growth` is how far each building's plants have come, from 0 to 1, if it's a greenhouse.
-// `followed` is the parcel that the player is keeping an eye on. Any change to the pipes or the
-// fire calls off the `trial`.
+// `followed` is the parcel that the player is keeping an eye on. Any change to the pipes, the fire
+// or the choice of weather calls off the `trial`.
 pub type World {
   pub readonly town: Town,
   pub readonly works: Waterworks,
@@ -30,6 +30,7 @@ pub type World {
   pub readonly cats: Cats,
   pub readonly growth: List<F32>,
   pub readonly fire: Degrees,
+  pub readonly weather_choice: WeatherChoice = :as_it_comes,
   pub readonly trial: Trial? = none,
   pub followed: ParcelId? = none,
 }
@@ -43,6 +44,8 @@ pub type World {
   claim if @trial is some(trial) {
     identical(trial.town, @town) and trial.fire == @fire and trial.follows(@works)
   }
+  // So a trial is never in steady weather, which would give another result.
+  claim @trial is none or @weather_choice == :as_it_comes
 
 pub fn World.new(seed: u32, shape: Shape = :wide) -> World {
   town = Town(seed, shape)
@@ -108,6 +111,10 @@ pub fn World.stoke(edit self, fire: Degrees) {
   if fire != @fire { (@fire, @trial) = (fire, none) }
 }
 
+pub fn World.choose_weather(edit self, choice: WeatherChoice) {
+  if choice != @weather_choice { (@weather_choice, @trial) = (choice, none) }
+}
+
 pub fn World.has_founding_pipes(self) -> Bool {
   @works.network.pipes == founding_network(@town).pipes
 }
@@ -124,7 +131,7 @@ pub fn World.relay(edit self, take network: Network) {
 
 pub fn World.seconds(self) -> F64 { F64(@works.ticks) / ticks_per_second }
 
-pub fn World.weather(self) -> Weather { Weather.at_tick(@works.ticks) }
+pub fn World.weather(self) -> Weather { Weather.chosen(@weather_choice, @works.ticks) }
 
 // Gives a verdict if this tick ends a trial.
 pub fn World.step(edit self) -> ignorable Verdict? {

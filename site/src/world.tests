@@ -1,3 +1,6 @@
+import ./helpers { keepers_town }
+import ./keepsake { Keepsake }
+
 test "a new town already has warmth arriving in three buildings at most" {
   world = World(1)
   expect 1 <= world.works.ledger.floors.count(floor => floor.heat > 0) <= 3
@@ -55,4 +58,89 @@ test "the waterworks run on the player's fire and the hour's weather, through a 
   }
 
   expect coldest == 165 and world.works.ledger == works.ledger
+}
+
+// The first town on the keeper's pipes at 90°, just after a reload.
+fn reloaded() -> World {
+  Keepsake.of(keepers_town(90)).open() else panic("it was refused")
+}
+
+// Plays as far as this tick, and gives the heat that's added, held, delivered and lost.
+fn play_to(edit world: World, tick: Int) -> List<Int> {
+  while world.works.ticks < tick { world.step() }
+  books = world.works.ledger
+  [books.added, books.held(), books.delivered, books.lost]
+}
+
+test "a steady blizzard leaves the Orange House cold at 90°, and no floor at 100°" {
+  orange_house = 9
+  var world = reloaded()
+  expect world.works.ticks == 720
+  world.choose_weather(:blizzard)
+  expect play_to(edit world, 12_720) == [81_979, 6_151, 63_584, 12_244]
+  expect warm_count(world) == 11 and world.works.ledger.floors[orange_house].degrees() == 14
+
+  world.stoke(100)
+  expect play_to(edit world, 18_720) == [117_507, 6_664, 92_650, 18_193]
+  expect warm_count(world) == 12 and world.weather().describe() == "Steady blizzard"
+}
+
+test "a steady noon and a steady night don't pass" {
+  (choice, darkness, figures) = each(
+    (WeatherChoice.noon, F32(0), [58_476, 8_363, 43_719, 6_394]),
+    (:night, 1, [68_410, 7_464, 52_542, 8_404]),
+  )
+
+  var world = reloaded()
+  world.choose_weather(choice)
+  while world.works.ticks < 12_720 {
+    world.step()
+    expect world.weather().night == darkness
+  }
+
+  expect play_to(edit world, 12_720) == figures
+}
+
+test "the clock runs on under a steady weather" {
+  var world = reloaded()
+  world.choose_weather(:noon)
+  expect play_to(edit world, 15_720) == [67_390, 8_290, 51_146, 7_954]
+  expect world.weather().storm == 0
+
+  world.choose_weather(:as_it_comes)
+  expect world.weather().describe() == "Blizzard on night 2"
+  expect play_to(edit world, 18_720) == [81_973, 7_018, 64_296, 10_659]
+  expect world.weather().describe() == "Twilight, day 3"
+}
+
+test "a choice that's taken back before the next tick leaves no trace" {
+  var world = reloaded()
+  for choice in [WeatherChoice.blizzard, :as_it_comes] { world.choose_weather(choice) }
+  expect play_to(edit world, 12_720) == [62_942, 8_276, 47_302, 7_364]
+}
+
+test "the waterworks feel each choice from the next tick, and the town lives on in it" (
+  choices: [WeatherChoice; 4],
+) {
+  set_time_limit(120s)
+  start = World(1)
+  var world = copy start, works = copy start.works
+  for choice in choices {
+    world.choose_weather(choice)
+    for _ in 0..100 {
+      cold = match choice {
+        :as_it_comes => Weather.at(F64(works.ticks) / 60 - 12).cold()
+        :noon => 85
+        :night => 115
+        :blizzard => 165
+      }
+
+      _ = works.tick(world.town, 90, cold)
+      world.step()
+    }
+
+    expect world.works.ledger == works.ledger and world.works.parcels == works.parcels
+  }
+
+  expect world.townsfolk.people != start.townsfolk.people and world.cats.all != start.cats.all
 }

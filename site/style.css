@@ -43,11 +43,22 @@ main {
   white-space: nowrap;
 }
 
-.masthead hgroup, .books { flex: none; }
+.heading, .books { flex: none; }
+.heading { display: grid; grid-template-columns: auto auto; align-items: center; justify-content: start; column-gap: 0.5rem; }
+.heading h1 { overflow: hidden; text-overflow: ellipsis; }
+.heading p { grid-column: span 2; }
 .masthead h1 { margin: 0; font-size: 1.2rem; line-height: 1.3; color: #ffe2b0; }
 .masthead p { margin: 0; font-size: 0.85rem; line-height: 1.3; color: #a9b6d6; }
 .masthead strong { color: #ffc46b; }
 .masthead .advice { max-height: 3.9em; overflow: hidden; white-space: normal; text-align: center; color: #e4e9f7; }
+
+/* It's in the masthead, where it takes no room from the town at any width. */
+.weather-picker { position: relative; justify-self: start; gap: 0.25rem; min-height: 0; height: 1.75rem; padding: 0 0.4rem; font-size: 0.75rem; }
+.weather-picker small { font-size: inherit; color: #a9b6d6; }
+.weather-picker span { min-width: 5.4em; text-align: left; }
+
+/* This makes it tall enough for a finger. */
+.weather-picker::before { content: ""; position: absolute; inset: -0.5rem 0; }
 
 .books { display: flex; margin: 0; font-variant-numeric: tabular-nums; }
 .books div { position: relative; min-width: 3.2rem; margin-left: 1.5rem; text-align: center; }
@@ -129,9 +140,15 @@ main {
   .scoreboard p { flex-direction: column; }
 }
 
+/* At these widths, the title and the weather's control leave too little for their neighbors. */
+@media (width < 24rem), (44rem < width < 52rem), (62rem < width < 68rem) {
+  .masthead h1 { font-size: 1rem; }
+  .weather-picker small { display: none; }
+}
+
 @media (max-width: 44rem) {
   .masthead { height: 7.75rem; padding: 0 0.5rem; justify-content: center; }
-  .masthead hgroup { width: 100%; text-align: center; }
+  .heading { justify-content: center; width: 100%; text-align: center; }
   .masthead h1 { font-size: 1rem; }
   .masthead .advice { height: 2.6em; font-size: 0.78rem; }
   .stage > div { flex-direction: column; right: 0.15rem; }

@@ -7,8 +7,8 @@ import ./cats { Cat }
 import ./grid { Cell, cell }
 import ./helpers { north_pool }
 import ./looking {
-  brightness, color, colors_around, colors_along, drag_through, figure, hurry, is_fiery, is_snow,
-  is_violet, look, open_town, pause_with_twin, pixel_of, point,
+  brightness, choose_weather, color, colors_around, colors_along, drag_through, figure, hurry,
+  is_fiery, is_snow, is_violet, look, open_town, pause_with_twin, pixel_of, point,
 }
 import ./town { Town }
 
@@ -271,6 +271,27 @@ test "steam drifts from the warm steam room, and the second night brings a blizz
   hurry(tab, 200s)
   look(tab)
   expect tab.is_visible("Blizzard on night 2") and flakes_seen(tab) > calm + 3
+}
+
+test "a paused town is drawn in the chosen weather's light, and a steady blizzard's snow flies" {
+  set_time_limit(6m)
+  tab = open_town()
+  tab.click("Pause")
+  choose_weather(tab, "Noon")
+  look(tab)
+  noon = brightness(color(tab, 0.5, 20.5))
+  choose_weather(tab, "Night")
+  look(tab)
+  calm = flakes_seen(tab)
+  expect 25 < brightness(color(tab, 0.5, 20.5)) < noon / 2
+
+  choose_weather(tab, "Blizzard")
+  look(tab)
+  expect flakes_seen(tab) > calm + 3
+  still = colors_along(tab, (1, 0.3), (35, 0.3), 100)
+  tab.click("Play")
+  look(tab)
+  expect colors_along(tab, (1, 0.3), (35, 0.3), 100) != still
 }
 
 test "zooming in enlarges the furnace, and the pointer still finds the cell under it" {

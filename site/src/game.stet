@@ -15,6 +15,7 @@ import ./shelf
 import ./town { TownId }
 import ./trial { Verdict }
 import ./waterworks { ticks_per_second }
+import ./weather { WeatherChoice }
 import ./workshop { Tool, Workshop }
 import ./world { World }
 
@@ -142,7 +143,13 @@ pub fn resize(width: Int, height: Int) {
   @lens.aspect = F32(max(width, 1)) / F32(max(height, 1))
   if replace(edit @has_been_sized, true) or @reopened is not none { return }
   has_begun = @workshop.has_work(@world) or @world.trial is not none
-  if height > width and not has_begun { found_town(@world.town.seed) }
+  if height > width and not has_begun {
+    // To the player it's still the same town, so any weather that they've chosen stays.
+    choice = @world.weather_choice
+    found_town(@world.town.seed)
+    @world.choose_weather(choice)
+    renew_report()
+  }
 
   // A hidden tab gets here late, and the player may have begun in another since it was opened.
   @latest = Keepsake.of(@world)
@@ -189,6 +196,12 @@ pub fn set_pace(chosen: Pace) { @pace = chosen }
 pub fn stoke(degrees: Int) {
   @world.stoke(Degrees.of(degrees) else return)
   keep_changes()
+}
+
+pub fn choose_weather(choice: WeatherChoice) {
+  @world.choose_weather(choice)
+  keep_changes()
+  renew_report()
 }
 
 // Here and below, `across` runs from (0, 0) to (1, 1) over the canvas.

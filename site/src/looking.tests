@@ -1,7 +1,7 @@
 // Helpers for the tests that open the page and look at its picture. Places are in cells of Town(1),
 // whose plan is 36 cells by 22.
 import shading { Vec2 }
-import test_tabs { BrowserTab, TestColor, becomes_true, css, open_blank_tab, wait }
+import test_tabs { BrowserTab, TestColor, becomes_true, css, open_blank_tab, role, wait }
 import ./records { Record }
 import ./world { World }
 
@@ -59,6 +59,14 @@ pub fn hurry(tab: BrowserTab, time: Duration) {
 pub fn lay_keepers_pipes(tab: BrowserTab) {
   for _ in 0..4 { tab.click("Ask the keeper") }
 }
+
+pub fn choose_weather(tab: BrowserTab, label: Str) {
+  tab.click("Weather")
+  tab.click(role(:menuitemradio, label))
+}
+
+// What the control shows, and what the top reads.
+pub fn weather_shown(tab: BrowserTab) -> List<Text> { tab.texts(css("#chosen-weather, .weather")) }
 
 pub fn messages(tab: BrowserTab) -> List<Text> {
   tab.texts(css(".toast")).map(text => text.replace(" ×", ""))

@@ -1,4 +1,4 @@
-// The figures above the town, and the signs on its buildings.
+// The figures and the weather above the town, and the signs on its buildings.
 import browser
 import icons { Icon }
 import shading { Vec2 }
@@ -6,20 +6,22 @@ import ./floors { Kind }
 import ./game
 import ./placards { Extent, Placard }
 import ./report { Sign }
+import ./weather_picker { WeatherPicker }
 
 pub view Masthead() {
   report = game.report
   returning = if report.returning is some(degrees) { "{degrees}°" } else { "–" }
 
   <header class="masthead">
-    <hgroup>
+    <div class="heading">
       <h1>"Warm Floors Across Town"</h1>
+      <WeatherPicker/>
       <p>
         <strong>"{report.warm_count()} of {report.signs.size} floors warm"</strong>
         " · "
         <span class="weather">{report.weather}</span>
       </p>
-    </hgroup>
+    </div>
     <p class="advice">{report.advice}</p>
     <dl class="books">
       <Figure name="added" label="Heat added" amount={report.added.with_commas()}/>

@@ -1,7 +1,7 @@
 import test_tabs { BrowserTab, becomes_true, css, open_blank_tab, wait }
 import ./looking {
-  await_verdict, drag_through, figure, has_verdict, lay_keepers_pipes, messages, open_town,
-  open_with, record_keys, standing, try_fire, with_marks,
+  await_verdict, choose_weather, drag_through, figure, has_verdict, lay_keepers_pipes, messages,
+  open_town, open_with, record_keys, standing, try_fire, weather_shown, with_marks,
 }
 
 with test_tabs
@@ -96,6 +96,20 @@ test "Give up and each change of the pipes call a trial off, with one message" {
   tab.type("Fire", "60")
   expect not is_on_trial(tab) and messages(tab) == [called_off]
   expect tab.is_visible("Twilight, day 2") and tab.is_visible("Face the blizzard")
+}
+
+test "a trial begins in the weather as it comes, and choosing a steady one calls it off" {
+  set_time_limit(3m)
+  tab = open_with([])
+  choose_weather(tab, "Noon")
+  tab.click("Face the blizzard")
+  expect weather_shown(tab) == ["As it comes", "Twilight, day 2"]
+  choose_weather(tab, "As it comes")
+  expect is_on_trial(tab) and messages(tab).is_empty()
+
+  choose_weather(tab, "Blizzard")
+  expect not is_on_trial(tab) and messages(tab) == [called_off]
+  expect weather_shown(tab) == ["Blizzard", "Steady blizzard"]
 }
 
 test "a reload or the next town ends a trial, and the town's number always shows" {

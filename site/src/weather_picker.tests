@@ -1,0 +1,173 @@
+import test_tabs { BrowserTab, css, open_blank_tab, open_tab, role, wait }
+import ./helpers { first_towns_best, keepers_town }
+import ./keepsake { Keepsake }
+import ./looking { choose_weather, figure, open_with, point, weather_shown }
+
+with test_tabs
+
+const afresh: List<Text> = ["As it comes", "Twilight, day 1"]
+
+// Its GPU is a second late, so until then the town stays at tick 720.
+fn blank_tab_with_late_gpu(width: Int, height: Int) -> BrowserTab {
+  tab = open_blank_tab()
+  tab.add_gpu()
+  tab.resize(width, height)
+  tab.set_frame_rate(5)
+  tab.set_gpu_drawing(false)
+  tab.lose_gpu(missing_for: 1s)
+  tab
+}
+
+// The first wide town on the keeper's pipes at 90°, paused at tick 720.
+fn open_paused() -> BrowserTab {
+  tab = blank_tab_with_late_gpu(1000, 760)
+  tab.store(:local, "town", Keepsake.of(keepers_town(90)).text())
+  tab.visit("/")
+  tab.click("Pause")
+  wait(3s)
+  tab
+}
+
+fn books(tab: BrowserTab) -> List<Int> {
+  ["added", "held", "delivered", "lost"].map(name => figure(tab, name))
+}
+
+// Plays just this many ticks, at 240 a second, and gives the figures.
+fn play(tab: BrowserTab, ticks: Int) -> List<Int> {
+  tab.click("Fast forward")
+  wait(1s * ticks / 240)
+  tab.click("Pause")
+  wait(600ms)
+  books(tab)
+}
+
+test "the control offers four weathers, and it and the top show the choice at once" {
+  tab = open_tab("/")
+  expect weather_shown(tab) == afresh
+  tab.click("Weather")
+  expect tab.texts(role(:menuitemradio)) == ["As it comes", "Noon", "Night", "Blizzard"]
+  tab.press("escape")
+
+  tab.click("Fast forward")
+  for (label, reading) in [
+    ("Noon", "Steady noon"), ("Night", "Steady night"), ("Blizzard", "Steady blizzard"),
+    ("As it comes", "Twilight, day 1"),
+  ] {
+    choose_weather(tab, label)
+    expect weather_shown(tab) == [label, reading]
+    tab.click("Weather")
+    expect tab.texts(css("[aria-checked=true]")) == [label]
+    tab.press("escape")
+  }
+
+  expect tab.attribute("Fast forward", "aria-pressed") == "true"
+}
+
+test "the page plays a steady blizzard, and the fire can be turned in it" {
+  set_time_limit(6m)
+  tab = open_paused()
+  choose_weather(tab, "Blizzard")
+  expect play(tab, 12_000) == [81_979, 6_151, 63_584, 12_244]
+  expect tab.texts(css(".signs li:not(.warm)")).map(it => it.replace(" ", ""))
+    == ["TheOrangeHouse:14°of20°"]
+
+  tab.type("Fire", "100")
+  expect play(tab, 6_000) == [117_507, 6_664, 92_650, 18_193]
+  expect tab.is_visible("12 of 12 floors warm") and tab.is_visible("Steady blizzard")
+}
+
+test "a choice that's made while paused changes no figure, and the town stays paused" {
+  set_time_limit(6m)
+  tab = open_paused()
+  at_first = books(tab)
+  choose_weather(tab, "Blizzard")
+  wait(2s)
+  expect weather_shown(tab) == ["Blizzard", "Steady blizzard"] and books(tab) == at_first
+  expect tab.attribute("Pause", "aria-pressed") == "true"
+
+  choose_weather(tab, "As it comes")
+  expect play(tab, 12_000) == [62_942, 8_276, 47_302, 7_364]
+}
+
+test "Undo and Redo leave the weather alone, and a reload forgets it" {
+  set_time_limit(6m)
+  tab = open_paused()
+  kept = tab.stored(:local, "town")
+  choose_weather(tab, "Night")
+  expect tab.is_disabled("Undo") and tab.stored(:local, "town") == kept
+
+  tab.click("Remove")
+  point(tab, 22.5, 11.5)
+  tab.pointer_down()
+  tab.pointer_up()
+  expect tab.stored(:local, "town") != kept
+  for label in ["Undo", "Redo", "Undo"] {
+    tab.click(label)
+    wait(600ms)
+    expect weather_shown(tab) == ["Night", "Steady night"]
+  }
+
+  expect tab.is_disabled("Undo") and tab.stored(:local, "town") == kept
+  tab.reload()
+  expect weather_shown(tab) == afresh
+}
+
+test "the keyboard alone chooses a weather, which isn't work and doesn't reach the next town" {
+  tab = open_tab("/")
+  tab.press("tab")
+  expect tab.is_focused("Weather")
+
+  // In the menu, B finds Blizzard and begins no trial.
+  keys: List<Str> = each(["enter", "down", "down", "down", "enter"], ["space", "b", "enter"])
+  for key in keys { tab.press(key) }
+  expect weather_shown(tab) == ["Blizzard", "Steady blizzard"] and tab.is_focused("Weather")
+  expect figure(tab, "added") == 7_200
+
+  // The shortcuts work again as soon as the menu has closed.
+  tab.press("p")
+  expect tab.attribute("Pause", "aria-pressed") == "true"
+
+  tab.press_in("Next town", "enter")
+  expect tab.is_visible("Town 2") and weather_shown(tab) == afresh
+}
+
+test "a record opens in the weather as it comes" {
+  set_time_limit(3m)
+  tab = open_with([first_towns_best()])
+  choose_weather(tab, "Noon")
+  tab.click("Records")
+  tab.click(css(".honors .row-link"))
+  expect tab.is_visible("Fire 88°") and weather_shown(tab) == afresh
+}
+
+test "on a phone, a weather that's chosen before the GPU is ready stays, and the town is tall" {
+  set_time_limit(6m)
+  tab = blank_tab_with_late_gpu(390, 800)
+  tab.visit("/")
+  choose_weather(tab, "Night")
+  wait(3s)
+  expect tab.stored(:local, "town") is some(kept) and kept.contains("tall")
+  expect weather_shown(tab) == ["Night", "Steady night"]
+}
+
+test "on a phone, a finger can choose each weather, and the control takes no room from the town" {
+  set_time_limit(3m)
+
+  // These are the town's heights from before there was a control.
+  (width, height, town_height) = each((390, 800, "475.2"), (320, 640, "234.5"))
+  tab = open_blank_tab()
+  tab.add_touch_screen()
+  tab.resize(width, height)
+  tab.visit("/")
+  for label in ["Noon", "Night", "Blizzard", "As it comes"] {
+    tab.tap("Weather")
+    menu = tab.bounding_box(role(:menu))
+    expect 0 <= menu.x and menu.x + menu.width <= F64(width)
+    tab.tap(role(:menuitemradio, label))
+    expect weather_shown(tab)[0] == label
+
+    (town, control) = (tab.bounding_box(css("canvas")), tab.bounding_box("Weather"))
+    expect (town.width, town.height.to_fixed(1)) == (F64(width), town_height)
+    expect 0 <= control.x and control.x + control.width <= F64(width) and not control.overlaps(town)
+  }
+}

@@ -138,6 +138,11 @@ main {
   .masthead { flex-wrap: wrap; align-content: center; height: 5.25rem; }
   .masthead .advice { order: 1; width: 100%; margin-top: 0.25rem; }
   .scoreboard p { flex-direction: column; }
+
+  /* Each figure is as wide as its words, and they share what room is left. */
+  .books { flex: 1 1 0; max-width: 23rem; }
+  .books div { flex: 1 0 auto; min-width: 0; margin-left: 0.8em; }
+  .books div::before { left: -0.7em; }
 }
 
 /* At these widths, the title and the weather's control leave too little for their neighbors. */
@@ -152,8 +157,7 @@ main {
   .masthead h1 { font-size: 1rem; }
   .masthead .advice { height: 2.6em; font-size: 0.78rem; }
   .stage > div { flex-direction: column; right: 0.15rem; }
-  .books { font-size: 0.8rem; }
-  .books div { margin-left: 1.2rem; }
+  .books { font-size: min(0.8rem, 3.6vw); }
   .scoreboard { justify-content: space-between; gap: 0.5rem; padding-inline: 0.25rem; font-size: min(0.75rem, 3.2vw); }
   .scoreboard .laurel span { font-size: 0; }
   .toasts { --toasts-inset: auto 1rem 4.5rem auto; }

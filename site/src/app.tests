@@ -403,6 +403,18 @@ test "the help explains the trial, the mark, the laurel and the records" {
   }
 }
 
+test "the help explains the choice of weather, and what it does to a trial" {
+  tab = open_tab("/")
+  tab.click("How it works")
+  for words in [
+    "Noon, Night or Blizzard steady",
+    "As it comes",
+    "the weather calls the trial off",
+  ] {
+    expect tab.has_text(css(".help"), words)
+  }
+}
+
 test "a circuit can be laid with the keyboard alone" {
   set_time_limit(6m)
   tab = open_town()

@@ -28,8 +28,12 @@ pub view Help(on.close) {
       " marks heat that's going back unused. The cats have noticed. Long pipes and a hot fire lose more to the snow, and every third night brings a blizzard."
     </p>
     <p>
+      <b>"Weather"</b>
+      ", beside the title, holds Noon, Night or Blizzard steady for as long as you like, so you can try a pipe and watch the floors settle. The clock runs on underneath, and “As it comes” goes back to it."
+    </p>
+    <p>
       <b>"Face the blizzard"</b>
-      " tries your pipes and your fire. The town begins afresh, and skips to the sunset before the first blizzard. A floor holds if it's warm for all of it. Changing the pipes or the fire calls the trial off."
+      " tries your pipes and your fire. The town begins afresh in the weather as it comes, and skips to the sunset before the first blizzard. A floor holds if it's warm for all of it. Changing the pipes, the fire or the weather calls the trial off."
     </p>
     <p>
       "More floors is better, then a lower fire, then less heat added. The keeper's mark is the best that the keeper's own pipes do at any fire. Hold more floors, or as many on a lower fire, to earn a "

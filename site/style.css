@@ -149,6 +149,7 @@ main {
 @media (width < 24rem), (44rem < width < 52rem), (62rem < width < 68rem) {
   .masthead h1 { font-size: 1rem; }
   .weather-picker small { display: none; }
+  .books { font-size: 0.8rem; }
 }
 
 @media (max-width: 44rem) {

@@ -40,6 +40,9 @@ pub fn Report.of(world: World) -> Report {
   claim result.added == books.added and result.held == books.water.sum()
   claim result.delivered == books.delivered and result.lost == books.lost
 
+  // The weather that's read is the one that the next tick will be in.
+  claim result.weather == world.weather().describe()
+
   // Each building has one sign, which tells of its own floor.
   claim result.signs.size == world.town.buildings.size
   claim every b, sign in result.signs {

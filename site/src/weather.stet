@@ -52,6 +52,17 @@ pub fn Weather.chosen(choice: WeatherChoice, tick: Int) -> Weather {
   Weather { ..Weather.at(seconds), choice }
 }
 
+// A steady weather is the same at every tick, and going back to the clock finds it where it would
+// have been.
+pub proof fn only_the_clocks_weather_passes(choice: WeatherChoice, tick: Int, other: Int) {
+  spec weather = Weather.chosen(choice, tick)
+  claim if choice == :as_it_comes {
+    identical(weather, Weather.at_tick(tick))
+  } else {
+    identical(weather, Weather.chosen(choice, other))
+  }
+}
+
 pub fn Weather.cold(self) -> Cold { (85 + @night * 30 + @storm * 50).to_int_clamped(0, 200) }
 
 pub fn Weather.describe(self) -> Text {

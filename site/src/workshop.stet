@@ -30,9 +30,9 @@ pub type Workshop {
   pub readonly is_pressed: Bool = false,
 }
 
-// Whatever the player does to the pipes, no heat is made, lost or moved.
-spec fn keeps_books(now: World, was: World) -> Bool {
-  identical(now.works.ledger, was.works.ledger)
+// Whatever the player does to the pipes, no heat is made, lost or moved, and the weather stays.
+spec fn keeps_books_and_weather(now: World, was: World) -> Bool {
+  identical(now.works.ledger, was.works.ledger) and now.weather_choice == was.weather_choice
 }
 
 pub fn Workshop.new() -> Workshop { Workshop { history: undo.History<List<Pipe>>.new(100) } }
@@ -83,7 +83,7 @@ fn Workshop.sweep_to(edit self, world: World, to: Cell, crossed: [Cell]) {
 }
 
 pub fn Workshop.release(edit self, edit world: World) -> Outcome {
-  claim keeps_books(world, old world)
+  claim keeps_books_and_weather(world, old world)
 
   Draft { stroke, circuit, swept, .. } = replace(edit @draft, Draft {})
   if not replace(edit @is_pressed, false) { return :done }
@@ -102,7 +102,7 @@ pub fn Workshop.cancel(edit self) { (@draft, @is_pressed) = (Draft {}, false) }
 
 // Returns false if every building already has pipes, or the keeper can't get to the next.
 pub fn Workshop.ask_keeper(edit self, edit world: World) -> Bool {
-  claim keeps_books(world, old world)
+  claim keeps_books_and_weather(world, old world)
 
   @cancel()
   circuit = keeper.next_circuit(world.town, world.works.network) else return false
@@ -111,14 +111,14 @@ pub fn Workshop.ask_keeper(edit self, edit world: World) -> Bool {
 }
 
 pub fn Workshop.clear(edit self, edit world: World) {
-  claim keeps_books(world, old world)
+  claim keeps_books_and_weather(world, old world)
 
   @cancel()
   @change(edit world, Network(world.town))
 }
 
 pub fn Workshop.undo(edit self, edit world: World) {
-  claim keeps_books(world, old world)
+  claim keeps_books_and_weather(world, old world)
 
   @cancel()
   var pipes = world.works.network.pipes.keys()
@@ -126,7 +126,7 @@ pub fn Workshop.undo(edit self, edit world: World) {
 }
 
 pub fn Workshop.redo(edit self, edit world: World) {
-  claim keeps_books(world, old world)
+  claim keeps_books_and_weather(world, old world)
 
   @cancel()
   var pipes = world.works.network.pipes.keys()

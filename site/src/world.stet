@@ -62,7 +62,7 @@ fn founding_network(town: Town) -> Network {
 pub fn World.start(town: Town, take network: Network, fire: Degrees) -> World {
   proved require identical(network.town, town)
   claim identical(result.town, town) and identical(result.works.network, old network)
-  claim result.fire == fire and result.trial is none
+  claim result.fire == fire and result.trial is none and result.weather_choice == :as_it_comes
 
   var world = World.cold(town, network, fire)
   for _ in 0..head_start_seconds * ticks_per_second { world.step() }
@@ -105,13 +105,17 @@ pub fn World.face_blizzard(edit self) {
 pub fn World.give_up(edit self) { @trial = none }
 
 pub fn World.stoke(edit self, fire: Degrees) {
-  claim @fire == fire and identical(@works, old @works)
+  claim @fire == fire and identical(@works, old @works) and @weather_choice == old @weather_choice
   claim if fire == old @fire { identical(@trial, old @trial) } else { @trial is none }
 
   if fire != @fire { (@fire, @trial) = (fire, none) }
 }
 
 pub fn World.choose_weather(edit self, choice: WeatherChoice) {
+  // No heat or parcel moves, nor the clock, nor anything else in the town.
+  claim identical(self, World { ..old self, weather_choice: choice, trial: @trial })
+  claim if choice == old @weather_choice { identical(@trial, old @trial) } else { @trial is none }
+
   if choice != @weather_choice { (@weather_choice, @trial) = (choice, none) }
 }
 
@@ -137,6 +141,10 @@ pub fn World.weather(self) -> Weather { Weather.chosen(@weather_choice, @works.t
 pub fn World.step(edit self) -> ignorable Verdict? {
   claim identical(@town, old @town) and @fire == old @fire
   claim identical(@works.network, old @works.network) and @works.ticks == old @works.ticks + 1
+
+  // The water and the floors feel the weather that the world shows, and no choice passes by itself.
+  claim before Waterworks.tick(_, _, _, cold) { cold == (old self).weather().cold() }
+  claim @weather_choice == old @weather_choice
 
   // A trial goes on until the blizzard's last tick, and nothing else gives a verdict.
   claim (result is not none) == (old @trial is not none and @works.ticks == 18_404)

@@ -425,6 +425,20 @@ test "a circuit can be laid with the keyboard alone" {
   expect tab.count(css(".signs .unpiped")) == 8
 }
 
+test "keys that take the tool into a building and straight back give it pipes" {
+  set_time_limit(6m)
+  tab = open_town()
+  tab.press_in(css("canvas"), "left")
+  tab.press("space")
+  for key in ["up", "down"] {
+    for _ in 0..7 { tab.press(key) }
+  }
+
+  tab.press("space")
+  wait(600ms)
+  expect tab.attribute(css(".signs li:nth-child({north_pool + 1})"), "class") == "cold"
+}
+
 test "a passing mouse doesn't disturb a drag by keys, and Escape drops it" {
   set_time_limit(6m)
   tab = open_town()

@@ -250,3 +250,58 @@ test "a slow drag enters each building under the pointer, and a quick one draws 
     expect quick.draft == slow.draft
   }
 }
+
+fn cells_of(corners: [(Int, Int)]) -> List<Cell> { corners.map(((x, y)) => cell(x, y)) }
+
+// Each cell that a slow hand passes over, going straight from the middle of each corner to the
+// next.
+fn slowly(corners: [Cell]) -> List<Cell> {
+  var passed: List<Cell> = [corners[0]]
+  for k in 1..corners.size {
+    (from, to) = (corners[k - 1], corners[k])
+    for t in 1..=1000 {
+      at = from.x * 1000 + 500 + (to.x - from.x) * t
+      down = from.y * 1000 + 500 + (to.y - from.y) * t
+      under = cell(at.floor_div(1000), down.floor_div(1000))
+      if passed.last() != under { passed.push(under) }
+    }
+  }
+
+  passed
+}
+
+fn piped_names(world: World) -> Set<Text> {
+  piped = world.town.buildings.filter(it => world.works.network.reaches(it.lot.middle()))
+  Set.of(piped.map(it => it.name))
+}
+
+test "a drag that turns sharply in a building gives it pipes, and one Undo takes them back" {
+  cases: List<(u32, Shape, List<(Int, Int)>, List<Text>)> = [
+    (1, :wide, [(18, 11), (12, 2), (17, 4)], ["The Rose House", "The Sailors' Pool"]),
+    (1, :wide, [(18, 11), (31, 18), (24, 16)], ["The Nymphs' Pool", "The Violet House"]),
+    (
+      2,
+      :tall,
+      [(11, 18), (12, 32), (18, 31), (5, 31)],
+      ["The Salamander", "The Sailors' Pool", "The Rose House"],
+    ),
+    (1, :wide, [(18, 11), (3, 11), (18, 11)], ["The Poets' Pool"]),
+    (1, :wide, [(17, 11), (17, 4), (17, 11)], ["The Sailors' Pool"]),
+  ]
+
+  (seed, shape, corners, names) = cases[each(0..5)]
+  var world = World(seed, shape), workshop = Workshop()
+  expect not piped_names(world).has_any(Set.of(names))
+  expect drag(edit workshop, edit world, each(cells_of(corners), slowly(cells_of(corners))))
+    == :done
+  expect piped_names(world).has_all(Set.of(names))
+  workshop.undo(edit world)
+  expect world.has_founding_pipes() and not workshop.history.can_undo()
+}
+
+test "a drag that goes into no building and comes straight back lays nothing" {
+  var world = World(1), workshop = Workshop()
+  corners = cells_of([(18, 11), (14, 11), (18, 11)])
+  expect drag(edit workshop, edit world, each(corners, slowly(corners))) == :tapped
+  expect world.has_founding_pipes()
+}

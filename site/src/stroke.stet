@@ -17,8 +17,17 @@ pub fn Stroke.start(town: Town, at: Cell) -> Stroke? {
 
 pub fn Stroke.tip(self) -> Cell { @path[@path.size - 1] }
 
+spec fn Stroke.enters(self, town: Town, building: Size) -> Bool {
+  any at in @path { town.ground_at(at) == :building(building) }
+}
+
 // Follows the pointer to a cell, going around whatever is in the way.
 pub fn Stroke.extend(edit self, town: Town, network: Network, to: Cell) {
+  // Wherever the pointer goes next, the stroke keeps each building that it has been into.
+  claim every building: Size {
+    if (old self).enters(town, building) { @enters(town, building) }
+  }
+
   if @path.find_last_where(at => at == to) is some(index) and index >= @path.size - retrace_reach {
     @path.truncate(index + 1)
     return

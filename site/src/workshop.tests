@@ -1,7 +1,7 @@
 import ./grid { cell }
 import ./helpers { north_pool }
 import ./network { pipes_along }
-import ./town { Shape }
+import ./town { Shape, Town }
 
 fn drag(edit workshop: Workshop, edit world: World, cells: [Cell]) -> Outcome {
   workshop.press(world, cells[0])
@@ -304,4 +304,50 @@ test "a drag that goes into no building and comes straight back lays nothing" {
   corners = cells_of([(18, 11), (14, 11), (18, 11)])
   expect drag(edit workshop, edit world, each(corners, slowly(corners))) == :tapped
   expect world.has_founding_pipes()
+}
+
+// The keeper's pipes are there to be crossed, shared and run against.
+type Asks = Int where 0 <= it <= 4
+
+// A stop is anywhere, or in a building, or back where the drag came from.
+type Stop = anywhere(Column, Row) | indoors(building: u8, spot: u8) | back
+
+fn corners_of(town: Town, start: Cell, stops: [Stop]) -> List<Cell> {
+  var corners: List<Cell> = [start]
+  for stop in stops {
+    corners.push(match stop {
+      :anywhere(x, y) => cell(x % (town.bounds.width + 1), y % (town.bounds.height + 1))
+      :indoors(building, spot) => {
+        cells = town.buildings[building % town.buildings.size].lot.cells()
+        cells[spot % cells.size]
+      }
+      :back => corners[max(corners.size - 2, 0)]
+    })
+  }
+
+  corners
+}
+
+test "each building that a drag goes into gets pipes, wherever it goes from there" (
+  seed: u32,
+  shape: Shape,
+  asks: Asks,
+  from_pipe: u8?,
+  stops: [Stop; 5],
+  is_slow: Bool,
+) {
+  set_time_limit(120s)
+  var world = World(seed, shape), workshop = Workshop()
+  for _ in 0..asks { _ = workshop.ask_keeper(edit world) }
+  (town, pipes) = (copy world.town, world.works.network.pipes.keys())
+  start = if from_pipe is some(k) { pipes[k % pipes.size].to } else { town.furnace.middle() }
+  corners = corners_of(town, start, stops)
+  moves = if is_slow { slowly(corners) } else { corners }
+  expect drag(edit workshop, edit world, moves) != :no_way_home
+
+  for k in 1..moves.size {
+    for at in moves[k - 1].line_to(moves[k]) {
+      if town.ground_at(at) is :building(index) { expect has_pipes(world, index) }
+    }
+  }
 }

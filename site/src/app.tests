@@ -385,6 +385,7 @@ test "the help gives each building's need, and the keys work" {
   tab = open_tab("/")
   tab.click("How it works")
   expect tab.texts(css(".needs li")) == ["Steam room 65°", "Warm pool 38°", "Greenhouse 20°"]
+  expect tab.has_text(css(".help"), "rubs out only what you've drawn since the last building")
   tab.click("Back to town")
 
   tab.press("k")

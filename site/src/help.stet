@@ -13,7 +13,7 @@ pub view Help(on.close) {
   <dialog.Dialog class="help" aria-label="How it works" on.close={on.close()}>
     <h2 tabindex="-1" autofocus>"How it works"</h2>
     <p>
-      "You have one furnace and {parcel_count} parcels of water. Drag from the furnace, or from any pipe, through the buildings that you want to warm. Wherever you let go, the circuit is closed for you."
+      "You have one furnace and {parcel_count} parcels of water. Drag from the furnace, or from any pipe, through the buildings that you want to warm. Wherever you let go, the circuit is closed for you. Going back rubs out only what you've drawn since the last building."
     </p>
     <ul class="needs">
       for kind in Kind.all {

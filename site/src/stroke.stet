@@ -28,7 +28,9 @@ pub fn Stroke.extend(edit self, town: Town, network: Network, to: Cell) {
     if (old self).enters(town, building) { @enters(town, building) }
   }
 
-  if @path.find_last_where(at => at == to) is some(index) and index >= @path.size - retrace_reach {
+  door = @last_door(town)
+  if @path.find_last_where(at => at == to) is some(index)
+      and index >= max(door, @path.size - retrace_reach) {
     @path.truncate(index + 1)
     return
   }
@@ -36,12 +38,35 @@ pub fn Stroke.extend(edit self, town: Town, network: Network, to: Cell) {
   route = Survey(network, @path).route(town, @tip(), to) else return
 
   // A pointer that runs up a pipe against its flow would weave in and out at every cell. So the
-  // stroke waits until the pointer has left that pipe.
+  // stroke waits until the pointer has left that pipe, or the chalk that can't be rubbed out.
   is_detour = route.size - 1 > @tip().steps_to(to)
-  if is_detour and town.ground_at(to) == :street and network.reaches(to) { return }
+  is_taken = network.reaches(to) or @path[..door].has(to)
+  if is_detour and town.ground_at(to) == :street and is_taken { return }
 
   @path.extend(route[1..])
   @straighten(town, network)
+}
+
+// Where in the path it last went into a building, or 0 if it hasn't. It's never taken back past
+// there.
+fn Stroke.last_door(self, town: Town) -> Size {
+  // Any building that comes later in the path is the one there.
+  claim result < @path.size and every k in result..@path.size {
+    town.ground_at(@path[k]) is not :building(_)
+      or town.ground_at(@path[k]) == town.ground_at(@path[result])
+  }
+
+  for k in reverse 1..@path.size {
+    invariant every later in k..@path.size {
+      town.ground_at(@path[later]) is not :building(_)
+        or town.ground_at(@path[later]) == town.ground_at(@path[k])
+    }
+
+    ground = town.ground_at(@path[k])
+    if ground is :building(_) and ground != town.ground_at(@path[k - 1]) { return k }
+  }
+
+  0
 }
 
 // A slanting stroke would be a staircase of single steps. This merges them into longer ones.

@@ -1,4 +1,4 @@
-import ./helpers { east_circuit, near_steam_room, path_through }
+import ./helpers { east_circuit, near_steam_room, north_pool, path_through }
 import ./network { pipes_along }
 
 fn drawn(town: Town, network: Network, cells: [Cell]) -> Stroke {
@@ -30,6 +30,20 @@ test "moving back takes the stroke back" {
   town = Town(1)
   stroke = drawn(town, Network(town), path_through([(0, 0), (9, 0), (4, 0)]))
   expect stroke.path == path_through([(0, 0), (4, 0)])
+}
+
+test "moving back rubs out what's been drawn since the last building, and no more" {
+  town = Town(1)
+  stroke = drawn(town, Network(town), path_through([(17, 9), (17, 0), (17, 7)]))
+  expect stroke.path == path_through([(17, 9), (17, 5)])
+}
+
+test "a stroke that comes straight back from a building goes home beside itself" {
+  town = Town(1)
+  stroke = drawn(town, Network(town), path_through([(17, 9), (17, 4), (17, 9)]))
+  network = Network(town).with_path(town, stroke.closed(town, Network(town)) else [])
+  expect network.pipes.size == 8
+    and network.way_to(north_pool, town.furnace.middle())?.distance == 4
 }
 
 test "a staircase is straightened" {

@@ -41,7 +41,7 @@ test "a flick from a building around a house and onto a pipe isn't taken for a t
   expect has_pipes(world, 3)
 }
 
-test "a pointer that grazes a building and steps back onto its own chalk takes that back" {
+test "a pointer that grazes a building and steps back onto its own chalk keeps that building" {
   world = World(1000)
   var workshop = Workshop()
   workshop.press(world, cell(2, 20))
@@ -53,7 +53,7 @@ test "a pointer that grazes a building and steps back onto its own chalk takes t
   // The stroke has gone around a house, and come into the building from the north.
   expect workshop.draft.stroke?.path is some([.., a, b]) and (a, b) == (cell(24, 7), cell(24, 8))
   workshop.move(world, cell(24, 7))
-  expect workshop.draft.stroke?.path is some([.., a, b]) and (a, b) == (cell(23, 7), cell(24, 7))
+  expect workshop.draft.stroke?.path is some([.., a, b]) and (a, b) == (cell(24, 7), cell(24, 8))
 }
 
 test "a tap, a canceled drag and a drag that's taken back lay nothing" {

@@ -1,7 +1,8 @@
-import ./grid { cell }
+import ./grid { Cell, cell }
 import ./helpers { finish_trial, improved_town, keepers_town, verdict_on }
 import ./keepsake { Keepsake }
 import ./network { Network }
+import ./town { Shape }
 import ./weather { Weather, WeatherChoice }
 import ./workshop { Workshop }
 import ./world { World }
@@ -141,4 +142,24 @@ test "giving up or any change calls a trial off, even if it's taken back" {
 
   expect world.trial is none and world.works.ticks == sunset_tick
   while world.works.ticks <= last_tick { expect world.step() is none }
+}
+
+test "the keeper's pipes give the same verdict once one has been removed and put back" {
+  set_time_limit(120s)
+  cases: List<(u32, Shape, Degrees, Cell, Int, Int)> = [
+    (2, :wide, 90, cell(15, 9), 2, 85),
+    (9, :tall, 86, cell(11, 15), 1, 122),
+  ]
+
+  (seed, shape, fire, cut, asks, pipe_count) = cases[each(0..2)]
+  var world = keepers_town(fire, seed, shape), workshop = Workshop()
+  first = verdict_on(world)
+
+  workshop.pick_up(:remove)
+  workshop.press(world, cut)
+  expect workshop.release(edit world) == :done
+  for _ in 0..asks { expect workshop.ask_keeper(edit world) }
+  second = verdict_on(world)
+  expect Set.of(second.pipes) == Set.of(first.pipes) and second.pipes.size == pipe_count
+  expect second.score == first.score and second.failures == first.failures
 }

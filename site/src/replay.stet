@@ -31,6 +31,19 @@ pub spec fn Replay.gives(self, score: Score) -> Bool {
     and score.added == @works_at(18_404)?.ledger.added
 }
 
+// The same pipes give the same result, however they came to be there.
+pub proof fn same_pipes_agree(
+  town: Town,
+  fire: Degrees,
+  one: Network,
+  other: Network,
+  score: Score,
+) {
+  require one.pipes == other.pipes
+  claim (Replay { town, pipes: one.pipes.keys(), fire }).gives(score)
+    == (Replay { town, pipes: other.pipes.keys(), fire }).gives(score)
+}
+
 fn unlit(town: Town, pipes: [Pipe]) -> Waterworks? {
   var works = Waterworks(town)
   works.relay(Network(town, pipes))

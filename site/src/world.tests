@@ -1,3 +1,4 @@
+import random
 import ./helpers { keepers_town }
 import ./keepsake { Keepsake }
 
@@ -143,4 +144,19 @@ test "the waterworks feel each choice from the next tick, and the town lives on 
   }
 
   expect world.townsfolk.people != start.townsfolk.people and world.cats.all != start.cats.all
+}
+
+test "in any town, the water does the same whatever order the pipes were laid in" (
+  seed: u32,
+  shape: Shape,
+  fire: Degrees,
+  shuffle: u32,
+) {
+  set_time_limit(120s)
+  town = Town(seed, shape)
+  in_turn = keeper.all_circuits(town)
+  var pipes = in_turn.pipes.keys(), rng = random.new(shuffle)
+  rng.shuffle(edit pipes)
+  (one, other) = (World.start(town, in_turn, fire), World.start(town, Network(town, pipes), fire))
+  expect one.works.parcels == other.works.parcels and one.works.ledger == other.works.ledger
 }

@@ -1,6 +1,6 @@
 // Which pipes are on closed circuits through the furnace, so that water can't be stranded in them.
 import ./grid { Cell }
-import ./network { Pipe }
+import ./network { Pipe, are_in_order }
 import ./town { Town }
 import ./ways { Way, ways_to }
 
@@ -38,6 +38,7 @@ pub fn on_circuits(town: Town, pipes: [Pipe]) -> List<Pipe> {
 
   // Those that are kept make closed circuits by themselves.
   claim every pipe in result { pipes.has(pipe) and is_on_circuit(town, result, pipe) }
+  claim if are_in_order(pipes) { are_in_order(result) }
 
   furnace = town.furnace.middle()
   backward = pipes.map(pipe => pipe.reversed())

@@ -167,7 +167,7 @@ pub fn next_town() {
 
 pub fn open_record(record: Record) {
   move_to(record.town.open() else panic("a record's pipes were laid in its town"))
-  (@reopened, @latest) = (@world, record.town)
+  (@reopened, @latest) = (@world, Keepsake.of(@world))
   cupboard.put_away(@latest)
 }
 

@@ -68,6 +68,6 @@ pub fn record_of(world: World, floors: Int, added: Int) -> Record {
   Record.read(text) else panic("those figures are impossible")
 }
 
-pub fn first_towns_best() -> Record { record_of(improved_town(88), 12, 90_718) }
+pub fn first_towns_best() -> Record { record_of(improved_town(88), 12, 90_792) }
 
-pub fn second_towns_best() -> Record { record_of(keepers_town(90, 2), 12, 93_444) }
+pub fn second_towns_best() -> Record { record_of(keepers_town(90, 2), 11, 93_172) }

@@ -25,9 +25,9 @@ test "each best is listed with its mark and its laurel, even one that another ta
   put(tab, first_towns_best())
   tab.click("Records")
   expect rows(tab) == [
-    "Town 1, wide Laurel 12 floors at 88° 90,718 12 floors at 91°",
+    "Town 1, wide Laurel 12 floors at 88° 90,792 12 floors at 91°",
     "Town 1, tall 3 floors at 90° 41,270 12 floors at 86°",
-    "Town 2, wide 12 floors at 90° 93,444 12 floors at 90°",
+    "Town 2, wide 11 floors at 90° 93,172 11 floors at 88°",
   ]
 }
 
@@ -37,8 +37,11 @@ test "a record opens its town in its own shape, and a trial there gives the same
   put(tab, first_towns_best())
   tab.click("Next town")
   lay_keepers_pipes(tab)
-  expect try_fire(tab, 90)
-    == ["You held 12 floors at 90°, with 93,444 heat added.", "It's a new best."]
+  expect try_fire(tab, 90) == [
+    "You held 11 floors at 90°, with 93,172 heat added.",
+    "It's a new best.",
+    "The Nymphs' Pool 37°",
+  ]
 
   tab.resize(390, 800)
   tab.reload()
@@ -57,7 +60,7 @@ test "a record opens its town in its own shape, and a trial there gives the same
   expect tab.stored(:local, "town") == first_towns_best().town.text()
   tab.click("Face the blizzard")
   expect await_verdict(tab)
-    == ["You held 12 floors at 88°, with 90,718 heat added.", "It's no new best."]
+    == ["You held 12 floors at 88°, with 90,792 heat added.", "It's no new best."]
 }
 
 test "choosing a record by keyboard ends a trial, and asks first just when Next town would" {

@@ -1,12 +1,11 @@
 // What's kept of a town between visits, and how a world is made from it again.
 import json { Json }
 import ./floors { Degrees }
-import ./network { Network, Pipe }
+import ./network { Network, Pipe, in_order }
 import ./town { Shape, Town }
 import ./world { World, lowest_fire }
 
-// The pipes are in the order that they were laid, since that settles which of two equally short
-// ways the water takes.
+// The pipes can be in any order.
 pub data Keepsake { seed: u32, shape: Shape, pipes: List<Pipe>, fire: Degrees }
 Keepsake is Json { is_saved = true }
 
@@ -31,7 +30,7 @@ pub fn reopen(text: Str) -> World? {
   claim if result is some(world) and json.try_decode<Keepsake>(text) is some(kept) {
     world.town.seed == kept.seed
       and world.town.shape == kept.shape
-      and world.works.network.pipes.keys() == kept.pipes
+      and world.works.network.pipes.keys() == in_order(kept.pipes)
       and world.fire == kept.fire
   }
 
@@ -41,7 +40,9 @@ pub fn reopen(text: Str) -> World? {
 }
 
 pub fn Keepsake.open(self) -> World? {
-  claim if result is some(world) { Keepsake.of(world) == self and world.trial is none }
+  claim if result is some(world) {
+    Keepsake.of(world) == Keepsake { ..self, pipes: in_order(@pipes) } and world.trial is none
+  }
 
   town = Town(@seed, @shape)
   World.start(town, try @network_in(town), @fire)
@@ -50,7 +51,7 @@ pub fn Keepsake.open(self) -> World? {
 // It's none if no player could have left these pipes and this fire there.
 pub fn Keepsake.network_in(self, town: Town) -> Network? {
   network = Network(town, @pipes)
-  if network.pipes.keys() != @pipes or @fire < lowest_fire { none } else { network }
+  if network.pipes.keys() != in_order(@pipes) or @fire < lowest_fire { none } else { network }
 }
 
 // A town that opens is the one that was left, with the same pipes and the same fire.

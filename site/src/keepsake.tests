@@ -30,6 +30,10 @@ test "a town that was kept opens on its pipes and at its fire" {
   expect books.floors.count(floor => floor.heat > 0) == 1 and books.water.max() == 77
 }
 
+test "a town opens the same whatever order its pipes were kept in" {
+  expect reopen(with_pipes(north_pipes().reversed()))?.works.network.pipes.keys() == north_pipes()
+}
+
 test "a town that was left as it was founded begins just as a new one does" {
   var world = World(7, :tall)
   for _ in 0..600 { world.step() }

@@ -12,7 +12,23 @@ import ./weather { Weather }
 import ./world { lowest_fire }
 
 // It takes seconds. Every fire is tried, since a hotter one may hold fewer floors.
-pub fn work_out(town: Town) -> Score { best_of(town, keeper.all_circuits(town).pipes.keys()) }
+pub fn work_out(town: Town) -> Score { mark_of(town, keeper.all_circuits(town)) }
+
+fn mark_of(town: Town, keepers: Network) -> Score {
+  // Those pipes never earn a laurel, whoever laid them and in whatever order.
+  claim every laid: Network {
+    every score: Score {
+      replay = Replay { town, pipes: laid.pipes.keys(), fire: score.fire }
+      if laid.pipes == keepers.pipes and score.fire >= 30 and replay.gives(score) {
+        not score.earns_laurel(result)
+      }
+    }
+  } by {
+    if laid.pipes == keepers.pipes { network.same_pipes_same_list(laid, keepers) }
+  }
+
+  best_of(town, keepers.pipes.keys())
+}
 
 fn best_of(town: Town, pipes: List<Pipe>) -> Score {
   // These pipes give it at some fire, and nothing better at any other.

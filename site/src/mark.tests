@@ -6,8 +6,8 @@ test "the keeper's mark is the best that the keeper's pipes do at any fire" {
   marks: List<(u32, Shape, Text)> = [
     (1, :wide, "12 floors at 91°"),
     (1, :tall, "12 floors at 86°"),
-    (3, :tall, "11 floors at 89°"),
-    (2, :wide, "12 floors at 90°"),
+    (3, :tall, "11 floors at 90°"),
+    (2, :wide, "11 floors at 88°"),
   ]
 
   (seed, shape, expected) = marks[each(0..4)]
@@ -18,9 +18,10 @@ test "the keeper's mark is the best that the keeper's pipes do at any fire" {
   expect verdict_on(keepers_town(mark.fire, seed, shape)).score == mark
 }
 
-test "the second town's keeper holds fewer floors at 100° than at the mark's 90°" {
-  expect verdict_on(keepers_town(100, 2)).score.floors == 11
-  expect verdict_on(keepers_town(90, 2)).score == Score { floors: 12, fire: 90, added: 93_444 }
+test "the third tall town's keeper holds fewer floors at 100° than at the mark's 90°" {
+  expect verdict_on(keepers_town(100, 3, :tall)).score.floors == 10
+  expect verdict_on(keepers_town(90, 3, :tall)).score
+    == Score { floors: 11, fire: 90, added: 91_891 }
 }
 
 test "the mark is worked out on the pipes that asking the keeper lays, in the same order" (
@@ -33,8 +34,8 @@ test "the mark is worked out on the pipes that asking the keeper lays, in the sa
 }
 
 test "a kept mark is read back unless it's damaged or impossible" {
-  good = `{"floors":12,"fire":91,"added":92252}`
-  expect read(good) == Score { floors: 12, fire: 91, added: 92_252 }
+  good = `{"floors":12,"fire":91,"added":92090}`
+  expect read(good) == Score { floors: 12, fire: 91, added: 92_090 }
   (was, now) = each((":12", ":13"), (":12", ":0"), (":91", ":29"), (":92", ":-92"), ("}", ""))
   expect read(good.replace(was, now)) is none
 }

@@ -10,6 +10,18 @@ pub data Pipe is Json { from: Cell, to: Cell }
 
 pub fn Pipe.reversed(self) -> Pipe { Pipe { from: @to, to: @from } }
 
+// Every tie between pipes goes to the one that leads farthest north, and then farthest west. No two
+// that leave one junction lead to the same cell, so the rest is only for putting a list in order.
+pub fn Pipe.rank(self) -> (Int, Int, Int, Int) { (@to.y, @to.x, @from.y, @from.x) }
+
+pub fn in_order(pipes: [Pipe]) -> List<Pipe> { pipes.sorted_by(pipe => pipe.rank()) }
+
+pub spec fn are_in_order(pipes: [Pipe]) -> Bool {
+  every later in 0..pipes.size {
+    every earlier in 0..later { pipes[earlier].rank() < pipes[later].rank() }
+  }
+}
+
 // The pipes that would join up a path.
 pub fn pipes_along(path: [Cell]) -> List<Pipe> {
   List.filled_by(max(path.size - 1, 0), k => Pipe { from: path[k], to: path[k + 1] })
@@ -28,6 +40,9 @@ pub type Network {
   claim every pipe in @pipes { is_on_circuit(@town, @pipes.keys(), pipe) }
   // No pipe is on blocked ground, or meets another head on.
   claim every pipe in @pipes { can_lay(@town, pipe) and not @pipes.has(pipe.reversed()) }
+  // Nothing is left of the order in which they were laid.
+  claim are_in_order(@pipes.keys())
+  claim every _, exits in @exits { are_in_order(exits) }
   // A junction's exits are just the pipes that leave it.
   claim every junction, exits in @exits {
     exits.size > 0 and every pipe in exits {
@@ -69,7 +84,17 @@ pub fn Network.new(town: Town, wanted: [Pipe] = []) -> Network {
   }
 }
 
+// Networks that have the same pipes list them in the same way.
+pub proof fn same_pipes_same_list(one: Network, other: Network) {
+  require one.pipes == other.pipes
+  claim identical(one.pipes.keys(), other.pipes.keys())
+
+  same_members_sorted(one.pipes.keys(), other.pipes.keys(), (a, b) => a.rank() < b.rank())
+}
+
 fn exits_of(town: Town, pipes: [Pipe]) -> Map<Cell, List<Pipe>> {
+  proved require are_in_order(pipes)
+  claim every _, leaving in result { are_in_order(leaving) }
   claim every junction, leaving in result {
     leaving.size > 0
       and every pipe in leaving { pipes.has(pipe) and town.junction_of(pipe.from) == junction }
@@ -89,6 +114,7 @@ fn exits_of(town: Town, pipes: [Pipe]) -> Map<Cell, List<Pipe>> {
 
 // Of two pipes that would meet head on, the earlier one stays.
 fn layable(town: Town, wanted: [Pipe]) -> List<Pipe> {
+  claim are_in_order(result)
   claim every pipe in result {
     wanted.has(pipe) and can_lay(town, pipe) and not result.has(pipe.reversed())
   }
@@ -114,7 +140,7 @@ fn layable(town: Town, wanted: [Pipe]) -> List<Pipe> {
     }
   }
 
-  laid.keys()
+  in_order(laid.keys())
 }
 
 pub fn Network.with_path(self, town: Town, path: [Cell]) -> Network {

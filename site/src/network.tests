@@ -30,7 +30,8 @@ test "only the pipes after the last building run home" {
   town = Town(1)
   network = east_network(town)
   returning = network.pipes.keys().filter(pipe => network.runs_home(town, pipe))
-  expect returning == pipes_along(path_through([(22, 16), (21, 16), (21, 14), (18, 14), (18, 12)]))
+  expect returning
+    == in_order(pipes_along(path_through([(22, 16), (21, 16), (21, 14), (18, 14), (18, 12)])))
 }
 
 test "a pipe that doesn't come back isn't laid" {

@@ -64,8 +64,10 @@ fn Plain.relay(edit self, pipes: [Pipe]) {
   }
 }
 
+// They lead from the north to the south, and then from the west to the east.
 fn Plain.exits(self, junction: Cell) -> List<Pipe> {
-  @pipes.filter(pipe => @town.junction_of(pipe.from) == junction)
+  leaving = @pipes.filter(pipe => @town.junction_of(pipe.from) == junction)
+  leaving.sorted_by(pipe => pipe.to.y * 100 + pipe.to.x)
 }
 
 // How far it is to a building that this parcel can still help.
@@ -104,23 +106,24 @@ fn Plain.best(self, id: Int, junction: Cell, leaving: Int? = none) -> Int? {
   ranks.min().map(rank => rank.2)
 }
 
-// Two exits may be equally short, so this checks the one that the real parcel took.
-fn Plain.expect_shortest(self, junction: Cell, errand: Int?, exit: Pipe) {
+// The first exit that begins a shortest way.
+fn Plain.exit_toward(self, junction: Cell, errand: Int?) -> Pipe {
   goal = if errand is some(building) { @slabs[building].middle } else { @town.furnace.middle() }
-  next = @town.junction_of(exit.to)
-  expect @exits(junction).has(exit) and (next == goal or next != @town.furnace.middle())
-  expect @distances.get((junction, goal)) == 1 + (@distances.get((next, goal)) else 0)
-  expect next == goal or @distances.has((next, goal))
+  distance = @distances.get((junction, goal)) else panic("the pipes don't lead there")
+  @exits(junction).first_where(exit => {
+    next = @town.junction_of(exit.to)
+    next == goal
+      or (next != @town.furnace.middle() and @distances.get((next, goal)) == distance - 1)
+  }) else panic("some exit is a step nearer")
 }
 
-// `real` has already taken this tick.
-fn Plain.tick(edit self, fire: Int, cold: Int, real: Waterworks) {
+fn Plain.tick(edit self, fire: Int, cold: Int) {
   @ticks += 1
-  if @ticks % 9 == 0 { @pump(fire, cold, real) }
+  if @ticks % 9 == 0 { @pump(fire, cold) }
   for id in 0..120 {
     edit trip = @drops[id].trip else continue
     trip.ticks_left -= 1
-    if trip.ticks_left == 0 { @enter(id, copy trip.exit, copy trip.errand, cold, real) }
+    if trip.ticks_left == 0 { @enter(id, copy trip.exit, copy trip.errand, cold) }
   }
 
   for edit slab in @slabs {
@@ -130,7 +133,7 @@ fn Plain.tick(edit self, fire: Int, cold: Int, real: Waterworks) {
   }
 }
 
-fn Plain.pump(edit self, fire: Int, cold: Int, real: Waterworks) {
+fn Plain.pump(edit self, fire: Int, cold: Int) {
   (furnace, turns) = (@town.furnace.middle(), List.filled_by(120, k => (@next_out + k) % 120))
   exits = @exits(furnace)
   if exits.is_empty() { return }
@@ -140,24 +143,11 @@ fn Plain.pump(edit self, fire: Int, cold: Int, real: Waterworks) {
   @drops[id].heat = max(fire, @drops[id].heat)
 
   errand = @best(id, furnace)
-  exit = real.parcels[id].leg?.entrance else panic("the real parcel stayed in the cistern")
-  if errand is none {
-    expect exit == exits[@ticks / 9 % exits.size]
-  } else {
-    @expect_shortest(furnace, errand, exit)
-  }
-
-  @enter(id, exit, errand, cold, real)
+  exit = if errand is none { exits[@ticks / 9 % exits.size] } else { @exit_toward(furnace, errand) }
+  @enter(id, exit, errand, cold)
 }
 
-fn Plain.enter(
-  edit self,
-  id: Int,
-  entrance: Pipe,
-  errand_so_far: Int?,
-  cold: Int,
-  real: Waterworks,
-) {
+fn Plain.enter(edit self, id: Int, entrance: Pipe, errand_so_far: Int?, cold: Int) {
   edit drop = @drops[id]
   drop.chill += drop.heat * cold
   leaked = drop.chill / 26_000
@@ -168,19 +158,18 @@ fn Plain.enter(
   if @town.furnace.has(entrance.to) { return }
 
   junction = @town.junction_of(entrance.to)
-  exit = real.parcels[id].leg?.exit else panic("the real parcel went home")
-  var errand = errand_so_far, ticks_left = 18
+  var errand = errand_so_far, is_visit = false
   if @slabs.find_where(slab => slab.middle == junction) is some(building) {
     is_visit = @best(id, junction) == building
     if is_visit { @warm(id, building) }
-    ticks_left = if is_visit { 150 } else { 18 * entrance.to.steps_to(exit.to) }
     errand = @best(id, junction, leaving: building)
   } else if @exits(junction).size > 1
       or (errand is some(building) and not @distances.has((junction, @slabs[building].middle))) {
     errand = @best(id, junction)
   }
 
-  @expect_shortest(junction, errand, exit)
+  exit = @exit_toward(junction, errand)
+  ticks_left = if is_visit { 150 } else { 18 * entrance.to.steps_to(exit.to) }
   @drops[id].trip = Trip { entrance, exit, errand, ticks_left }
 }
 
@@ -200,7 +189,7 @@ fn run_both(edit works: Waterworks, edit plain: Plain, ticks: Int, fire: Degrees
   plain.relay(works.network.pipes.keys())
   for _ in 0..ticks {
     _ = works.tick(plain.town, fire, cold)
-    plain.tick(fire, cold, works)
+    plain.tick(fire, cold)
     books = works.ledger
     expect (books.added, books.delivered, books.lost) == (plain.added, plain.delivered, plain.lost)
     expect books.floors.map(floor => Int(floor.heat)) == plain.slabs.map(slab => slab.heat)

@@ -44,7 +44,7 @@ test "a record that's been written down opens its town, where a trial gives the 
   verdict = verdict_on(improved_town(88))
   kept = Record.read(Record.of(verdict).text()) else panic("it was refused")
   again = verdict_on(kept.town.open() else panic("it was refused"))
-  expect again == verdict and kept.score() == Score { floors: 12, fire: 88, added: 90_718 }
+  expect again == verdict and kept.score() == Score { floors: 12, fire: 88, added: 90_792 }
 }
 
 // The north pool's circuit in the first town, as the first version to keep records wrote it.
@@ -79,7 +79,7 @@ test "damaged text, impossible pipes and impossible figures are refused" {
       north_text(added: "1215"),
       north_text(added: "{2_044 * 77 + 1}"),
       Record { town: Keepsake.of(keepers_town(29)), floors: 1, added: 20_000 }.text(),
-      Record { town: Keepsake.of(keepers_town(100)), floors: 13, added: 94_853 }.text(),
+      Record { town: Keepsake.of(keepers_town(100)), floors: 13, added: 94_955 }.text(),
     )
   ) is none
 }

@@ -42,6 +42,8 @@ pub proof fn same_pipes_agree(
   require one.pipes == other.pipes
   claim (Replay { town, pipes: one.pipes.keys(), fire }).gives(score)
     == (Replay { town, pipes: other.pipes.keys(), fire }).gives(score)
+
+  network.same_pipes_same_list(one, other)
 }
 
 fn unlit(town: Town, pipes: [Pipe]) -> Waterworks? {

@@ -18,7 +18,7 @@ test "a trial skips to the sunset, marks the floor that fails, and ends the same
   lay_keepers_pipes(tab)
   for label in ["Undo", "Redo", "Pause", "Face the blizzard"] { tab.click(label) }
   expect ["added", "held", "delivered", "lost"].map(name => figure(tab, name))
-    == [62_942, 8_276, 47_302, 7_364]
+    == [63_013, 8_241, 47_322, 7_450]
   expect tab.is_visible("Twilight, day 2") and progress(tab) == ["1:35 left", "12 of 12 hold"]
   expect tab.attribute("Play", "aria-pressed") == "true" and tab.is_enabled("Undo")
 
@@ -27,9 +27,9 @@ test "a trial skips to the sunset, marks the floor that fails, and ends the same
   expect tab.texts(css(".signs .failed")) is [sign] and sign.starts_with("The Orange House")
   wait(2s)
   expect tab.texts(css(".verdict p:not(.mark), .verdict li")) == [
-    "You held 11 floors at 90°, with 91,630 heat added.",
+    "You held 11 floors at 90°, with 91,699 heat added.",
     "It's a new best.",
-    "The Orange House 18°",
+    "The Orange House 17°",
   ]
   expect not is_on_trial(tab) and tab.count(css(".signs .failed")) == 0
   expect tab.texts(css(".verdict .mark")) == ["Keeper's mark: 12 floors at 91°"]
@@ -51,9 +51,9 @@ test "a trial skips to the sunset, marks the floor that fails, and ends the same
   tab.press("b")
   expect progress(tab) == paused_at and paused_at[0] is "0:55 left" | "0:56 left"
   expect await_verdict(tab) == [
-    "You held 11 floors at 90°, with 91,630 heat added.",
+    "You held 11 floors at 90°, with 91,699 heat added.",
     "It's no new best.",
-    "The Orange House 18°",
+    "The Orange House 17°",
   ]
 }
 

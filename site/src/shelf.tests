@@ -16,8 +16,8 @@ test "a better result replaces the best, and a worse one doesn't" {
   set_time_limit(20m)
   tab = with_marks(open_town())
   lay_keepers_pipes(tab)
-  expect try_fire(tab, 100) == ["You held 12 floors at 100°, with 94,853 heat added.", new_best]
-  expect try_fire(tab, 91) == ["You held 12 floors at 91°, with 92,252 heat added.", new_best]
+  expect try_fire(tab, 100) == ["You held 12 floors at 100°, with 94,955 heat added.", new_best]
+  expect try_fire(tab, 91) == ["You held 12 floors at 91°, with 92,090 heat added.", new_best]
   expect try_fire(tab, 70) == [
     "You held 6 floors at 70°, with 74,086 heat added.",
     no_new_best,
@@ -28,19 +28,19 @@ test "a better result replaces the best, and a worse one doesn't" {
     "The Rose House 3°",
     "The Orange House 1°",
   ]
-  expect standing(tab) == "Town 1 · Best: 12 floors at 91°, 92,252 added"
+  expect standing(tab) == "Town 1 · Best: 12 floors at 91°, 92,090 added"
 
   drag_through(tab, [(18.5, 11.5), (11.5, 17.5), (19.5, 17.5)])
   tab.pointer_up()
-  expect try_fire(tab, 91) == ["You held 12 floors at 91°, with 91,779 heat added.", new_best]
+  expect try_fire(tab, 91) == ["You held 12 floors at 91°, with 91,630 heat added.", new_best]
   expect try_fire(tab, 88) == [
-    "You held 12 floors at 88°, with 90,718 heat added.",
+    "You held 12 floors at 88°, with 90,792 heat added.",
     "It's a new best, and it beats the keeper! Laurel",
   ]
 
   tab.click("Remove all pipes")
   tab.reload()
-  expect standing(tab) == "Town 1 · Best: 12 floors at 88°, 90,718 added Laurel"
+  expect standing(tab) == "Town 1 · Best: 12 floors at 88°, 90,792 added Laurel"
   expect record_keys(tab) is [key] and tab.stored(:local, key) == first_towns_best().text()
 }
 
@@ -62,7 +62,7 @@ test "of two tabs, the better result wins, whether they finish in turn or togeth
 
   for tab in [first, second] {
     tab.reload()
-    expect standing(tab) == "Town 1 · Best: 12 floors at 91°, 92,252 added"
+    expect standing(tab) == "Town 1 · Best: 12 floors at 91°, 92,090 added"
   }
 
   expect record_keys(first).size == 1
@@ -71,10 +71,10 @@ test "of two tabs, the better result wins, whether they finish in turn or togeth
 test "if two tabs each stored a best before it heard of the other's, the better one counts" {
   set_time_limit(3m)
   tab = open_with([
-    record_of(keepers_town(100), 12, 94_853), record_of(keepers_town(91), 12, 92_252),
+    record_of(keepers_town(100), 12, 94_955), record_of(keepers_town(91), 12, 92_090),
     record_of(World(1), 3, 40_879),
   ])
-  expect standing(tab) == "Town 1 · Best: 12 floors at 91°, 92,252 added" and messages(tab) == []
+  expect standing(tab) == "Town 1 · Best: 12 floors at 91°, 92,090 added" and messages(tab) == []
 }
 
 test "a best that another tab has set shows on coming to its town, and only in its own shape" {
@@ -83,7 +83,7 @@ test "a best that another tab has set shows on coming to its town, and only in i
   expect standing(tab) == "Town 1"
   put(tab, second_towns_best())
   tab.click("Next town")
-  expect standing(tab) == "Town 2 · Best: 12 floors at 90°, 93,444 added"
+  expect standing(tab) == "Town 2 · Best: 11 floors at 90°, 93,172 added"
 }
 
 test "a record with a pipe taken out is dropped with one message, and costs nothing else" {
@@ -99,7 +99,7 @@ test "a record with a pipe taken out is dropped with one message, and costs noth
   expect messages(tab) == ["1 damaged record was dropped."] and record_keys(tab) == [key_for(first)]
   expect tab.stored(:local, key_for(first)) == first.text()
   expect town is not none and tab.stored(:local, "town") == town
-  expect standing(tab) == "Town 1 · Best: 12 floors at 88°, 90,718 added Laurel"
+  expect standing(tab) == "Town 1 · Best: 12 floors at 88°, 90,792 added Laurel"
 
   tab.reload()
   expect messages(tab) == []
@@ -107,7 +107,7 @@ test "a record with a pipe taken out is dropped with one message, and costs noth
 
 test "several damaged records get one message between them, and a damaged town costs no record" {
   set_time_limit(6m)
-  best = record_of(keepers_town(91), 12, 92_252)
+  best = record_of(keepers_town(91), 12, 92_090)
   tab = open_with([best])
   tab.store(:local, "best/", "")
   tab.store(:local, "best/2/wide/deep", "[".repeat(1_000_000))

@@ -21,12 +21,12 @@ test "the keeper's pipes at 90° lose the Orange House, though it's warm again b
   var world = keepers_town(90)
   world.face_blizzard()
   books = copy world.works.ledger
-  expect (books.added, books.held(), books.delivered, books.lost) == (62_942, 8_276, 47_302, 7_364)
+  expect (books.added, books.held(), books.delivered, books.lost) == (63_013, 8_241, 47_322, 7_450)
   expect world.works.ticks == 12_720 and seconds_left(world.works) == 95
 
   verdict = finish_trial(edit world)
-  expect verdict.score == Score { floors: 11, fire: 90, added: 91_630 }
-  expect verdict.failures == [Failure { name: "The Orange House", lowest: 18 }]
+  expect verdict.score == Score { floors: 11, fire: 90, added: 91_699 }
+  expect verdict.failures == [Failure { name: "The Orange House", lowest: 17 }]
   expect world.works.ticks == 18_404 and world.works.ledger.floors.all(floor => floor.is_warm())
 
   // The town plays on with no second verdict, and what was played makes no difference to the next.
@@ -36,10 +36,10 @@ test "the keeper's pipes at 90° lose the Orange House, though it's warm again b
 
 test "the keeper's pipes hold every floor at 100° and at 91°, and one more drag does so at 88°" {
   (world, added) = match each(0..4) {
-    0 => (keepers_town(100), 94_853)
-    1 => (keepers_town(91), 92_252)
-    2 => (improved_town(91), 91_779)
-    else => (improved_town(88), 90_718)
+    0 => (keepers_town(100), 94_955)
+    1 => (keepers_town(91), 92_090)
+    2 => (improved_town(91), 91_630)
+    else => (improved_town(88), 90_792)
   }
 
   verdict = verdict_on(world)
@@ -102,7 +102,7 @@ test "a trial that's begun in steady weather is in the weather as it comes" {
   world.choose_weather(each(WeatherChoice.noon, :night, :blizzard))
   world.face_blizzard()
   expect world.weather().describe() == "Twilight, day 2"
-  expect finish_trial(edit world).score == Score { floors: 11, fire: 90, added: 91_630 }
+  expect finish_trial(edit world).score == Score { floors: 11, fire: 90, added: 91_699 }
 }
 
 test "a deed that changes nothing leaves a trial going" {
@@ -119,7 +119,7 @@ test "a deed that changes nothing leaves a trial going" {
   workshop.pick_up(:remove)
   workshop.press(world, cell(0, 0))
   expect workshop.release(edit world) == :done
-  expect finish_trial(edit world).score == Score { floors: 12, fire: 91, added: 92_252 }
+  expect finish_trial(edit world).score == Score { floors: 12, fire: 91, added: 92_090 }
 }
 
 test "giving up or any change calls a trial off, even if it's taken back" {

@@ -107,8 +107,9 @@ test "water that can help nobody goes around each circuit in turn" {
     if event is :entered(pipe, _, _) and town.furnace.has(pipe.from) { pipe.to } else { none }
   })
 
+  // The north pipe has the even beats, though it was laid second, and the first beat is odd.
   (east, north) = (cell(20, 11), cell(16, 8))
-  expect sent == [north, east, north, east, north, east] and works.ledger.delivered == 0
+  expect sent == [east, north, east, north, east, north] and works.ledger.delivered == 0
 }
 
 test "more heat comes home unused once the floors are warm" {

@@ -36,11 +36,14 @@ pub spec fn are_ways(town: Town, pipes: [Pipe], goal: Cell, ways: Map<Cell, Way>
   }
 }
 
-// Whether a pipe would give its junction a way that it lacks, or a shorter one.
+// Whether a pipe would give its junction a way that it lacks, or a shorter one, or one as short
+// that wins the tie.
 pub spec fn is_short_cut(town: Town, goal: Cell, ways: Map<Cell, Way>, pipe: Pipe) -> Bool {
   junction = town.junction_of(pipe.from)
   left = pipes_left(town, goal, ways, town.junction_of(pipe.to)) else return false
-  junction != goal and not (ways.get(junction) is some(way) and way.distance <= left + 1)
+  junction != goal
+    and not (ways.get(junction) is some(way)
+      and (way.distance, way.first.to.y, way.first.to.x) <= (left + 1, pipe.to.y, pipe.to.x))
 }
 
 pub spec fn are_shortest(town: Town, pipes: [Pipe], goal: Cell, ways: Map<Cell, Way>) -> Bool {
@@ -104,7 +107,12 @@ pub fn ways_to(town: Town, pipes: [Pipe], goal: Cell) -> Map<Cell, Way> {
       }
 
       upstream = town.junction_of(pipe.from)
-      if upstream == goal or ways.has(upstream) { continue }
+      if upstream == goal { continue }
+      if edit ways.get(upstream) is some(known) {
+        if known.distance > distance and pipe.rank() < known.first.rank() { known.first = pipe }
+        continue
+      }
+
       ways[upstream] = Way { first: pipe, distance: distance + 1 }
       if upstream != town.furnace.middle() { frontier.push_back((upstream, distance + 1)) }
     }

@@ -72,7 +72,7 @@ test "the page plays a steady blizzard, and the fire can be turned in it" {
     == ["TheOrangeHouse:14°of20°"]
 
   tab.type("Fire", "100")
-  expect play(tab, 6_000) == [117_507, 6_664, 92_650, 18_193]
+  expect play(tab, 6_000) == [117_250, 6_585, 92_586, 18_079]
   expect tab.is_visible("12 of 12 floors warm") and tab.is_visible("Steady blizzard")
 }
 
@@ -86,7 +86,7 @@ test "a choice that's made while paused changes no figure, and the town stays pa
   expect tab.attribute("Pause", "aria-pressed") == "true"
 
   choose_weather(tab, "As it comes")
-  expect play(tab, 12_000) == [62_942, 8_276, 47_302, 7_364]
+  expect play(tab, 12_000) == [63_013, 8_241, 47_322, 7_450]
 }
 
 test "Undo and Redo leave the weather alone, and a reload forgets it" {

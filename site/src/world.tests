@@ -82,14 +82,14 @@ test "a steady blizzard leaves the Orange House cold at 90°, and no floor at 10
   expect warm_count(world) == 11 and world.works.ledger.floors[orange_house].degrees() == 14
 
   world.stoke(100)
-  expect play_to(edit world, 18_720) == [117_507, 6_664, 92_650, 18_193]
+  expect play_to(edit world, 18_720) == [117_250, 6_585, 92_586, 18_079]
   expect warm_count(world) == 12 and world.weather().describe() == "Steady blizzard"
 }
 
 test "a steady noon and a steady night don't pass" {
   (choice, darkness, figures) = each(
-    (WeatherChoice.noon, F32(0), [58_476, 8_363, 43_719, 6_394]),
-    (:night, 1, [68_410, 7_464, 52_542, 8_404]),
+    (WeatherChoice.noon, F32(0), [58_645, 8_359, 43_730, 6_556]),
+    (:night, 1, [67_780, 6_931, 52_485, 8_364]),
   )
 
   var world = reloaded()
@@ -105,19 +105,19 @@ test "a steady noon and a steady night don't pass" {
 test "the clock runs on under a steady weather" {
   var world = reloaded()
   world.choose_weather(:noon)
-  expect play_to(edit world, 15_720) == [67_390, 8_290, 51_146, 7_954]
+  expect play_to(edit world, 15_720) == [67_636, 8_395, 51_145, 8_096]
   expect world.weather().storm == 0
 
   world.choose_weather(:as_it_comes)
   expect world.weather().describe() == "Blizzard on night 2"
-  expect play_to(edit world, 18_720) == [81_973, 7_018, 64_296, 10_659]
+  expect play_to(edit world, 18_720) == [82_117, 6_953, 64_386, 10_778]
   expect world.weather().describe() == "Twilight, day 3"
 }
 
 test "a choice that's taken back before the next tick leaves no trace" {
   var world = reloaded()
   for choice in [WeatherChoice.blizzard, :as_it_comes] { world.choose_weather(choice) }
-  expect play_to(edit world, 12_720) == [62_942, 8_276, 47_302, 7_364]
+  expect play_to(edit world, 12_720) == [63_013, 8_241, 47_322, 7_450]
 }
 
 test "the waterworks feel each choice from the next tick, and the town lives on in it" (

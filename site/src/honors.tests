@@ -116,7 +116,11 @@ test "the last of forty records can be reached by keyboard, on a phone too" {
   tab.resize(width, height)
   for seed in 1..=40 {
     put(tab, record_of(World(u32(seed)), 1, 40_000))
-    tab.store(:local, "mark/{seed}/wide", `{"floors":12,"fire":90,"added":90000}`)
+    tab.store(
+      :local,
+      "mark/{seed}/wide",
+      `{"edition":2,"score":{"floors":12,"fire":90,"added":90000}}`,
+    )
   }
 
   tab.visit("/")

@@ -21,9 +21,9 @@ pub fn open_town(width: Int = 1000, height: Int = 760) -> BrowserTab {
 // A test's worker takes many seconds over a mark, so most tests begin with the marks that they
 // need.
 pub fn with_marks(tab: BrowserTab) -> BrowserTab {
-  tab.store(:local, "mark/1/wide", `{"floors":12,"fire":91,"added":92090}`)
-  tab.store(:local, "mark/1/tall", `{"floors":12,"fire":86,"added":93164}`)
-  tab.store(:local, "mark/2/wide", `{"floors":11,"fire":88,"added":92607}`)
+  tab.store(:local, "mark/1/wide", `{"edition":2,"score":{"floors":12,"fire":91,"added":92090}}`)
+  tab.store(:local, "mark/1/tall", `{"edition":2,"score":{"floors":12,"fire":86,"added":93164}}`)
+  tab.store(:local, "mark/2/wide", `{"edition":2,"score":{"floors":11,"fire":88,"added":92607}}`)
   tab
 }
 

@@ -1,12 +1,12 @@
 // The keeper's mark, which is the result that a player tries to beat.
-import json
+import json { Json }
 import ./floors { Degrees }
 import ./keeper
 import ./network { Network, Pipe }
 import ./replay { Replay }
 import ./score { Score }
 import ./town { Town, building_count }
-import ./trial { Trial, Verdict }
+import ./trial { Trial, Verdict, edition }
 import ./waterworks { Waterworks }
 import ./weather { Weather }
 import ./world { lowest_fire }
@@ -54,11 +54,17 @@ fn best_of(town: Town, pipes: List<Pipe>) -> Score {
   best
 }
 
-// It's none if the text is damaged, or isn't a mark that a town could have.
+data KeptMark { edition: Int, score: Score }
+KeptMark is Json { is_saved = true }
+
+pub fn text_of(score: Score) -> Text { json.encode(KeptMark { edition, score }) }
+
+// It's none if the text is damaged or of another edition, or isn't a mark that a town could have.
 pub fn read(text: Str) -> Score? {
-  kept = try json.try_decode<Score>(text)
-  is_possible = 1 <= kept.floors <= building_count and kept.fire >= lowest_fire and kept.added > 0
-  if is_possible { kept } else { none }
+  kept = try json.try_decode<KeptMark>(text)
+  Score { floors, fire, added } = kept.score
+  is_possible = 1 <= floors <= building_count and fire >= lowest_fire and added > 0
+  if kept.edition == edition and is_possible { kept.score } else { none }
 }
 
 // A trial that nobody watches. It's six times as quick without the townsfolk and the traces.

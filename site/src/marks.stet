@@ -1,6 +1,6 @@
 // The keeper's marks that the page knows. Each takes seconds to work out, so that's done on another
-// thread, and the browser keeps the answer. One that's lost or damaged is just worked out again.
-import json
+// thread, and the browser keeps the answer. One that's lost, damaged or out of date is just worked
+// out again.
 import worker
 import ./mark
 import ./score { Score }
@@ -23,7 +23,7 @@ pub action find(id: TownId) {
   while not @known.has(id) {
     if await worker.run(() => mark.work_out(Town(id.seed, id.shape))) is some(found) {
       @known[id] = found
-      _ = Storage.set(:local, key, json.encode(found))
+      _ = Storage.set(:local, key, mark.text_of(found))
     } else {
       // The worker's script couldn't be fetched, as when the network is down.
       await sleep(5s)

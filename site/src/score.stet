@@ -4,7 +4,7 @@ import ./floors { Degrees }
 
 // `floors` is how many held, and `added` is the heat added by the blizzard's last tick.
 pub data Score { floors: Int, fire: Degrees, added: Int }
-Score is Json { is_saved = true }
+Score is Json
 
 // More floors is better, then a lower fire, then less heat.
 pub fn Score.beats(self, other: Score) -> Bool {

@@ -11,6 +11,10 @@ pub const sunset_tick = 12_720
 const first_tick = 13_036
 pub const last_tick = 18_404
 
+// Raise this with any change to the water, the weather or the keeper that could change a result.
+// Marks and bests that were kept under another edition are then worked out again.
+pub const edition = 2
+
 // `lowest` is each floor's lowest temperature in the blizzard so far.
 pub type Trial {
   pub readonly town: Town,

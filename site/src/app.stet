@@ -26,8 +26,9 @@ claim before game.move_to(_) {
       and World.has_founding_pipes returned true)
 }
 
-// A best comes from a verdict or from the browser's storage, and from nowhere else.
-claim never uses Records.offer except [shelf.enter, shelf.catch_up]
+// A best comes from a verdict, from the browser's storage or from trying a stored one again, and
+// from nowhere else.
+claim never uses Records.offer except [shelf.enter, shelf.catch_up, shelf.renew]
 
 var screen: HTMLCanvasElement? = none
 var has_gpu: Bool? = none

@@ -76,7 +76,10 @@ task tell_of_damage {
   }
 }
 
-task read_records { shelf.catch_up() }
+task read_records {
+  shelf.catch_up()
+  shelf.catch_up(@world.town.id())
+}
 
 // The mark is shown beside a best and in a verdict, so a town that has had no trial does without.
 live id_to_mark: TownId? = {

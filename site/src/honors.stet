@@ -16,8 +16,13 @@ pub view Honors(on.choose: Record, on.close) {
   live table = data_table.table(@bests.map(row_of), row => row.town, columns(), is_paged: false)
 
   // Another tab may have set some since this one last looked.
-  task catch_up {
-    shelf.catch_up()
+  task catch_up { shelf.catch_up() }
+
+  // The marks take far longer than the older bests, and would keep those waiting for a thread.
+  task find_marks {
+    run while shelf.outdated.is_empty()
+    restart on @bests.size
+
     for id, _ in shelf.records.bests { marks.find(id) }
   }
 
@@ -27,9 +32,12 @@ pub view Honors(on.choose: Record, on.close) {
 
   <dialog.Dialog class="honors" aria-label="Records" on.close={on.close()}>
     <h2 tabindex="-1" autofocus>"Records"</h2>
-    if @bests.is_empty() {
+    if not shelf.outdated.is_empty() {
+      <p>"Some older bests are being tried again, and will be listed in a moment."</p>
+    } else if @bests.is_empty() {
       <p>"There are none yet. Face the blizzard, and this town's best will be kept here."</p>
-    } else {
+    }
+    if not @bests.is_empty() {
       <p>"Choose a town to open it on the pipes and the fire of its best."</p>
       <data_table.Table table={@table} label="Each town's best">
         view cell(row, field) {

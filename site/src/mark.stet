@@ -68,7 +68,7 @@ pub fn read(text: Str) -> Score? {
 }
 
 // A trial that nobody watches. It's six times as quick without the townsfolk and the traces.
-fn judge(town: Town, pipes: List<Pipe>, fire: Degrees) -> Verdict {
+pub fn judge(town: Town, pipes: List<Pipe>, fire: Degrees) -> Verdict {
   claim (Replay { town, pipes, fire }).gives(result.score)
 
   var works = Waterworks(town), trial = Trial(town, pipes, fire)

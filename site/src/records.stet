@@ -2,22 +2,35 @@
 import json { Json }
 import ./floors { mass }
 import ./keepsake { Keepsake }
+import ./mark
 import ./score { Score }
 import ./town { Town, TownId }
 import ./trial { Verdict, last_tick }
 import ./waterworks { ticks_between_parcels }
 
-// Other modules get one from a finished trial, or from text that was kept.
-pub type Record { pub readonly town: Keepsake, floors: Int, added: Int }
+// Other modules get one from a finished trial, or from text that was kept. `edition` is the one
+// that its figures are from, and the first wasn't written down.
+pub type Record { pub readonly town: Keepsake, floors: Int, added: Int, edition: Int = 1 }
 Record is Json { is_saved = true }
 
 pub fn Record.of(verdict: Verdict) -> Record {
   claim result.id() == verdict.town.id() and result.town.pipes == verdict.pipes
-  claim result.score() == verdict.score
+  claim result.score() == verdict.score and result.is_current()
 
   Score { floors, fire, added } = verdict.score
   town = Keepsake { seed: verdict.town.seed, shape: verdict.town.shape, pipes: verdict.pipes, fire }
-  Record { town, floors, added }
+  Record { town, floors, added, edition: trial.edition }
+}
+
+pub fn Record.is_current(self) -> Bool { @edition == trial.edition }
+
+// The same pipes and fire, with the figures that they now give, even if those are worse.
+pub fn Record.tried_again(self) -> Record {
+  claim result.town == @town and result.is_current()
+
+  town = Town(@town.seed, @town.shape)
+  Score { floors, added, .. } = mark.judge(town, @town.pipes, @town.fire).score
+  Record { town: @town, floors, added, edition: trial.edition }
 }
 
 pub fn Record.id(self) -> TownId { TownId { seed: @town.seed, shape: @town.shape } }
@@ -56,6 +69,8 @@ fn Record.is_possible(self) -> Bool {
 pub type Records { pub readonly bests: Map<TownId, Record> = Map() }
   // Each best is its own town's, and held a floor.
   claim every id, best in @bests { best.id() == id and best.score().floors > 0 }
+  // The page shows only these, so it never shows the figures of another edition.
+  claim every _, best in @bests { best.is_current() }
   // No best is ever lost, or changed unless it's for the better.
   claim every method {
     every id, was in old @bests {
@@ -69,11 +84,13 @@ pub fn Records.new() -> Records { Records {} }
 pub fn Records.offer(edit self, record: Record) -> ignorable Bool {
   spec best = (old @bests).get(record.id())
   claim result
-    == (record.score().floors > 0 and if best is some(it) { record.score().beats(it.score()) })
+    == (record.is_current()
+      and record.score().floors > 0
+      and if best is some(it) { record.score().beats(it.score()) })
   claim if result { @bests.get(record.id()) == record } else { identical(self, old self) }
   claim every id: TownId { id == record.id() or @bests.get(id) == (old @bests).get(id) }
 
-  if record.floors <= 0 { return false }
+  if record.floors <= 0 or not record.is_current() { return false }
   if @bests.get(record.id()) is some(rival) and not record.score().beats(rival.score()) {
     return false
   }

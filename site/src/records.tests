@@ -6,7 +6,7 @@ import ./workshop { Workshop }
 import ./world { World }
 
 fn record(floors: Int, fire: Degrees, added: Int, seed: u32 = 1, shape: Shape = :wide) -> Record {
-  Record { town: Keepsake { seed, shape, pipes: [], fire }, floors, added }
+  Record { town: Keepsake { seed, shape, pipes: [], fire }, floors, added, edition: trial.edition }
 }
 
 test "more floors is better, then a lower fire, then less heat, and no floors is no best" {
@@ -58,6 +58,13 @@ test "possible figures are trusted" {
   // The pool needs 38 × 32 units, and the pump beats 2,044 times.
   added = each(1_216, 20_000, 2_044 * 77)
   expect Record.read(north_text(added: "{added}"))?.score() == Score { floors: 1, fire: 77, added }
+}
+
+test "a record of the first edition is out of date until it's been tried again" {
+  old_best = Record.read(north_text()) else panic("it was refused")
+  now = old_best.tried_again()
+  expect not old_best.is_current() and Record.read(now.text())?.is_current() == true
+  expect now.score() == verdict_on(old_best.town.open() else panic("it was refused")).score
 }
 
 test "damaged text, impossible pipes and impossible figures are refused" {

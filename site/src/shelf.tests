@@ -1,10 +1,11 @@
-import test_tabs
-import ./helpers { first_towns_best, keepers_town, record_of, second_towns_best }
+import test_tabs { BrowserTab, becomes_true, css, open_blank_tab, wait }
+import ./helpers { first_towns_best, keepers_town, record_of, second_towns_best, verdict_on }
 import ./keepsake { Keepsake }
 import ./looking {
   await_verdict, drag_through, key_for, lay_keepers_pipes, messages, open_town, open_with, put,
   record_keys, standing, try_fire, with_marks,
 }
+import ./score { Score }
 import ./world { World }
 
 with test_tabs
@@ -133,4 +134,87 @@ test "a best that the browser refuses lasts for the visit, with one warning, and
   tab.set_storage_full(false)
   expect try_fire(tab, 95)[1] == no_new_best
     and record_keys(tab) == [key_for(record_of(World(1), 3, 40_879))]
+}
+
+// Stores a best as it was before there were editions, when pipes were kept in the order of laying.
+fn put_old(tab: BrowserTab, world: World, floors: Int, added: Int) {
+  kept = Keepsake { ..Keepsake.of(world), pipes: world.works.network.pipes.keys().reversed() }
+  tab.store(
+    :local,
+    "best/{kept.seed}/{kept.shape.name}/{floors}-{kept.fire}-{added}",
+    "\{\"town\":{kept.text()},\"floors\":{floors},\"added\":{added}}",
+  )
+}
+
+test "a best and a mark from before take the figures that they now give, and never show the old" {
+  set_time_limit(12m)
+  (tab, ninth) = (open_blank_tab(), keepers_town(86, 9, :tall))
+  put_old(tab, ninth, 12, 93_504)
+  tab.store(:local, "mark/9/tall", `{"floors":12,"fire":87,"added":93504}`)
+  tab.visit("/")
+  always(
+    () => not tab.screen().contains("93,504") and not tab.screen().contains("Laurel"),
+    () => {
+      tab.click("Records")
+      expect tab.has_text(css(".honors"), "being tried again")
+      expect becomes_true(
+        1m,
+        () => tab.texts(css(".honors tbody tr:has(button)"))
+          == ["Town 9, tall 11 floors at 86° 93,463 12 floors at 87°"],
+      )
+      tab.click("Town 9, tall")
+    },
+  )
+
+  expect standing(tab) == "Town 9 · Best: 11 floors at 86°, 93,463 added" and messages(tab) == []
+  expect tab.stored(:local, "town") == Keepsake.of(ninth).text()
+  expect Keepsake.of(ninth).pipes.size == 122 and record_keys(tab) == ["best/9/tall/11-86-93463"]
+  expect verdict_on(ninth).score == Score { floors: 11, fire: 86, added: 93_463 }
+  expect tab.stored(:local, "mark/9/tall")
+    == `{"edition":2,"score":{"floors":12,"fire":87,"added":93851}}`
+}
+
+test "a best from before is tried again just once, and goes without a word if it holds no floor" {
+  set_time_limit(6m)
+  tab = with_marks(open_blank_tab())
+  var too_cool = World(3)
+  too_cool.stoke(30)
+  put_old(tab, World(1), 3, 40_879)
+  put_old(tab, keepers_town(90, 2), 12, 93_444)
+  put_old(tab, too_cool, 1, 5_000)
+  tab.visit("/")
+
+  // The town that's open doesn't wait its turn.
+  expect standing(tab) == "Town 1 · Best: 3 floors at 90°, 40,879 added"
+  renewed: List<Text> = ["best/1/wide/3-90-40879", "best/2/wide/11-90-93172"]
+  expect becomes_true(2s, () => record_keys(tab) == renewed) and messages(tab) == []
+
+  tab.reload()
+  tab.click("Records")
+  expect tab.count(css(".honors tbody button")) == 2
+    and not tab.has_text(css(".honors"), "being tried again")
+}
+
+test "a best from before isn't lost while the browser refuses to store its new figures" {
+  set_time_limit(6m)
+  tab = with_marks(open_blank_tab())
+  put_old(tab, keepers_town(90), 11, 91_630)
+  tab.set_storage_full(true)
+  tab.visit("/")
+  wait(1s)
+  expect standing(tab) == "Town 1 · Best: 11 floors at 90°, 91,699 added"
+  expect record_keys(tab) == ["best/1/wide/11-90-91630"]
+
+  tab.set_storage_full(false)
+  tab.reload()
+  expect record_keys(tab) == ["best/1/wide/11-90-91699"]
+}
+
+test "a verdict is weighed against the new figures of a best that an older tab has just stored" {
+  set_time_limit(12m)
+  tab = with_marks(open_town())
+  tab.click("Face the blizzard")
+  put_old(tab, keepers_town(90), 1, 91_630)
+  expect await_verdict(tab)[1] == no_new_best
+  expect record_keys(tab) == ["best/1/wide/11-90-91699"]
 }

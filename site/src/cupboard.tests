@@ -220,3 +220,26 @@ test "a browser that keeps nothing is played in as ever, and says so once" {
   tab.reload()
   expect tab.is_visible("Fire 90°")
 }
+
+// A phone's first visit, in the second before its GPU is ready.
+fn open_slow_phone() -> BrowserTab {
+  tab = open_blank_tab()
+  tab.add_gpu()
+  tab.resize(390, 800)
+  tab.set_frame_rate(5)
+  tab.set_gpu_drawing(false)
+  tab.lose_gpu(missing_for: 1s)
+  tab.visit("/")
+  tab
+}
+
+test "on a phone's first visit, a fire that's set before the town is drawn stays" {
+  set_time_limit(6m)
+  tab = open_slow_phone()
+  tab.type("Fire", "65")
+  wait(3s)
+  expected = Keepsake { ..Keepsake.of(World(1, :tall)), fire: 65 }
+  expect tab.is_visible("Fire 65°") and not looks_wide(tab) and kept_by(tab) == expected
+  reload(tab)
+  expect tab.is_visible("Fire 65°") and not looks_wide(tab) and kept_by(tab) == expected
+}

@@ -1,7 +1,7 @@
 import json
 import test_tabs { BrowserTab, css, open_blank_tab, open_tab, wait }
 import ./grid { cell }
-import ./looking { color, drag_through, figure, hurry, is_snow, look, open_town }
+import ./looking { choose_weather, color, drag_through, figure, hurry, is_snow, look, open_town }
 import ./network { Network, Pipe }
 import ./town { Town }
 import ./workshop { Workshop }
@@ -242,4 +242,25 @@ test "on a phone's first visit, a fire that's set before the town is drawn stays
   expect tab.is_visible("Fire 65°") and not looks_wide(tab) and kept_by(tab) == expected
   reload(tab)
   expect tab.is_visible("Fire 65°") and not looks_wide(tab) and kept_by(tab) == expected
+}
+
+// How each control is set, as in "[Remove, on]" or "<Fire: "65">".
+fn settings(tab: BrowserTab) -> List<Text> {
+  // The masthead's line has the figures in it too.
+  controls = tab.screen().lines().filter(line => line.has('[') or line.has('<'))[1..].list()
+  controls.map(line => Text(line))
+    + tab.texts(css("#chosen-weather"))
+    + ["Zoom in", "Zoom out"].filter_map(label => tab.attribute(label, "aria-disabled"))
+}
+
+test "every control stays as it was set when a phone's first town turns out to be tall" {
+  set_time_limit(6m)
+  tab = open_slow_phone()
+  tab.type("Fire", "40")
+  choose_weather(tab, "Noon")
+  for label in ["Remove", "Pause", "Follow a parcel", "Zoom in"] { tab.click(label) }
+  before = settings(tab)
+  wait(3s)
+  expect kept_by(tab)?.shape == :tall and settings(tab) == before
+  expect before.any(line => line.contains("[Remove, on]"))
 }

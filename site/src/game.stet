@@ -146,13 +146,9 @@ pub fn resize(width: Int, height: Int) {
   @lens.aspect = F32(max(width, 1)) / F32(max(height, 1))
   if replace(edit @has_been_sized, true) or @reopened is not none { return }
   has_begun = @workshop.has_work(@world) or @world.trial is not none
-  if height > width and not has_begun {
-    // To the player it's still the same town, so any weather that they've chosen stays.
-    choice = @world.weather_choice
-    found_town(@world.town.seed)
-    @world.choose_weather(choice)
-    renew_report()
-  }
+
+  // To the player it's still the same town, so every control stays as they've set it.
+  if height > width and not has_begun { move_to(@world.reshaped(:tall)) }
 
   // A hidden tab gets here late, and the player may have begun in another since it was opened.
   @latest = Keepsake.of(@world)
@@ -164,27 +160,28 @@ pub fn move_view(motion: Motion, width: F64, height: F64) { @lens.follow(motion,
 pub fn magnify(scale: F64) { @lens.magnify(scale) }
 
 pub fn next_town() {
-  found_town(@world.town.seed +% 1)
+  begin_on(World(@world.town.seed +% 1, if @lens.aspect < 1 { :tall } else { :wide }))
   keep_changes()
 }
 
 pub fn open_record(record: Record) {
-  move_to(record.town.open() else panic("a record's pipes were laid in its town"))
+  begin_on(record.town.open() else panic("a record's pipes were laid in its town"))
   (@reopened, @latest) = (@world, Keepsake.of(@world))
   cupboard.put_away(@latest)
 }
 
-fn found_town(seed: u32) {
-  move_to(World(seed, if @lens.aspect < 1 { :tall } else { :wide }))
+fn begin_on(take next: World) {
+  move_to(next)
+  @workshop = Workshop()
+  @lens.magnify(0)
 }
 
 fn move_to(take next: World) {
   @world = next
   @reopened = none
   @tapped = none
-  @workshop = Workshop()
+  @workshop.cancel()
   @key_cursor = @world.town.furnace.middle()
-  @lens.magnify(0)
   shelf.catch_up(@world.town.id())
   renew_report()
 }

@@ -52,6 +52,15 @@ pub fn World.new(seed: u32, shape: Shape = :wide) -> World {
   World.start(town, founding_network(town), 90)
 }
 
+// The town of the same number in another shape, newly founded, with all that the player has set.
+pub fn World.reshaped(self, shape: Shape) -> World {
+  var world = World(@town.seed, shape)
+  world.stoke(@fire)
+  world.choose_weather(@weather_choice)
+  world.followed = @followed
+  world
+}
+
 // A town is founded with one circuit, which the keeper has laid.
 fn founding_network(town: Town) -> Network {
   bare = Network(town)

@@ -1,0 +1,60 @@
+// The page in windows of different sizes. test/windows.mjs tries many more, and larger fonts.
+import test_tabs { BoundingBox, BrowserTab, becomes_true, css, open_blank_tab, wait }
+import ./looking { has_verdict, with_marks }
+
+with test_tabs
+
+fn is_within(inner: BoundingBox, outer: BoundingBox) -> Bool {
+  outer.x <= inner.x
+    and inner.x + inner.width <= outer.x + outer.width
+    and outer.y <= inner.y
+    and inner.y + inner.height <= outer.y + outer.height
+}
+
+fn window_of(width: Int, height: Int) -> BoundingBox {
+  BoundingBox { x: 0, y: 0, width: F64(width), height: F64(height) }
+}
+
+test "on a small phone the town can be seen, and a whole trial can be played by touch" {
+  set_time_limit(12m)
+  (width, height) = each((640, 280), (568, 320), (667, 331), (320, 460))
+  (tab, canvas) = (with_marks(open_blank_tab()), css("canvas"))
+  tab.add_gpu()
+  tab.add_touch_screen()
+  tab.resize(width, height)
+  tab.set_frame_rate(4)
+  tab.set_gpu_drawing(false)
+  tab.visit("/")
+  wait(500ms)
+  town = tab.bounding_box(canvas)
+  expect town.width >= 200 and town.height >= 200 and is_within(town, window_of(width, height))
+
+  // From the furnace to the Poets' Pool, in a plan that's 37.4 cells across with its margin.
+  tab.finger_down(canvas, town.width / 2, town.height / 2)
+  tab.finger_move(
+    canvas,
+    town.width / 2 - min(town.width / 37.4, town.height / 23.4) * 14,
+    town.height / 2,
+  )
+  tab.finger_up()
+  for label in ["Zoom in", "Zoom out", "Zoom in"] { tab.tap(label) }
+  expect tab.is_enabled("Undo") and tab.is_enabled("Show all")
+
+  tab.type("Fire", "95")
+  for label in ["Face the blizzard", "Fast forward"] { tab.tap(label) }
+  expect becomes_true(25s, () => has_verdict(tab))
+  expect tab.has_text(css(".verdict"), "4 floors at 95°")
+  expect not tab.overflows_horizontally(css("html, main, dialog"))
+  tab.tap("Back to town")
+  expect not has_verdict(tab) and tab.bounding_box(canvas) == town
+}
+
+test "a roomy window gives the town all that the masthead and the controls leave" {
+  set_time_limit(3m)
+  (width, height, town_height) = each((390, 800, "511.2"), (1280, 800, "652.0"))
+  tab = open_blank_tab()
+  tab.resize(width, height)
+  tab.visit("/")
+  town = tab.bounding_box(css("canvas"))
+  expect (town.width, town.height.to_fixed(1)) == (F64(width), town_height)
+}

@@ -1,0 +1,40 @@
+#!/usr/bin/env node
+// Lays the built page out in windows from 320 by 280 up, with the browser's font up to 24 pixels.
+import { readFileSync } from "node:fs";
+import { withTab } from "./support/browser.mjs";
+
+const faultFinder = readFileSync(new URL("support/faults.js", import.meta.url), "utf8");
+
+// Phones and common windows, and a spread of others that's the same at each run.
+const windows = [
+  [320, 280], [640, 280], [568, 320], [667, 331], [683, 330], [844, 390], [320, 460], [320, 640],
+  [390, 800], [768, 1024], [1280, 280], [1280, 800], [2560, 1440],
+  ...Array.from({ length: 80 }, (_, k) => [320 + ((k * 389) % 1400), 280 + ((k * 131) % 560)]),
+  ...Array.from({ length: 40 }, (_, k) => [320 + ((k * 89) % 300), 280 + ((k * 131) % 600)]),
+];
+
+for (const font of [16, 20, 24]) {
+  for (const touch of [true, false]) {
+    await withTab({ font, touch }, async (tab) => {
+      await tab.evaluate(faultFinder);
+      if ((await tab.evaluate("getComputedStyle(document.documentElement).fontSize")) !== `${font}px`) {
+        throw new Error("the browser's font wasn't set");
+      }
+
+      async function check(call) {
+        for (const [width, height] of windows) {
+          await tab.resize(width, height);
+          for (const fault of new Set(await tab.evaluate(call))) {
+            console.log(`${width} by ${height}, font ${font}, ${touch ? "touch" : "mouse"}: ${fault}`);
+            process.exitCode = 1;
+          }
+        }
+      }
+
+      await check("townFaults()");
+      await check("menuFaults()");
+      await tab.evaluate("press('Face the blizzard')");
+      await check("townFaults()");
+    });
+  }
+}

@@ -4,17 +4,22 @@
 :root { --font-heading: "Iowan Old Style", Palatino, Georgia, serif; }
 html, body { height: 100%; overflow: hidden; }
 
+/* The layouts below go by its size in rems, so that larger text counts as a smaller window. */
+body { container-type: size; }
+
 main {
   display: flex;
   flex-direction: column;
   height: 100dvh;
+  overflow-y: auto;
   background: #0e1426;
 }
 
-.stage { position: relative; flex: 1; min-height: 0; overflow: hidden; }
+.masthead, .toolbar { flex: none; }
+.stage { position: relative; flex: 1; min-height: 200px; overflow: hidden; }
 .stage canvas { position: absolute; width: 100%; height: 100%; touch-action: none; cursor: crosshair; }
 .stage canvas:focus-visible { outline-offset: -3px; }
-.stage .missing { position: absolute; inset: 40% 0 auto; text-align: center; }
+.stage .missing { position: absolute; inset: 40% 2.75rem auto; text-align: center; }
 
 .toolbar {
   display: flex;
@@ -134,7 +139,7 @@ main {
 .verdict .failures { margin: 0; padding: 0; list-style: none; font-variant-numeric: tabular-nums; }
 .verdict .failures li { display: flex; justify-content: space-between; gap: 1rem; margin: 0; }
 
-@media (max-width: 62rem) {
+@container (max-width: 62rem) {
   .masthead { flex-wrap: wrap; align-content: center; height: 5.25rem; }
   .masthead .advice { order: 1; width: 100%; margin-top: 0.25rem; }
   .scoreboard p { flex-direction: column; }
@@ -146,13 +151,13 @@ main {
 }
 
 /* At these widths, the title and the weather's control leave too little for their neighbors. */
-@media (width < 24rem), (44rem < width < 52rem), (62rem < width < 68rem) {
+@container (width < 24rem) or (44rem < width < 52rem) or (62rem < width < 68rem) {
   .masthead h1 { font-size: 1rem; }
   .weather-picker small { display: none; }
   .books { font-size: 0.8rem; }
 }
 
-@media (max-width: 44rem) {
+@container (max-width: 44rem) {
   .masthead { height: 7.75rem; padding: 0 0.5rem; justify-content: center; }
   .heading { justify-content: center; width: 100%; text-align: center; }
   .masthead h1 { font-size: 1rem; }
@@ -165,10 +170,59 @@ main {
   .toolbar { column-gap: 0.4rem; padding-inline: 0.25rem; }
 }
 
-/* On a phone that's on its side, it shares a row with the tools. */
-@media (max-height: 30rem) and (max-width: 62rem) {
-  .scoreboard { justify-content: space-between; gap: 0.5rem; max-width: 23.5rem; font-size: 0.75rem; }
-  .scoreboard .laurel span, .scoreboard .wide-only { font-size: 0; }
+/* Here the masthead and the controls wouldn't fit across, or wouldn't leave the town 200 pixels. So
+   the town stays put, and they make a panel that scrolls under it. */
+@container (width < 20rem)
+  or ((width < 23rem) and (height < calc(25.5rem + 200px)))
+  or ((width <= 44rem) and (height < calc(20.5rem + 200px)))
+  or ((width <= 62rem) and (height < calc(17.5rem + 200px)))
+  or (height < calc(13.25rem + 200px)) {
+  main {
+    --town-height: max(200px, 55dvh);
+    --panel-width: 100vw;
+    overflow-y: scroll;
+    scrollbar-width: thin;
+    scroll-padding-top: var(--town-height);
+  }
+
+  .stage { position: sticky; top: 0; z-index: 1; order: -1; flex: none; height: var(--town-height); background: inherit; }
+  .stage > div { flex-direction: column; right: 12px; }
+  .signs li { font-size: clamp(9.6px, 3vmin, 0.6rem); }
+
+  /* The words keep the room that they may need, so that the controls don't move under a finger. */
+  .masthead { display: block; height: auto; padding: 0.4rem 0.4rem 0; }
+  .masthead h1 { font-size: 1rem; }
+  .heading { display: flex; flex-wrap: wrap; justify-content: center; width: 100%; text-align: center; }
+  .heading p { width: 100%; font-size: min(0.85rem, var(--panel-width) / 21); }
+  .weather-picker small { display: none; }
+  .masthead .advice { height: auto; min-height: 3.9em; max-height: none; margin-top: 0.25rem; font-size: 0.78rem; }
+  .books { display: grid; grid-template-columns: repeat(auto-fit, minmax(3.7rem, 1fr)); max-width: none; font-size: 0.75rem; line-height: 1.3; }
+  .books div { min-width: 0; margin-left: 0; }
+  .books div::before { left: -0.25em; }
+
+  .toolbar { gap: 0.4rem; padding-inline: 0.25rem; font-size: 0.85rem; }
+  .toolbar button:not(.icon) { padding-inline: 0.6rem; font-size: inherit; }
+  .scoreboard { flex-wrap: wrap; justify-content: end; gap: 0.25rem 0.5rem; height: auto; padding-inline: 0.25rem; font-size: 0.75rem; }
+  .scoreboard p { flex-direction: column; margin-right: auto; }
+  .scoreboard .standing { width: 100%; white-space: normal; }
+  .scoreboard .wide-only { display: none; }
+  .scoreboard button { height: 2.1rem; }
+  .fire input { width: 7.5rem; }
+
+  /* If there's room for it, as on a phone that's on its side, the panel is beside the town. */
+  @container (orientation: landscape) and (width >= calc(14rem + 280px)) {
+    main {
+      --town-height: 100dvh;
+      --panel-width: clamp(14rem, 40vw, 24rem);
+      display: grid;
+      grid-template: auto 1fr / calc(100vw - var(--panel-width)) minmax(0, 1fr);
+      scroll-padding-top: 0;
+    }
+
+    /* The margin keeps it still when the panel's last fraction of a pixel is scrolled. */
+    .stage { grid-row: span 2; margin-bottom: -1px; }
+    .toolbar { align-self: start; }
+  }
 }
 
 .help { width: 36rem; }

@@ -13,6 +13,15 @@ const windows = [
   ...Array.from({ length: 40 }, (_, k) => [320 + ((k * 89) % 300), 280 + ((k * 131) % 600)]),
 ];
 
+// The smallest window of each of style.css's layouts.
+function tightest(font) {
+  const roomy = [[20, 25.5], [23, 20.5], [24, 20.5], [44.1, 17.5], [52, 17.5], [62.1, 13.25], [68, 13.25]];
+  return [
+    [14 * font + 280, 280],
+    ...roomy.map(([across, down]) => [Math.ceil(across * font), Math.ceil(down * font) + 200]),
+  ];
+}
+
 for (const font of [16, 20, 24]) {
   for (const touch of [true, false]) {
     await withTab({ font, touch }, async (tab) => {
@@ -22,7 +31,7 @@ for (const font of [16, 20, 24]) {
       }
 
       async function check(call) {
-        for (const [width, height] of windows) {
+        for (const [width, height] of [...windows, ...tightest(font)]) {
           await tab.resize(width, height);
           for (const fault of new Set(await tab.evaluate(call))) {
             console.log(`${width} by ${height}, font ${font}, ${touch ? "touch" : "mouse"}: ${fault}`);

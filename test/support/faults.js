@@ -69,7 +69,8 @@ function townFaults() {
   const { width, height } = boxOf(canvas);
   if (Math.min(width, height) < 200) faults.push(`the town is ${width} by ${height}`);
 
-  say(".books dd", "1,888,888");
+  say(".added dd, .delivered dd, .lost dd", "1,888,888");
+  say(".held dd", "12,000");
   say(".unused dd", "100°");
   say(".weather", "Blizzard on night 20");
   for (const words of advice) {
@@ -83,7 +84,10 @@ function townFaults() {
 
   // By now the words have changed, and the controls have been scrolled through.
   if (JSON.stringify(boxOf(canvas)) !== town) faults.push("the town moved");
-  if (!shows(all(".stage")[0])) faults.push("part of the town is hidden");
+
+  // A phone's scroll bar may lie over its right edge.
+  const { x, y } = boxOf(canvas);
+  if (!shows(all(".stage")[0], new DOMRect(x, y, width - 12, height))) faults.push("part of the town is hidden");
   return faults;
 }
 

@@ -1,6 +1,6 @@
 // The page in windows of different sizes. test/windows.mjs tries many more, and larger fonts.
 import test_tabs { BoundingBox, BrowserTab, becomes_true, css, open_blank_tab, wait }
-import ./looking { has_verdict, with_marks }
+import ./looking { has_verdict, messages, with_marks }
 
 with test_tabs
 
@@ -57,4 +57,21 @@ test "a roomy window gives the town all that the masthead and the controls leave
   tab.visit("/")
   town = tab.bounding_box(css("canvas"))
   expect (town.width, town.height.to_fixed(1)) == (F64(width), town_height)
+}
+
+test "the message that a trial was called off can be read whole, and covers no control" {
+  set_time_limit(6m)
+  (width, height) = each((390, 800), (768, 1024), (1280, 800), (640, 280))
+  tab = with_marks(open_blank_tab())
+  if width < 1280 { tab.add_touch_screen() }
+  tab.resize(width, height)
+  tab.visit("/")
+  for label in ["Face the blizzard", "Give up"] { tab.click(label) }
+  wait(1s)
+
+  message = tab.bounding_box(css(".toast"))
+  expect messages(tab) == ["The trial was called off."]
+  expect is_within(message, window_of(width, height))
+    and is_within(message, tab.bounding_box(css(".toasts")))
+  expect not tab.bounding_boxes(css("input, button:not(.toast *)")).any(it => it.overlaps(message))
 }

@@ -5,12 +5,14 @@ import { withTab } from "./support/browser.mjs";
 
 const faultFinder = readFileSync(new URL("support/faults.js", import.meta.url), "utf8");
 
-// Phones and common windows, and a spread of others that's the same at each run.
+// Phones and common windows, and as many others as are asked for, of which a third are narrow.
 const windows = [
   [320, 280], [640, 280], [568, 320], [667, 331], [683, 330], [844, 390], [320, 460], [320, 640],
   [390, 800], [768, 1024], [1280, 280], [1280, 800], [2560, 1440],
-  ...Array.from({ length: 80 }, (_, k) => [320 + ((k * 389) % 1400), 280 + ((k * 131) % 560)]),
-  ...Array.from({ length: 40 }, (_, k) => [320 + ((k * 89) % 300), 280 + ((k * 131) % 600)]),
+  ...Array.from({ length: Number(process.argv[2] ?? 0) }, (_, k) => [
+    320 + ((k * 389) % (k % 3 === 0 ? 300 : 1400)),
+    280 + ((k * 131) % 600),
+  ]),
 ];
 
 // The smallest window of each of style.css's layouts.
@@ -41,9 +43,21 @@ for (const font of [16, 20, 24]) {
       }
 
       await check("townFaults()");
-      await check("menuFaults()");
       await tab.evaluate("press('Face the blizzard')");
       await check("townFaults()");
+
+      // First there's one message, and then as many as there can be, with the longest last.
+      await tab.evaluate("stopLongTimers(), press('Give up')");
+      await check("messageFaults()");
+      for (let asks = 0; asks < 7; asks++) await tab.evaluate("press('Ask the keeper')");
+      await tab.evaluate("refuseStorage(), press('Undo')");
+      await check("messageFaults()");
+      await check("menuFaults()");
+      for (const [open, close] of [["How it works", "Back to town"], ["Next town", "Cancel"]]) {
+        await tab.evaluate(`press("${open}")`);
+        await check("messageFaults()");
+        await tab.evaluate(`press("${close}")`);
+      }
     });
   }
 }

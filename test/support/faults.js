@@ -97,3 +97,31 @@ async function menuFaults() {
   await press("As it comes");
   return faults;
 }
+
+// Each message then stays until a later one replaces it.
+function stopLongTimers() {
+  const start = setTimeout;
+  window.setTimeout = (act, delay = 0) => (delay < 1000 ? start(act, delay) : 0);
+}
+
+// The browser's refusal brings the longest message that there is.
+function refuseStorage() {
+  Storage.prototype.setItem = () => {
+    throw new Error("full");
+  };
+}
+
+const overlaps = (a, b) => a.left < b.right && b.left < a.right && a.top < b.bottom && b.top < a.bottom;
+
+async function messageFaults() {
+  await new Promise(requestAnimationFrame);
+  const [list, dialog] = [all(".toasts")[0], all("dialog").at(-1)];
+  const newest = all(".toast").at(-1);
+  const faults = controlsIn(document)
+    .filter((control) => (scrollTo(control), overlaps(boxOf(control), boxOf(list))))
+    .map((control) => `a message covers "${nameOf(control)}"`);
+
+  // Beside a dialog, there may only be room to scroll through a long one.
+  if (!(dialog ? canBeRead(newest.firstChild) : shows(newest))) faults.push("the message is cut off");
+  return dialog ? [...faults, ...unreachable(dialog)] : faults;
+}

@@ -8,6 +8,9 @@ html, body { height: 100%; overflow: hidden; }
 body { container-type: size; }
 
 main {
+  --town-top: 3.75rem;
+  --town-width: 100vw;
+  --message-height: calc(max(200px, 100dvh - 25.5rem) - 8px);
   display: flex;
   flex-direction: column;
   height: 100dvh;
@@ -31,7 +34,29 @@ main {
 }
 
 .toolbar .group { display: flex; align-items: center; }
-.toasts { --toasts-inset: auto 1rem 6.5rem auto; }
+
+/* Messages lie over the top of the town, and stop short of its zoom buttons and of its foot. If they
+   don't all fit, the older ones scroll. The widget sets a height of its own, on the element. */
+.toasts {
+  --toasts-inset: var(--town-top) calc(100vw - var(--town-width) + 2rem + 28px) auto 8px;
+  box-sizing: border-box;
+  width: auto;
+  max-width: 21rem;
+  max-height: var(--message-height) !important;
+  margin-inline: auto;
+  overflow-y: auto;
+  overflow-anchor: none;
+}
+
+.toast { width: auto; }
+
+/* They're drawn over a dialog too, so they then take less room, and it moves down if it has to. */
+main:has(dialog) { --message-height: min(6.75rem, 40dvh); }
+main:has(.toast) dialog {
+  --clear-from: calc(var(--town-top) + var(--message-height) + 8px);
+  max-height: calc(100dvh - var(--clear-from) - 8px);
+  translate: 0 max(0px, var(--clear-from) - 50dvh + 50%);
+}
 
 .fire { display: flex; align-items: center; gap: 0.5rem; margin: 0; }
 .fire input { width: 8rem; }
@@ -43,7 +68,7 @@ main {
   align-items: center;
   justify-content: space-between;
   gap: 0 1.5rem;
-  height: 3.75rem;
+  height: var(--town-top);
   padding: 0 1rem;
   white-space: nowrap;
 }
@@ -140,7 +165,8 @@ main {
 .verdict .failures li { display: flex; justify-content: space-between; gap: 1rem; margin: 0; }
 
 @container (max-width: 62rem) {
-  .masthead { flex-wrap: wrap; align-content: center; height: 5.25rem; }
+  main { --town-top: 5.25rem; }
+  .masthead { flex-wrap: wrap; align-content: center; }
   .masthead .advice { order: 1; width: 100%; margin-top: 0.25rem; }
   .scoreboard p { flex-direction: column; }
 
@@ -158,7 +184,8 @@ main {
 }
 
 @container (max-width: 44rem) {
-  .masthead { height: 7.75rem; padding: 0 0.5rem; justify-content: center; }
+  main { --town-top: 7.75rem; }
+  .masthead { padding: 0 0.5rem; justify-content: center; }
   .heading { justify-content: center; width: 100%; text-align: center; }
   .masthead h1 { font-size: 1rem; }
   .masthead .advice { height: 2.6em; font-size: 0.78rem; }
@@ -166,7 +193,6 @@ main {
   .books { font-size: min(0.8rem, 3.6vw); }
   .scoreboard { justify-content: space-between; gap: 0.5rem; padding-inline: 0.25rem; font-size: min(0.75rem, 3.2vw); }
   .scoreboard .laurel span { font-size: 0; }
-  .toasts { --toasts-inset: auto 1rem 4.5rem auto; }
   .toolbar { column-gap: 0.4rem; padding-inline: 0.25rem; }
 }
 
@@ -178,7 +204,9 @@ main {
   or ((width <= 62rem) and (height < calc(17.5rem + 200px)))
   or (height < calc(13.25rem + 200px)) {
   main {
+    --town-top: 0px;
     --town-height: max(200px, 55dvh);
+    --message-height: calc(var(--town-height) - 8px);
     --panel-width: 100vw;
     overflow-y: scroll;
     scrollbar-width: thin;
@@ -187,6 +215,8 @@ main {
 
   .stage { position: sticky; top: 0; z-index: 1; order: -1; flex: none; height: var(--town-height); background: inherit; }
   .stage > div { flex-direction: column; right: 12px; }
+  .toast { font-size: 0.8rem; }
+  dialog { max-width: calc(100vw - 16px); padding: 0.75rem; }
   .signs li { font-size: clamp(9.6px, 3vmin, 0.6rem); }
 
   /* The words keep the room that they may need, so that the controls don't move under a finger. */
@@ -214,8 +244,9 @@ main {
     main {
       --town-height: 100dvh;
       --panel-width: clamp(14rem, 40vw, 24rem);
+      --town-width: calc(100vw - var(--panel-width));
       display: grid;
-      grid-template: auto 1fr / calc(100vw - var(--panel-width)) minmax(0, 1fr);
+      grid-template: auto 1fr / var(--town-width) minmax(0, 1fr);
       scroll-padding-top: 0;
     }
 

@@ -116,12 +116,13 @@ const overlaps = (a, b) => a.left < b.right && b.left < a.right && a.top < b.bot
 async function messageFaults() {
   await new Promise(requestAnimationFrame);
   const [list, dialog] = [all(".toasts")[0], all("dialog").at(-1)];
-  const newest = all(".toast").at(-1);
+  const newest = all(".toast > span")[0];
   const faults = controlsIn(document)
     .filter((control) => (scrollTo(control), overlaps(boxOf(control), boxOf(list))))
     .map((control) => `a message covers "${nameOf(control)}"`);
 
   // Beside a dialog, there may only be room to scroll through a long one.
-  if (!(dialog ? canBeRead(newest.firstChild) : shows(newest))) faults.push("the message is cut off");
+  if (!(dialog ? canBeRead(newest) : shows(newest))) faults.push("the message is cut off");
+  list.scrollTop = 0;
   return dialog ? [...faults, ...unreachable(dialog)] : faults;
 }

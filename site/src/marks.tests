@@ -1,17 +1,23 @@
 import test_tabs { BrowserTab, becomes_true, css, open_blank_tab, open_tab, wait }
 import ./helpers { first_towns_best }
+import ./keepsake { Keepsake }
 import ./looking { messages, put, standing }
+import ./world { World }
 
 with test_tabs
 
 const mark_key = "mark/1/wide"
 
-// The first town's best is 12 floors at 88°.
+// The first town's best is 12 floors at 88°. A test works a mark out on the page's own thread,
+// which takes longer than a page may take to load. So this opens the town before it, and then moves
+// on.
 fn open_with_mark(kept: Str?) -> BrowserTab {
   tab = open_blank_tab()
   put(tab, first_towns_best())
   tab.store(:local, mark_key, kept)
+  tab.store(:local, "town", Keepsake.of(World(0)).text())
   tab.visit("/")
+  tab.click("Next town")
   tab
 }
 
@@ -37,6 +43,9 @@ test "a mark that's kept isn't worked out again, and less heat alone earns no la
   tab = open_with_mark(`{"edition":2,"score":{"floors":12,"fire":88,"added":99999}}`)
   expect mark_shown(tab) == ["Keeper's mark: 12 floors at 88°"]
   expect standing(tab) == "Town 1 · Best: 12 floors at 88°, 90,792 added"
+
+  tab.reload()
+  expect mark_shown(tab) == ["Keeper's mark: 12 floors at 88°"]
 }
 
 test "a town that has had no trial shows no mark, and none is worked out" {

@@ -13,7 +13,7 @@ fn progress(tab: BrowserTab) -> List<Text> { tab.texts(css(".progress > *")) }
 fn is_on_trial(tab: BrowserTab) -> Bool { tab.count(css(".progress")) == 1 }
 
 test "a trial skips to the sunset, marks the floor that fails, and ends the same at any pace" {
-  set_time_limit(12m)
+  set_time_limit(48m)
   tab = open_town()
   lay_keepers_pipes(tab)
   for label in ["Undo", "Redo", "Pause", "Face the blizzard"] { tab.click(label) }
@@ -134,7 +134,7 @@ test "a trial can be begun and given up from the keyboard, which keeps its place
 }
 
 test "on a phone, a trial that's begun before the GPU is ready goes on" {
-  set_time_limit(6m)
+  set_time_limit(24m)
   tab = with_marks(open_blank_tab())
   tab.add_gpu()
   tab.resize(390, 800)

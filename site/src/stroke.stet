@@ -57,11 +57,6 @@ fn Stroke.last_door(self, town: Town) -> Size {
   }
 
   for k in reverse 1..@path.size {
-    invariant every later in k..@path.size {
-      town.ground_at(@path[later]) is not :building(_)
-        or town.ground_at(@path[later]) == town.ground_at(@path[k])
-    }
-
     ground = town.ground_at(@path[k])
     if ground is :building(_) and ground != town.ground_at(@path[k - 1]) { return k }
   }

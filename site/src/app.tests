@@ -6,9 +6,10 @@ import ./art/people
 import ./cats { Cat }
 import ./grid { Cell, cell }
 import ./helpers { north_pool }
+import ./keepsake
 import ./looking {
   brightness, choose_weather, color, colors_around, colors_along, drag_through, figure, hurry,
-  is_fiery, is_snow, is_violet, look, open_town, pause_with_twin, pixel_of, point,
+  is_fiery, is_snow, is_violet, look, messages, open_town, pause_with_twin, pixel_of, point,
 }
 import ./town { Town }
 
@@ -310,6 +311,22 @@ test "zooming in enlarges the furnace, and the pointer still finds the cell unde
   expect not is_snow(color(tab, 21.6, 7.5))
 }
 
+test "the wheel zooms in and changes no pipe, and zooms out no farther than the whole town" {
+  set_time_limit(6m)
+  tab = open_town(1280, 800)
+  whole = sign_corners(tab)
+  tab.scroll_by(css("canvas"), 0, -100)
+  expect tab.is_enabled("Zoom out") and tab.is_disabled("Undo") and sign_corners(tab) != whole
+
+  tab.scroll_by(css("canvas"), 0, 500)
+  expect tab.is_disabled("Zoom out") and sign_corners(tab) == whole
+}
+
+// Where the signs hang, while the pointer is on no building.
+fn sign_corners(tab: BrowserTab) -> List<(F64, F64)> {
+  tab.bounding_boxes(css(".signs li")).map(sign => (sign.x, sign.y))
+}
+
 test "on a phone the town is tall, one finger draws and two only move the view" {
   set_time_limit(6m)
   tab = open_blank_tab()
@@ -413,6 +430,31 @@ test "the help explains the choice of weather, and what it does to a trial" {
     "the weather calls the trial off",
   ] {
     expect tab.has_text(css(".help"), words)
+  }
+}
+
+fn pipe_count(tab: BrowserTab) -> Int? {
+  keepsake.reopen(try tab.stored(:local, "town"))?.works.network.pipes.size
+}
+
+test "Space twice only brings a hint, and the keys follow a parcel, ask the keeper, undo and redo" {
+  set_time_limit(6m)
+  tab = open_town()
+  for key in ["tab", "tab"] { tab.press(key) }
+  expect tab.is_focused(css("canvas"))
+  for key in ["space", "space"] { tab.press(key) }
+  expect messages(tab) == ["Move with the arrow keys before you let go."]
+    and tab.is_disabled("Undo")
+
+  for is_following in ["true", "false"] {
+    tab.press("w")
+    expect tab.attribute("Follow a parcel", "aria-pressed") == is_following
+  }
+
+  expect pipe_count(tab) == 28
+  for (key, count) in [("k", 60), ("control+z", 28), ("control+shift+z", 60)] {
+    tab.press(key)
+    expect pipe_count(tab) == count
   }
 }
 

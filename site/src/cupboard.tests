@@ -221,9 +221,10 @@ test "a browser that keeps nothing is played in as ever, and says so once" {
   expect tab.is_visible("Fire 90°")
 }
 
-// A phone's first visit, in the second before its GPU is ready.
-fn open_slow_phone() -> BrowserTab {
+// A phone in the second before its GPU is ready. With nothing kept, it's a first visit.
+fn open_slow_phone(kept: Keepsake? = none) -> BrowserTab {
   tab = open_blank_tab()
+  tab.store(:local, key, kept?.text())
   tab.add_gpu()
   tab.resize(390, 800)
   tab.set_frame_rate(5)
@@ -242,6 +243,22 @@ test "on a phone's first visit, a fire that's set before the town is drawn stays
   expect tab.is_visible("Fire 65°") and not looks_wide(tab) and kept_by(tab) == expected
   reload(tab)
   expect tab.is_visible("Fire 65°") and not looks_wide(tab) and kept_by(tab) == expected
+}
+
+test "on a phone, a kept town stays wide, but a next town that's chosen before it's drawn is tall" {
+  set_time_limit(6m)
+  (tab, moves_on) = (open_slow_phone(Keepsake.of(World(1))), each(true, false))
+  if moves_on {
+    tab.click("Next town")
+    tab.type("Fire", "70")
+  }
+
+  wait(3s)
+  (town, pipe_count, fire) = if moves_on { (World(2, :tall), 15, 70) } else { (World(1), 28, 90) }
+  expect kept_by(tab) == Keepsake { ..Keepsake.of(town), fire }
+    and kept_by(tab)?.pipes.size == pipe_count
+  expect tab.is_visible("Town {town.town.seed}") and tab.is_visible("Fire {fire}°")
+  expect looks_wide(tab) != moves_on
 }
 
 // How each control is set, as in "[Remove, on]" or "<Fire: "65">".

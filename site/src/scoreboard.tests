@@ -98,6 +98,19 @@ test "Give up and each change of the pipes call a trial off, with one message" {
   expect tab.is_visible("Twilight, day 2") and tab.is_visible("Face the blizzard")
 }
 
+test "the eraser calls a trial off once it's let go, and not while it's held" {
+  set_time_limit(6m)
+  tab = with_marks(open_town())
+  for label in ["Face the blizzard", "Remove"] { tab.click(label) }
+  drag_through(tab, [(22.5, 11.5)])
+  wait(1s)
+  expect is_on_trial(tab) and messages(tab) == []
+
+  tab.pointer_up()
+  expect not is_on_trial(tab) and messages(tab) == [called_off]
+  expect tab.stored(:local, "town") == `{"seed":1,"shape":"wide","pipes":[],"fire":90}`
+}
+
 test "a trial begins in the weather as it comes, and choosing a steady one calls it off" {
   set_time_limit(3m)
   tab = open_with([])

@@ -218,3 +218,12 @@ test "a verdict is weighed against the new figures of a best that an older tab h
   expect await_verdict(tab)[1] == no_new_best
   expect record_keys(tab) == ["best/1/wide/11-90-91699"]
 }
+
+test "a best from a later edition is tried again too" {
+  set_time_limit(6m)
+  (tab, later) = (with_marks(open_blank_tab()), record_of(keepers_town(95), 1, 50_000))
+  tab.store(:local, key_for(later), later.text().replace(`"edition":2`, `"edition":3`))
+  tab.visit("/")
+  expect standing(tab) == "Town 1 · Best: 12 floors at 95°, 93,491 added" and messages(tab) == []
+  expect later.town.pipes.size == 94 and record_keys(tab) == ["best/1/wide/12-95-93491"]
+}

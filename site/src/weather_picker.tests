@@ -1,4 +1,5 @@
 import test_tabs { BrowserTab, css, open_blank_tab, open_tab, role, wait }
+import ./floors { Degrees }
 import ./helpers { first_towns_best, keepers_town }
 import ./keepsake { Keepsake }
 import ./looking { choose_weather, figure, open_with, point, weather_shown }
@@ -18,10 +19,10 @@ fn blank_tab_with_late_gpu(width: Int, height: Int) -> BrowserTab {
   tab
 }
 
-// The first wide town on the keeper's pipes at 90°, paused at tick 720.
-fn open_paused() -> BrowserTab {
+// The first wide town on the keeper's pipes, paused at tick 720.
+fn open_paused(fire: Degrees = 90) -> BrowserTab {
   tab = blank_tab_with_late_gpu(1000, 760)
-  tab.store(:local, "town", Keepsake.of(keepers_town(90)).text())
+  tab.store(:local, "town", Keepsake.of(keepers_town(fire)).text())
   tab.visit("/")
   tab.click("Pause")
   wait(3s)
@@ -74,6 +75,25 @@ test "the page plays a steady blizzard, and the fire can be turned in it" {
   tab.type("Fire", "100")
   expect play(tab, 6_000) == [117_250, 6_585, 92_586, 18_079]
   expect tab.is_visible("12 of 12 floors warm") and tab.is_visible("Steady blizzard")
+}
+
+// README.md gives this as a fair part of the puzzle.
+test "in a steady night at 80°, one of the keeper's circuits starves" {
+  set_time_limit(12m)
+  tab = open_paused(80)
+  frozen: List<Text> = ["TheSailors'Pool:0°of38°", "TheRoseHouse:0°of20°", "TheOrangeHouse:0°of20°"]
+  advice = "The Sailors' Pool is still cold. Water that has just left a steam room could warm it."
+  choose_weather(tab, "Night")
+  expect play(tab, 12_000) == [57_047, 6_812, 41_241, 8_994]
+  expect tab.is_visible("8 of 12 floors warm") and tab.is_visible(advice)
+  expect signs_at_zero(tab) == frozen
+
+  _ = play(tab, 24_000)
+  expect signs_at_zero(tab) == frozen and tab.is_visible(advice)
+}
+
+fn signs_at_zero(tab: BrowserTab) -> List<Text> {
+  tab.texts(css(".signs li")).map(it => it.replace(" ", "")).filter(it => it.contains(":0°"))
 }
 
 test "a choice that's made while paused changes no figure, and the town stays paused" {

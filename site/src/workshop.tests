@@ -117,6 +117,31 @@ test "one Undo puts back all that one sweep of the eraser took" {
   expect world.works.network.pipes == before and not workshop.history.can_undo()
 }
 
+test "Undo goes back 100 steps and no more, and Redo retraces them" {
+  var world = World(1), workshop = Workshop(), undone = 0, redone = 0
+  for change in 0..101 {
+    if change % 2 == 0 {
+      workshop.clear(edit world)
+    } else {
+      expect workshop.ask_keeper(edit world)
+    }
+  }
+
+  while workshop.history.can_undo() {
+    workshop.undo(edit world)
+    undone += 1
+  }
+
+  // The first change took up the founding pipes, and can't be taken back.
+  expect undone == 100 and world.works.network.pipes.is_empty()
+  while workshop.history.can_redo() {
+    workshop.redo(edit world)
+    redone += 1
+  }
+
+  expect redone == 100 and world.works.network.pipes.is_empty()
+}
+
 type Column = Int where -1 <= it <= 36
 type Row = Int where -1 <= it <= 22
 type Places = [(Column, Row); 3]

@@ -2,31 +2,23 @@
 import shading { Vec2 }
 import extra/gestures { Motion }
 import widgets/toasts
+import ./clock
 import ./cupboard
 import ./floors { Degrees }
 import ./grid { Cell, cell }
 import ./keepsake { Keepsake }
 import ./lens { Lens }
-import ./marks
 import ./places
 import ./records { Record }
 import ./report { Report }
 import ./shelf
-import ./town { TownId }
-import ./trial { Verdict }
-import ./waterworks { ticks_per_second }
+import ./verdicts
 import ./weather { WeatherChoice }
 import ./workshop { Tool, Workshop }
 import ./world { World }
 
 // Figures that changed at every frame couldn't be read.
 const seconds_between_reports = 0.25
-
-pub table Pace | label: Str     | factor: F64 {
-  paused       | "Pause"        | 0.0
-  normal       | "Play"         | 1.0
-  fast         | "Fast forward" | 4.0
-}
 
 // The town that an earlier visit or a record left, as it was opened. It's none once the player has
 // moved on to a new one.
@@ -35,11 +27,6 @@ var reopened = cupboard.take_out()
 pub var world = @reopened else World(1)
 pub var workshop = Workshop()
 pub var report = Report.of(@world)
-pub var pace = Pace.normal
-
-// The latest trial's, until it's dismissed.
-pub var verdict: Verdict? = none
-pub var is_new_best = false
 
 pub var lens = Lens {}
 pub live camera = @lens.camera(@world.town.bounds)
@@ -66,8 +53,6 @@ pub live singled_out: List<Text> = {
   [@pointer_across.map(cell_under), by_keys, @tapped].filter_map(at => @world.town.name_at(try at))
 }
 
-// Starting part of the way through a tick keeps frames at 60 a second from getting none or two.
-var ticks_due = 0.25
 var report_age = 0.0
 
 task tell_of_damage {
@@ -79,18 +64,6 @@ task tell_of_damage {
 task read_records {
   shelf.catch_up()
   shelf.catch_up(@world.town.id())
-}
-
-// The mark is shown beside a best and in a verdict, so a town that has had no trial does without.
-live id_to_mark: TownId? = {
-  id = @world.town.id()
-  if @world.trial is not none or shelf.records.bests.has(id) { id } else { none }
-}
-
-task find_mark {
-  run while @id_to_mark is some(id)
-
-  marks.find(id)
 }
 
 // A deed that changes nothing isn't kept, or it would undo another tab's work.
@@ -108,14 +81,15 @@ fn keep_changes() {
 fn renew_report() { (@report, @report_age) = (Report.of(@world), 0.0) }
 
 pub fn advance(seconds: F64) {
-  @ticks_due += seconds * @pace.factor * ticks_per_second
-  while @ticks_due >= 1 {
-    if @world.step() is some(ended) { conclude(ended) }
-    @ticks_due -= 1
-  }
-
+  clock.advance(seconds, () => step())
   @report_age += seconds
   if @report_age >= seconds_between_reports { renew_report() }
+}
+
+fn step() {
+  verdict = @world.step() else return
+  verdicts.announce(verdict)
+  renew_report()
 }
 
 // A second press would throw away the trial that's going, so it does nothing.
@@ -123,7 +97,7 @@ pub fn face_blizzard() {
   if @world.trial is not none { return }
   cancel()
   @world.face_blizzard()
-  if @pace == :paused { @pace = :normal }
+  clock.resume()
   renew_report()
 }
 
@@ -131,13 +105,6 @@ pub fn give_up() {
   @world.give_up()
   keep_changes()
 }
-
-fn conclude(ended: Verdict) {
-  (@verdict, @is_new_best) = (ended, shelf.enter(ended))
-  renew_report()
-}
-
-pub fn dismiss_verdict() { @verdict = none }
 
 // The first town is built again if the window turns out to be tall, unless someone has already
 // begun on it. After that it's left alone, so that turning a phone doesn't lose anyone's pipes. A
@@ -190,8 +157,6 @@ fn move_to(take next: World) {
 pub fn toggle_following() {
   @world.followed = if @world.followed is none { @world.works.next_waiting() else 0 } else { none }
 }
-
-pub fn set_pace(chosen: Pace) { @pace = chosen }
 
 pub fn stoke(degrees: Int) {
   @world.stoke(Degrees.of(degrees) else return)

@@ -1,5 +1,6 @@
 // The keyboard's shortcuts, and the keys that stand in for a pointer on the canvas.
 import widgets/shortcuts { Command }
+import ./clock
 import ./game
 
 pub type Shortcut = lay | remove | drop | undo | redo | keeper | trial | pause | hurry | follow
@@ -29,8 +30,8 @@ pub fn press(event: KeyEvent) {
     :redo => game.redo()
     :keeper => game.ask_keeper()
     :trial => game.face_blizzard()
-    :pause => game.set_pace(if game.pace == :paused { :normal } else { :paused })
-    :hurry => game.set_pace(if game.pace == :fast { :normal } else { :fast })
+    :pause => clock.toggle(:paused)
+    :hurry => clock.toggle(:fast)
     :follow => game.toggle_following()
   }
 }

@@ -6,6 +6,19 @@ import ./marks
 import ./shelf
 import ./town { TownId }
 import ./trial { Verdict }
+import ./verdicts
+
+// The mark is shown beside a best and in a verdict, so a town that has had no trial does without.
+live id_to_mark: TownId? = {
+  id = game.world.town.id()
+  if game.world.trial is not none or shelf.records.bests.has(id) { id } else { none }
+}
+
+task find_mark {
+  run while @id_to_mark is some(id)
+
+  marks.find(id)
+}
 
 pub view Scoreboard() {
   report = game.report
@@ -28,8 +41,8 @@ pub view Scoreboard() {
       if is_on_trial { "Give up" } else { "Face the blizzard" }
     </button>
   </section>
-  if game.verdict is some(verdict) {
-    <VerdictDialog verdict={verdict} is_new_best={game.is_new_best}/>
+  if verdicts.showing is some(verdict) {
+    <VerdictDialog verdict={verdict} is_new_best={verdicts.is_new_best}/>
   }
 }
 
@@ -59,7 +72,7 @@ pub view Laurel() {
 view VerdictDialog(verdict: Verdict, is_new_best: Bool) {
   (id, score) = (verdict.town.id(), verdict.score)
 
-  <dialog.AlertDialog class="verdict" aria-label="Verdict" on.close={game.dismiss_verdict()}>
+  <dialog.AlertDialog class="verdict" aria-label="Verdict" on.close={verdicts.dismiss()}>
     <h2 tabindex="-1" autofocus>"The blizzard has passed"</h2>
     <p>"You held " <b>"{score.describe()}"</b> ", with {score.added.with_commas()} heat added."</p>
     <p class.best={is_new_best}>
@@ -81,7 +94,7 @@ view VerdictDialog(verdict: Verdict, is_new_best: Bool) {
       </ul>
     }
     <footer>
-      <button class="primary" on.click={game.dismiss_verdict()}>"Back to town"</button>
+      <button class="primary" on.click={verdicts.dismiss()}>"Back to town"</button>
     </footer>
   </dialog.AlertDialog>
 }

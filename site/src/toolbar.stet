@@ -1,7 +1,8 @@
 // The row of controls under the town.
 import icons { Icon }
 import widgets/dialog
-import ./game { Pace }
+import ./clock { Pace }
+import ./game
 import ./help { Help }
 import ./honors { Honors }
 import ./records { Record }
@@ -98,8 +99,8 @@ view Paces() {
       <button
         aria-label={pace.label}
         data-tip={pace.label}
-        aria-pressed={game.pace == pace}
-        on.click={game.set_pace(pace)}
+        aria-pressed={clock.pace == pace}
+        on.click={clock.set_pace(pace)}
       >
         <Icon name={icon_of(pace)}/>
       </button>

@@ -66,13 +66,21 @@ task read_records {
   shelf.catch_up(@world.town.id())
 }
 
-// A deed that changes nothing isn't kept, or it would undo another tab's work.
-fn keep_changes() {
-  now = Keepsake.of(@world)
-  if replace(edit @latest, now) != now { cupboard.put_away(now) }
+// Does something that may change the pipes or the fire. A deed that changes nothing isn't kept, or
+// it would undo another tab's work.
+fn change_town(deed: fn()) {
+  tell_if_trial_ends(() => {
+    deed()
+    now = Keepsake.of(@world)
+    if replace(edit @latest, now) != now { cupboard.put_away(now) }
+  })
+}
 
-  // The world calls its own trial off, and the report hasn't heard of that yet.
-  if @report.seconds_left is not none and @world.trial is none {
+// It's the world that decides whether a deed calls its trial off.
+fn tell_if_trial_ends(deed: fn()) {
+  was_on_trial = @world.trial is not none
+  deed()
+  if was_on_trial and @world.trial is none {
     toasts.show("The trial was called off.")
     renew_report()
   }
@@ -101,10 +109,7 @@ pub fn face_blizzard() {
   renew_report()
 }
 
-pub fn give_up() {
-  @world.give_up()
-  keep_changes()
-}
+pub fn give_up() { tell_if_trial_ends(() => @world.give_up()) }
 
 // The first town is built again if the window turns out to be tall, unless someone has already
 // begun on it. After that it's left alone, so that turning a phone doesn't lose anyone's pipes. A
@@ -128,7 +133,8 @@ pub fn magnify(scale: F64) { @lens.magnify(scale) }
 
 pub fn next_town() {
   begin_on(World(@world.town.seed +% 1, if @lens.aspect < 1 { :tall } else { :wide }))
-  keep_changes()
+  @latest = Keepsake.of(@world)
+  cupboard.put_away(@latest)
 }
 
 pub fn open_record(record: Record) {
@@ -159,13 +165,12 @@ pub fn toggle_following() {
 }
 
 pub fn stoke(degrees: Int) {
-  @world.stoke(Degrees.of(degrees) else return)
-  keep_changes()
+  fire = Degrees.of(degrees) else return
+  change_town(() => @world.stoke(fire))
 }
 
 pub fn choose_weather(choice: WeatherChoice) {
-  @world.choose_weather(choice)
-  keep_changes()
+  tell_if_trial_ends(() => @world.choose_weather(choice))
   renew_report()
 }
 
@@ -192,13 +197,11 @@ pub fn forget_tap() { @tapped = none }
 
 // `hint` is for someone who lets go without having moved.
 pub fn release(hint: Str) {
-  match @workshop.release(edit @world) {
+  change_town(() => match @workshop.release(edit @world) {
     :done => {}
     :tapped => toasts.show(hint, duration: 2s)
     :no_way_home => toasts.show("There's no room to close that circuit.", kind: :warning)
-  }
-
-  keep_changes()
+  })
 }
 
 // Moves the cursor by whole cells, as far as the town's wall, and has the view follow it.
@@ -226,22 +229,14 @@ pub fn cancel() { @workshop.cancel() }
 
 pub fn pick_up(tool: Tool) { @workshop.pick_up(tool) }
 
-pub fn undo() {
-  @workshop.undo(edit @world)
-  keep_changes()
-}
+pub fn undo() { change_town(() => @workshop.undo(edit @world)) }
 
-pub fn redo() {
-  @workshop.redo(edit @world)
-  keep_changes()
-}
+pub fn redo() { change_town(() => @workshop.redo(edit @world)) }
 
-pub fn clear() {
-  @workshop.clear(edit @world)
-  keep_changes()
-}
+pub fn clear() { change_town(() => @workshop.clear(edit @world)) }
 
 pub fn ask_keeper() {
-  if not @workshop.ask_keeper(edit @world) { toasts.show("The keeper has nothing to add.") }
-  keep_changes()
+  change_town(() => {
+    if not @workshop.ask_keeper(edit @world) { toasts.show("The keeper has nothing to add.") }
+  })
 }

@@ -15,11 +15,13 @@ import ./readouts { Masthead, Signs }
 import ./records { Records }
 import ./shelf
 import ./toolbar { Toolbar }
+import ./travel
+import ./viewport
 import ./world { World }
 
 // A town is only replaced if none of the player's work is in Undo, in Redo or in its pipes, or if
 // they agree.
-claim before game.move_to(_) {
+claim before game.replace_town(_, _) {
   dialog.confirm returned true
     or (undo.History.can_undo returned false
       and undo.History.can_redo returned false
@@ -32,6 +34,7 @@ claim never uses Records.offer except [shelf.enter, shelf.catch_up, shelf.renew]
 
 var screen: HTMLCanvasElement? = none
 var has_gpu: Bool? = none
+var has_drawn = false
 
 // A browser may take its GPU away, as after a long sleep, and then have none for a while.
 task find_gpu {
@@ -54,18 +57,19 @@ task play {
   loop {
     now = await Window.next_frame()
     graphics.resize_to_display(canvas)
-    game.resize(canvas.width, canvas.height)
+    viewport.resize(canvas.width, canvas.height)
+    if not replace(edit @has_drawn, true) { travel.settle_first_town() }
 
     // A hidden tab gets no frames, so the gap is limited.
     game.advance(min(now - last_frame, 250.0) / 1000)
     last_frame = now
     if not scene.is_of(game.world.town) { scene = Scene(game.world.town) }
-    scene.draw(canvas, game.world, game.workshop.draft, game.camera)
+    scene.draw(canvas, game.world, game.workshop.draft, viewport.camera)
   }
 }
 
 view Page() {
-  <main class="dark" on.keydown={keys.press(event)} on.pointerdown={game.forget_tap()}>
+  <main class="dark" on.keydown={keys.press(event)} on.pointerdown={pointer.forget_tap()}>
     <Masthead/>
     <div class="stage">
       <canvas
@@ -84,9 +88,9 @@ view Page() {
       ></canvas>
       if @has_gpu == true { <Signs/> }
       <buttons.Buttons
-        can_zoom_in={game.lens.can_zoom_in()}
-        can_zoom_out={game.lens.can_zoom_out()}
-        on.zoom={game.magnify(value)}
+        can_zoom_in={viewport.lens.can_zoom_in()}
+        can_zoom_out={viewport.lens.can_zoom_out()}
+        on.zoom={viewport.magnify(value)}
       />
       if @has_gpu == false { <p class="missing">"This page needs WebGPU."</p> }
     </div>

@@ -13,6 +13,9 @@ var has_been_refused = false
 // It's none on a first visit, and if what was kept can't be opened.
 pub fn take_out() -> World? { keepsake.reopen(try @last_seen) }
 
+// Whether what was kept tells of this world's town, pipes and fire.
+pub fn holds(world: World) -> Bool { @last_seen is some(text) and keepsake.tells_of(text, world) }
+
 pub fn has_another_tabs_town() -> Bool { Storage.get(:local, key) != @last_seen }
 
 pub fn is_empty() -> Bool { @last_seen is none }

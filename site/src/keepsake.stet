@@ -39,6 +39,12 @@ pub fn reopen(text: Str) -> World? {
   (try json.try_decode<Keepsake>(text)).open()
 }
 
+// Whether the text names just this world's town, pipes and fire. It's far quicker than `reopen`.
+pub fn tells_of(text: Str, world: World) -> Bool {
+  kept = json.try_decode<Keepsake>(text) else return false
+  Keepsake { ..kept, pipes: in_order(kept.pipes) } == Keepsake.of(world)
+}
+
 pub fn Keepsake.open(self) -> World? {
   claim if result is some(world) {
     Keepsake.of(world) == Keepsake { ..self, pipes: in_order(@pipes) } and world.trial is none

@@ -34,6 +34,14 @@ test "a town opens the same whatever order its pipes were kept in" {
   expect reopen(with_pipes(north_pipes().reversed()))?.works.network.pipes.keys() == north_pipes()
 }
 
+test "text tells of the world that it opens, and of no other" {
+  text = with_pipes(north_pipes().reversed())
+  var world = reopen(text) else panic("it was refused")
+  expect tells_of(text, world) and not tells_of("nonsense", world) and not tells_of(text, World(1))
+  world.stoke(78)
+  expect not tells_of(text, world)
+}
+
 test "a town that was left as it was founded begins just as a new one does" {
   var world = World(7, :tall)
   for _ in 0..600 { world.step() }

@@ -2,6 +2,8 @@
 import widgets/shortcuts { Command }
 import ./clock
 import ./game
+import ./grid { Cell, cell }
+import ./viewport
 
 pub type Shortcut = lay | remove | drop | undo | redo | keeper | trial | pause | hurry | follow
 
@@ -19,6 +21,12 @@ pub live commands: List<Command<Shortcut>> = [
 ]
 
 var listener = shortcuts.Listener()
+
+// Where the keys last put the cursor. They go on from here when the draft has none.
+var cursor = game.world.town.furnace.middle()
+
+// The cell that the keys' cursor is on, while it's the one that shows.
+pub live pointed_at: Cell? = if game.workshop.draft.cursor == @cursor { @cursor } else { none }
 
 pub fn press(event: KeyEvent) {
   shortcut = @listener.press(event, @commands) else return
@@ -39,13 +47,36 @@ pub fn press(event: KeyEvent) {
 pub fn press_on_canvas(event: KeyEvent) {
   if event.ctrl or event.alt or event.meta { return }
   match event.key {
-    "ArrowLeft" => game.step_cursor(-1, 0)
-    "ArrowRight" => game.step_cursor(1, 0)
-    "ArrowUp" => game.step_cursor(0, -1)
-    "ArrowDown" => game.step_cursor(0, 1)
-    " " | "Enter" => if not event.repeat { game.toggle_press() }
+    "ArrowLeft" => step_cursor(-1, 0)
+    "ArrowRight" => step_cursor(1, 0)
+    "ArrowUp" => step_cursor(0, -1)
+    "ArrowDown" => step_cursor(0, 1)
+    " " | "Enter" => if not event.repeat { toggle_press() }
     else => return
   }
 
   event.prevent_default()
+}
+
+pub fn reset_cursor() { @cursor = game.world.town.furnace.middle() }
+
+// Moves the cursor by whole cells, as far as the town's wall, and has the view follow it.
+fn step_cursor(east: Int, south: Int) {
+  bounds = game.world.town.bounds
+  if game.workshop.draft.cursor is some(at) and bounds.has(at) { @cursor = at }
+  next = cell(@cursor.x + east, @cursor.y + south)
+  if bounds.has(next) { @cursor = next }
+  game.move(@cursor)
+  viewport.bring_into_view(@cursor)
+}
+
+// Puts the tool down at the cursor, or lets go if it's down already.
+fn toggle_press() {
+  step_cursor(0, 0)
+  if game.workshop.is_pressed {
+    game.release("Move with the arrow keys before you let go.")
+    step_cursor(0, 0)
+  } else {
+    game.press(@cursor)
+  }
 }

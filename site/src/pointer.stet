@@ -3,10 +3,20 @@
 import shading { Vec2, vec2 }
 import extra/gestures
 import ./game
+import ./grid { Cell }
+import ./viewport { cell_under }
 
 var pointers = gestures.Pointers.new()
 var is_panning = false
 var pressed_across = vec2(0, 0)
+
+// Where the pointer is on the canvas. The draft's cursor won't do, since each deed drops it, and
+// the view can move under a pointer that's still.
+var pointer_across: Vec2? = none
+pub live pointed_at: Cell? = @pointer_across.map(cell_under)
+
+// The cell of a building that was tapped, if that was the latest touch.
+pub var tapped: Cell? = none
 
 fn across(event: PointerEvent) -> Vec2 {
   vec2(F32(event.x / max(event.width, 1.0)), F32(event.y / max(event.height, 1.0)))
@@ -17,7 +27,7 @@ fn is_key_drag() -> Bool { game.workshop.is_pressed and @pointers.count() == 0 }
 
 // Two fingers aren't pointing at anything.
 fn track(event: PointerEvent) {
-  game.point_at(if @pointers.count() > 1 { none } else { across(event) })
+  @pointer_across = if @pointers.count() > 1 { none } else { across(event) }
 }
 
 pub fn press(event: PointerEvent) {
@@ -25,7 +35,7 @@ pub fn press(event: PointerEvent) {
   track(event)
   @pressed_across = across(event)
   @is_panning = event.button != 0 or @pointers.count() > 1
-  if @is_panning { game.cancel() } else { game.press(across(event)) }
+  if @is_panning { game.cancel() } else { game.press(cell_under(across(event))) }
 }
 
 pub fn move(event: PointerEvent) {
@@ -33,24 +43,35 @@ pub fn move(event: PointerEvent) {
   if is_key_drag() { return }
   motion = @pointers.move(event)
   if not @is_panning {
-    game.move(across(event))
+    game.move(cell_under(across(event)))
   } else if motion is some(pan) {
-    game.move_view(pan, event.width, event.height)
+    viewport.follow(pan, event.width, event.height)
   }
 }
 
 pub fn lift(event: PointerEvent) {
   is_tap = @pointers.lift(event)
   if is_tap and not @is_panning and (event.touch or event.pen) {
-    game.tap(@pressed_across, across(event))
+    tap(@pressed_across, across(event))
   }
 
   if not @is_panning { game.release("Hold and drag to lay pipe.") }
   if @pointers.count() == 0 { @is_panning = false }
 }
 
+// A tap on a building only asks for its name, whichever tool is in hand. So it changes no pipe if
+// the finger slips on or off the building, and gets no hint, since a few of those would cover the
+// town.
+fn tap(pressed: Vec2, lifted: Vec2) {
+  town = game.world.town
+  @tapped = [lifted, pressed].map(cell_under).first_where(at => town.name_at(at) is not none)
+  if @tapped is not none { game.cancel() }
+}
+
+pub fn forget_tap() { @tapped = none }
+
 pub fn leave() {
-  game.point_at(none)
+  @pointer_across = none
   if not is_key_drag() { game.cancel() }
 }
 
@@ -62,5 +83,5 @@ pub fn cancel(event: PointerEvent) {
 
 pub fn turn_wheel(event: PointerEvent) {
   event.prevent_default()
-  game.move_view(gestures.wheel(event, always_zooms: true), event.width, event.height)
+  viewport.follow(gestures.wheel(event, always_zooms: true), event.width, event.height)
 }

@@ -4,8 +4,11 @@ import icons { Icon }
 import shading { Vec2 }
 import ./floors { Kind }
 import ./game
+import ./keys
 import ./placards { Extent, Placard }
+import ./pointer
 import ./report { Sign }
+import ./viewport
 import ./weather_picker { WeatherPicker }
 
 pub view Masthead() {
@@ -41,6 +44,11 @@ view Figure(name: Literal, label: Str, amount: Str) {
 var stage = Extent {}
 var sign_sizes = Map<Text, Extent>()
 
+// The names of the buildings that the pointer, the keys' cursor and the latest tap are on.
+live singled_out: List<Text> = [pointer.pointed_at, keys.pointed_at, pointer.tapped].filter_map(
+  at => game.world.town.name_at(try at)
+)
+
 // Where each sign goes that shows its name, and whose building is in view.
 live spots: Map<Text, Placard> = {
   var placed = Map<Text, Placard>()
@@ -66,12 +74,10 @@ live spots: Map<Text, Placard> = {
   placed
 }
 
-fn is_named(sign: Sign) -> Bool {
-  game.report.speaks_of(sign) or game.singled_out.has(sign.name)
-}
+fn is_named(sign: Sign) -> Bool { game.report.speaks_of(sign) or @singled_out.has(sign.name) }
 
 // It runs from (0, 0) to (1, 1) over the stage.
-fn across(place: Vec2) -> Vec2 { (place - game.camera.top_left) / game.camera.size }
+fn across(place: Vec2) -> Vec2 { (place - viewport.camera.top_left) / viewport.camera.size }
 
 // The stage's size is rounded down and a sign's up, so that what seems to fit does.
 fn extent_of(element: Element, round: fn(F64) -> F64) -> Extent {

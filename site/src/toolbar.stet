@@ -7,6 +7,7 @@ import ./help { Help }
 import ./honors { Honors }
 import ./records { Record }
 import ./scoreboard { Scoreboard }
+import ./travel
 import ./world { lowest_fire }
 
 pub view Toolbar() {
@@ -17,7 +18,7 @@ pub view Toolbar() {
     skip if running
 
     if not await may_leave() { return }
-    game.open_record(record)
+    travel.open_record(record)
     @shows_records = false
   }
 
@@ -121,7 +122,7 @@ table icon_of(pace: Pace) -> icons.Drawing {
 action move_on() {
   skip if running
 
-  if await may_leave() { game.next_town() }
+  if await may_leave() { travel.next_town() }
 }
 
 // Undo can't bring a town back, so anyone who has worked on this one is asked first.

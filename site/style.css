@@ -153,12 +153,12 @@ main:has(.toast) dialog {
 .laurel { font-weight: 600; white-space: nowrap; color: #8fe08a; }
 .laurel svg { display: inline; margin-right: 0.2em; vertical-align: -0.15em; }
 
-.honors { width: 42rem; }
-.honors .row-link { text-decoration: underline; color: #ffc46b; }
-.honors > div { max-height: 55dvh; }
+.records { width: 42rem; }
+.records .row-link { text-decoration: underline; color: #ffc46b; }
+.records > div { max-height: 55dvh; }
 
 .verdict { width: 26rem; }
-.verdict h2, .honors h2 { outline: none; }
+.verdict h2, .records h2 { outline: none; }
 .verdict p { color: inherit; }
 .verdict .best { font-weight: 600; color: #ffc46b; }
 .verdict .failures { margin: 0; padding: 0; list-style: none; font-variant-numeric: tabular-nums; }

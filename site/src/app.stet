@@ -13,7 +13,7 @@ import ./keys
 import ./pointer
 import ./readouts { Masthead, Signs }
 import ./records { Records }
-import ./shelf
+import ./stored_records
 import ./toolbar { Toolbar }
 import ./travel
 import ./viewport
@@ -30,7 +30,11 @@ claim before game.replace_town(_, _) {
 
 // A best comes from a verdict, from the browser's storage or from trying a stored one again, and
 // from nowhere else.
-claim never uses Records.offer except [shelf.enter, shelf.catch_up, shelf.renew]
+claim never uses Records.offer except [
+  stored_records.enter,
+  stored_records.catch_up,
+  stored_records.renew,
+]
 
 var screen: HTMLCanvasElement? = none
 var has_gpu: Bool? = none

@@ -1,11 +1,11 @@
 // The town that's being played, and all that a player can do to it.
 import widgets/toasts
 import ./clock
-import ./cupboard
 import ./floors { Degrees }
 import ./grid { Cell }
 import ./keepsake { Keepsake }
 import ./report { Report }
+import ./stored_town
 import ./verdicts
 import ./weather { WeatherChoice }
 import ./workshop { Tool, Workshop }
@@ -14,7 +14,7 @@ import ./world { World }
 // Figures that changed at every frame couldn't be read.
 const seconds_between_reports = 0.25
 
-pub var world = cupboard.take_out() else World(1)
+pub var world = stored_town.reopen() else World(1)
 pub var workshop = Workshop()
 
 pub var report = Report.of(@world)
@@ -105,7 +105,7 @@ fn change_town(deed: fn()) {
   tell_if_trial_ends(() => {
     deed()
     now = Keepsake.of(@world)
-    if replace(edit @latest, now) != now { cupboard.put_away(now) }
+    if replace(edit @latest, now) != now { stored_town.keep(now) }
   })
 }
 

@@ -2,7 +2,6 @@
 import json { Json }
 import ./floors { mass }
 import ./keepsake { Keepsake }
-import ./mark
 import ./score { Score }
 import ./town { Town, TownId }
 import ./trial { Verdict, last_tick }
@@ -29,7 +28,7 @@ pub fn Record.tried_again(self) -> Record {
   claim result.town == @town and result.is_current()
 
   town = Town(@town.seed, @town.shape)
-  Score { floors, added, .. } = mark.judge(town, @town.pipes, @town.fire).score
+  Score { floors, added, .. } = trial.run_unseen(town, @town.pipes, @town.fire).score
   Record { town: @town, floors, added, edition: trial.edition }
 }
 

@@ -2,8 +2,8 @@
 import icons { Icon }
 import widgets/dialog
 import ./game
-import ./marks
-import ./shelf
+import ./stored_marks
+import ./stored_records
 import ./town { TownId }
 import ./trial { Verdict }
 import ./verdicts
@@ -11,13 +11,13 @@ import ./verdicts
 // The mark is shown beside a best and in a verdict, so a town that has had no trial does without.
 live id_to_mark: TownId? = {
   id = game.world.town.id()
-  if game.world.trial is not none or shelf.records.bests.has(id) { id } else { none }
+  if game.world.trial is not none or stored_records.records.bests.has(id) { id } else { none }
 }
 
 task find_mark {
   run while @id_to_mark is some(id)
 
-  marks.find(id)
+  stored_marks.find(id)
 }
 
 pub view Scoreboard() {
@@ -47,7 +47,7 @@ pub view Scoreboard() {
 }
 
 view Standing(id: TownId) {
-  best = shelf.records.bests.get(id)?.score()
+  best = stored_records.records.bests.get(id)?.score()
 
   <p class="standing">
     <span>
@@ -55,11 +55,11 @@ view Standing(id: TownId) {
       if best is some(score) {
         " · Best: {score.describe()}"
         <span class="wide-only">", {score.added.with_commas()} added"</span>
-        if marks.earns_laurel(id, score) { " " <Laurel/> }
+        if stored_marks.earns_laurel(id, score) { " " <Laurel/> }
       }
     </span>
     if best is not none {
-      " " <span class="mark">"Keeper's mark: {marks.describe(id)}"</span>
+      " " <span class="mark">"Keeper's mark: {stored_marks.describe(id)}"</span>
     }
   </p>
 }
@@ -78,13 +78,13 @@ view VerdictDialog(verdict: Verdict, is_new_best: Bool) {
     <p class.best={is_new_best}>
       if not is_new_best {
         "It's no new best."
-      } else if marks.earns_laurel(id, score) {
+      } else if stored_marks.earns_laurel(id, score) {
         "It's a new best, and it beats the keeper! " <Laurel/>
       } else {
         "It's a new best."
       }
     </p>
-    <p class="mark">"Keeper's mark: {marks.describe(id)}"</p>
+    <p class="mark">"Keeper's mark: {stored_marks.describe(id)}"</p>
     if not verdict.failures.is_empty() {
       <h3>"Floors that failed, at their lowest"</h3>
       <ul class="failures">

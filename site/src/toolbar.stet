@@ -4,8 +4,8 @@ import widgets/dialog
 import ./clock { Pace }
 import ./game
 import ./help { Help }
-import ./honors { Honors }
 import ./records { Record }
+import ./records_dialog { RecordsDialog }
 import ./scoreboard { Scoreboard }
 import ./travel
 import ./world { lowest_fire }
@@ -47,7 +47,7 @@ pub view Toolbar() {
     </div>
   </footer>
   if @shows_records {
-    <Honors on.choose={open_record(value)} on.close={@shows_records = false}/>
+    <RecordsDialog on.choose={open_record(value)} on.close={@shows_records = false}/>
   }
   if @shows_help { <Help on.close={@shows_help = false}/> }
 }

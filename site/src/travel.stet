@@ -1,31 +1,31 @@
 // Coming to a town: the one that the page opens on, the next one, or a record's.
 import widgets/toasts
-import ./cupboard
 import ./game
 import ./keepsake { Keepsake }
 import ./keys
 import ./pointer
 import ./records { Record }
-import ./shelf
+import ./stored_records
+import ./stored_town
 import ./viewport
 import ./workshop { Workshop }
 import ./world { World }
 
 // Whether the page opened on the town that an earlier visit left.
-var was_reopened = cupboard.holds(game.world)
+var was_reopened = stored_town.holds(game.world)
 
 // A kept town and a record's come with their shape, while a new town takes the canvas's.
 var came_with_shape = @was_reopened
 
 task tell_of_damage {
-  if not @was_reopened and not cupboard.is_empty() {
+  if not @was_reopened and not stored_town.is_empty() {
     toasts.show("The kept town couldn't be opened.", kind: :warning)
   }
 }
 
 task read_records {
-  shelf.catch_up()
-  shelf.catch_up(game.world.town.id())
+  stored_records.catch_up()
+  stored_records.catch_up(game.world.town.id())
 }
 
 // This is called once, just before the first frame is drawn. A new town is wide until then, so it's
@@ -40,7 +40,7 @@ pub fn settle_first_town() {
   }
 
   // A hidden tab gets here late, and the player may have begun in another since it was opened.
-  if not cupboard.has_another_tabs_town() { cupboard.put_away(Keepsake.of(game.world)) }
+  if not stored_town.has_another_tabs_town() { stored_town.keep(Keepsake.of(game.world)) }
 }
 
 pub fn next_town() {
@@ -57,7 +57,7 @@ pub fn open_record(record: Record) {
 fn start_afresh(take world: World) {
   arrive_in(world, Workshop())
   viewport.show_all()
-  cupboard.put_away(Keepsake.of(game.world))
+  stored_town.keep(Keepsake.of(game.world))
 }
 
 // Replaces the town, forgets what pointed into the old one, and looks up the new one's best.
@@ -65,5 +65,5 @@ fn arrive_in(take world: World, take workshop: Workshop) {
   game.replace_town(world, workshop)
   pointer.forget_tap()
   keys.reset_cursor()
-  shelf.catch_up(game.world.town.id())
+  stored_records.catch_up(game.world.town.id())
 }

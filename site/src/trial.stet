@@ -1,10 +1,11 @@
 // Judges pipes and a fire by which floors they keep warm through the first blizzard.
 import ./floors { Degrees }
-import ./network { Pipe }
+import ./network { Network, Pipe }
 import ./replay { Replay }
 import ./score { Score }
 import ./town { Town }
 import ./waterworks { Waterworks, ticks_per_second }
+import ./weather { Weather }
 
 // These count from a fresh start, head start and all. trial.tests compares them with the weather.
 pub const sunset_tick = 12_720
@@ -90,6 +91,23 @@ fn Trial.verdict(self, added: Int) -> Verdict {
 
   score = Score { floors: @town.buildings.size - failures.size, fire: @fire, added }
   Verdict { town: @town, pipes: @pipes, score, failures }
+}
+
+// A trial that nobody watches. It's six times as quick without the townsfolk and the traces.
+pub fn run_unseen(town: Town, pipes: List<Pipe>, fire: Degrees) -> Verdict {
+  claim (Replay { town, pipes, fire }).gives(result.score)
+
+  var works = Waterworks(town), trial = Trial(town, pipes, fire)
+  works.relay(Network(town, pipes))
+  loop {
+    invariant identical(trial.replay(), Replay { town, pipes, fire }) and trial.follows(works)
+    invariant identical(works.network.town, town)
+      and works.ledger.floors.size == town.buildings.size
+    invariant every b, floor in works.ledger.floors { floor.kind == town.buildings[b].kind }
+
+    _ = works.tick(town, fire, Weather.at_tick(works.ticks).cold())
+    if trial.watch(works) is some(verdict) { return verdict }
+  }
 }
 
 // It's rounded up, so a trial that's still going never has none.

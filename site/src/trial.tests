@@ -1,9 +1,8 @@
 import ./grid { Cell, cell }
 import ./helpers { finish_trial, improved_town, keepers_town, verdict_on }
 import ./keepsake { Keepsake }
-import ./network { Network }
 import ./town { Shape }
-import ./weather { Weather, WeatherChoice }
+import ./weather { WeatherChoice }
 import ./workshop { Workshop }
 import ./world { World }
 

@@ -156,7 +156,7 @@ test "a record opens in the weather as it comes" {
   tab = open_with([first_towns_best()])
   choose_weather(tab, "Noon")
   tab.click("Records")
-  tab.click(css(".honors .row-link"))
+  tab.click(css(".records .row-link"))
   expect tab.is_visible("Fire 88°") and weather_shown(tab) == afresh
 }
 

@@ -1,14 +1,11 @@
 // The keeper's mark, which is the result that a player tries to beat.
 import json { Json }
-import ./floors { Degrees }
 import ./keeper
 import ./network { Network, Pipe }
 import ./replay { Replay }
 import ./score { Score }
 import ./town { Town, building_count }
-import ./trial { Trial, Verdict, edition }
-import ./waterworks { Waterworks }
-import ./weather { Weather }
+import ./trial { edition }
 import ./world { lowest_fire }
 
 // It takes seconds. Every fire is tried, since a hotter one may hold fewer floors.
@@ -39,7 +36,7 @@ fn best_of(town: Town, pipes: List<Pipe>) -> Score {
     }
   }
 
-  var best = judge(town, pipes, lowest_fire).score
+  var best = trial.run_unseen(town, pipes, lowest_fire).score
   for fire in lowest_fire + 1..=100 {
     invariant every tried: Score {
       if 30 <= tried.fire < fire and (Replay { town, pipes, fire: tried.fire }).gives(tried) {
@@ -47,7 +44,7 @@ fn best_of(town: Town, pipes: List<Pipe>) -> Score {
       }
     }
 
-    score = judge(town, pipes, fire).score
+    score = trial.run_unseen(town, pipes, fire).score
     if score.beats(best) { best = score }
   }
 
@@ -65,21 +62,4 @@ pub fn read(text: Str) -> Score? {
   Score { floors, fire, added } = kept.score
   is_possible = 1 <= floors <= building_count and fire >= lowest_fire and added > 0
   if kept.edition == edition and is_possible { kept.score } else { none }
-}
-
-// A trial that nobody watches. It's six times as quick without the townsfolk and the traces.
-pub fn judge(town: Town, pipes: List<Pipe>, fire: Degrees) -> Verdict {
-  claim (Replay { town, pipes, fire }).gives(result.score)
-
-  var works = Waterworks(town), trial = Trial(town, pipes, fire)
-  works.relay(Network(town, pipes))
-  loop {
-    invariant identical(trial.replay(), Replay { town, pipes, fire }) and trial.follows(works)
-    invariant identical(works.network.town, town)
-      and works.ledger.floors.size == town.buildings.size
-    invariant every b, floor in works.ledger.floors { floor.kind == town.buildings[b].kind }
-
-    _ = works.tick(town, fire, Weather.at_tick(works.ticks).cold())
-    if trial.watch(works) is some(verdict) { return verdict }
-  }
 }

@@ -1,38 +1,38 @@
-// The list of every town's best.
+// The dialog that lists every town's best.
 import fields
 import extra/data_table { column }
 import widgets/dialog
-import ./marks
 import ./records { Record }
 import ./scoreboard { Laurel }
-import ./shelf
+import ./stored_marks
+import ./stored_records
 import ./town { TownId }
 
 data Row { id: TownId, town: Text, best: Text, added: Text, mark: Text, has_laurel: Bool }
 Row is fields.Fields
 
-pub view Honors(on.choose: Record, on.close) {
-  live bests = shelf.records.in_order()
+pub view RecordsDialog(on.choose: Record, on.close) {
+  live bests = stored_records.records.in_order()
   live table = data_table.table(@bests.map(row_of), row => row.town, columns(), is_paged: false)
 
   // Another tab may have set some since this one last looked.
-  task catch_up { shelf.catch_up() }
+  task catch_up { stored_records.catch_up() }
 
   // The marks take far longer than the older bests, and would keep those waiting for a thread.
   task find_marks {
-    run while shelf.outdated.is_empty()
+    run while stored_records.outdated.is_empty()
     restart on @bests.size
 
-    for id, _ in shelf.records.bests { marks.find(id) }
+    for id, _ in stored_records.records.bests { stored_marks.find(id) }
   }
 
   fn choose(id: TownId) {
-    on.choose(shelf.records.bests.get(id) else panic("a best is never lost"))
+    on.choose(stored_records.records.bests.get(id) else panic("a best is never lost"))
   }
 
-  <dialog.Dialog class="honors" aria-label="Records" on.close={on.close()}>
+  <dialog.Dialog class="records" aria-label="Records" on.close={on.close()}>
     <h2 tabindex="-1" autofocus>"Records"</h2>
-    if not shelf.outdated.is_empty() {
+    if not stored_records.outdated.is_empty() {
       <p>"Some older bests are being tried again, and will be listed in a moment."</p>
     } else if @bests.is_empty() {
       <p>"There are none yet. Face the blizzard, and this town's best will be kept here."</p>
@@ -70,7 +70,7 @@ fn row_of(record: Record) -> Row {
     town: "Town {id.seed}, {id.shape.name}",
     best: score.describe(),
     added: score.added.with_commas(),
-    mark: marks.describe(id),
-    has_laurel: marks.earns_laurel(id, score),
+    mark: stored_marks.describe(id),
+    has_laurel: stored_marks.earns_laurel(id, score),
   }
 }

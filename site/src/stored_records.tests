@@ -156,10 +156,10 @@ test "a best and a mark from before take the figures that they now give, and nev
     () => not tab.screen().contains("93,504") and not tab.screen().contains("Laurel"),
     () => {
       tab.click("Records")
-      expect tab.has_text(css(".honors"), "being tried again")
+      expect tab.has_text(css(".records"), "being tried again")
       expect becomes_true(
         1m,
-        () => tab.texts(css(".honors tbody tr:has(button)"))
+        () => tab.texts(css(".records tbody tr:has(button)"))
           == ["Town 9, tall 11 floors at 86° 93,463 12 floors at 87°"],
       )
       tab.click("Town 9, tall")
@@ -191,8 +191,8 @@ test "a best from before is tried again just once, and goes without a word if it
 
   tab.reload()
   tab.click("Records")
-  expect tab.count(css(".honors tbody button")) == 2
-    and not tab.has_text(css(".honors"), "being tried again")
+  expect tab.count(css(".records tbody button")) == 2
+    and not tab.has_text(css(".records"), "being tried again")
 }
 
 test "a best from before isn't lost while the browser refuses to store its new figures" {

@@ -2,7 +2,7 @@
 // thread, and the browser keeps the answer. One that's lost, damaged or out of date is just worked
 // out again.
 import worker
-import ./mark
+import ./keepers_mark
 import ./score { Score }
 import ./town { Town, TownId }
 
@@ -19,11 +19,11 @@ pub action find(id: TownId) {
   skip if running for id
 
   key = "mark/{id.seed}/{id.shape.name}"
-  if mark.read(Storage.get(:local, key) else "") is some(kept) { @known[id] = kept }
+  if keepers_mark.read(Storage.get(:local, key) else "") is some(kept) { @known[id] = kept }
   while not @known.has(id) {
-    if await worker.run(() => mark.work_out(Town(id.seed, id.shape))) is some(found) {
+    if await worker.run(() => keepers_mark.work_out(Town(id.seed, id.shape))) is some(found) {
       @known[id] = found
-      _ = Storage.set(:local, key, mark.text_of(found))
+      _ = Storage.set(:local, key, keepers_mark.text_of(found))
     } else {
       // The worker's script couldn't be fetched, as when the network is down.
       await sleep(5s)

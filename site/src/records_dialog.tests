@@ -8,15 +8,15 @@ import ./world { World }
 
 with test_tabs
 
-fn rows(tab: BrowserTab) -> List<Text> { tab.texts(css(".honors tbody tr:has(button)")) }
+fn rows(tab: BrowserTab) -> List<Text> { tab.texts(css(".records tbody tr:has(button)")) }
 
-fn towns(tab: BrowserTab) -> List<Text> { tab.texts(css(".honors tbody button")) }
+fn towns(tab: BrowserTab) -> List<Text> { tab.texts(css(".records tbody button")) }
 
 test "with no records, the list says how to get one" {
   set_time_limit(3m)
   tab = open_with([])
   tab.click("Records")
-  expect tab.has_text(css(".honors"), "There are none yet.") and rows(tab) == []
+  expect tab.has_text(css(".records"), "There are none yet.") and rows(tab) == []
 }
 
 test "each best is listed with its mark and its laurel, even one that another tab has just set" {
@@ -164,7 +164,7 @@ test "on a phone, the verdict, the records and the trial all fit, and leave the 
   tab.tap("Back to town")
 
   tab.tap("Records")
-  expect towns(tab).size == 3 and fits_phone(tab, ".honors, .honors td")
+  expect towns(tab).size == 3 and fits_phone(tab, ".records, .records td")
 
   // The strip is at its fullest with a laurel and a trial.
   tab.tap("Town 1, wide")

@@ -3,7 +3,7 @@
 // better.
 import worker
 import widgets/toasts
-import ./cupboard
+import ./browser_store
 import ./records { Record, Records }
 import ./town { TownId }
 import ./trial { Verdict }
@@ -84,6 +84,6 @@ pub fn enter(verdict: Verdict) -> Bool {
 // Stores a town's best, if it has one, in place of these. They stay if the browser refuses it.
 fn put_away(id: TownId, stored: [Text]) {
   best = copy @records.bests.get(id)
-  if best is some(it) and not cupboard.store(key_of(it), it.text()) { return }
+  if best is some(it) and not browser_store.write(key_of(it), it.text()) { return }
   for key in stored.filter(key => key != best.map(key_of)) { _ = Storage.set(:local, key, none) }
 }

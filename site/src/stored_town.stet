@@ -1,0 +1,24 @@
+// The town that the browser keeps. Each tab plays its own, so it's only opened as the page loads.
+import ./browser_store
+import ./keepsake { Keepsake }
+import ./world { World }
+
+const key = "town"
+
+// What this tab last found there, or put there.
+var last_seen = Storage.get(:local, key)
+
+pub fn is_empty() -> Bool { @last_seen is none }
+
+// It's none on a first visit, and if what was kept can't be opened.
+pub fn reopen() -> World? { keepsake.reopen(try @last_seen) }
+
+// Whether what was kept tells of this world's town, pipes and fire.
+pub fn holds(world: World) -> Bool { @last_seen is some(text) and keepsake.tells_of(text, world) }
+
+pub fn has_another_tabs_town() -> Bool { Storage.get(:local, key) != @last_seen }
+
+pub fn keep(kept: Keepsake) {
+  text = kept.text()
+  if browser_store.write(key, text) { @last_seen = text }
+}

@@ -32,7 +32,8 @@ claim before game.replace_town(_, _) {
 // from nowhere else.
 claim never uses Records.offer except [
   stored_records.enter,
-  stored_records.catch_up,
+  stored_records.read_all,
+  stored_records.read_town,
   stored_records.renew,
 ]
 

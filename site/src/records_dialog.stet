@@ -12,22 +12,22 @@ data Row { id: TownId, town: Text, best: Text, added: Text, mark: Text, has_laur
 Row is fields.Fields
 
 pub view RecordsDialog(on.choose: Record, on.close) {
-  live bests = stored_records.records.in_order()
+  live bests = stored_records.known.in_order()
   live table = data_table.table(@bests.map(row_of), row => row.town, columns(), is_paged: false)
 
   // Another tab may have set some since this one last looked.
-  task catch_up { stored_records.catch_up() }
+  task read_records { stored_records.read_all() }
 
   // The marks take far longer than the older bests, and would keep those waiting for a thread.
   task find_marks {
     run while stored_records.outdated.is_empty()
     restart on @bests.size
 
-    for id, _ in stored_records.records.bests { stored_marks.find(id) }
+    for id, _ in stored_records.known.bests { stored_marks.read_or_work_out(id) }
   }
 
   fn choose(id: TownId) {
-    on.choose(stored_records.records.bests.get(id) else panic("a best is never lost"))
+    on.choose(stored_records.known.bests.get(id) else panic("a best is never lost"))
   }
 
   <dialog.Dialog class="records" aria-label="Records" on.close={on.close()}>

@@ -11,13 +11,13 @@ import ./verdicts
 // The mark is shown beside a best and in a verdict, so a town that has had no trial does without.
 live id_to_mark: TownId? = {
   id = game.world.town.id()
-  if game.world.trial is not none or stored_records.records.bests.has(id) { id } else { none }
+  if game.world.trial is not none or stored_records.known.bests.has(id) { id } else { none }
 }
 
 task find_mark {
   run while @id_to_mark is some(id)
 
-  stored_marks.find(id)
+  stored_marks.read_or_work_out(id)
 }
 
 pub view Scoreboard() {
@@ -47,7 +47,7 @@ pub view Scoreboard() {
 }
 
 view Standing(id: TownId) {
-  best = stored_records.records.bests.get(id)?.score()
+  best = stored_records.known.bests.get(id)?.score()
 
   <p class="standing">
     <span>

@@ -15,7 +15,7 @@ pub fn earns_laurel(id: TownId, best: Score) -> Bool {
   @known.get(id) is some(keepers) and best.earns_laurel(keepers)
 }
 
-pub action find(id: TownId) {
+pub action read_or_work_out(id: TownId) {
   skip if running for id
 
   key = "mark/{id.seed}/{id.shape.name}"

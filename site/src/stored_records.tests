@@ -219,6 +219,16 @@ test "a verdict is weighed against the new figures of a best that an older tab h
   expect record_keys(tab) == ["best/1/wide/11-90-91699"]
 }
 
+test "a verdict that beats a best which an older tab has just stored is the only one that's kept" {
+  set_time_limit(12m)
+  (tab, hotter) = (with_marks(open_town()), keepers_town(100))
+  lay_keepers_pipes(tab)
+  tab.type("Fire", "91")
+  tab.click("Face the blizzard")
+  put_old(tab, hotter, 12, 94_853)
+  expect await_verdict(tab)[1] == new_best and record_keys(tab) == ["best/1/wide/12-91-92090"]
+}
+
 test "a best from a later edition is tried again too" {
   set_time_limit(6m)
   (tab, later) = (with_marks(open_blank_tab()), record_of(keepers_town(95), 1, 50_000))

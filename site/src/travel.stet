@@ -24,8 +24,8 @@ task tell_of_damage {
 }
 
 task read_records {
-  stored_records.catch_up()
-  stored_records.catch_up(game.world.town.id())
+  stored_records.read_all()
+  stored_records.read_town(game.world.town.id())
 }
 
 // This is called once, just before the first frame is drawn. A new town is wide until then, so it's
@@ -65,5 +65,5 @@ fn arrive_in(take world: World, take workshop: Workshop) {
   game.replace_town(world, workshop)
   pointer.forget_tap()
   keys.reset_cursor()
-  stored_records.catch_up(game.world.town.id())
+  stored_records.read_town(game.world.town.id())
 }

@@ -1,16 +1,18 @@
 import shading { vec2 }
-import test_tabs { BrowserTab, TestColor, css, open_blank_tab, open_tab, wait }
+import test_tabs { BrowserTab, TestColor, css, open_tab, wait }
 import ./art/air
 import ./art/parcels { Bead }
 import ./art/people
 import ./cats { Cat }
 import ./grid { Cell, cell }
-import ./helpers { north_pool }
-import ./keepsake
-import ./looking {
-  brightness, choose_weather, color, colors_around, colors_along, drag_through, figure, hurry,
-  is_fiery, is_snow, is_violet, look, messages, open_town, pause_with_twin, pixel_of, point,
+import ./helpers/looking {
+  brightness, color, colors_along, colors_around, drag_through, is_fiery, is_snow, is_violet, look,
+  pause_with_twin, pixel_of, point,
 }
+import ./helpers/opening { open_town, tab_with_gpu, tab_with_late_gpu }
+import ./helpers/playing { choose_weather, figure, hurry, messages }
+import ./helpers/towns { north_pool }
+import ./keepsake
 import ./town { Town }
 
 with test_tabs
@@ -194,12 +196,7 @@ test "leaving a town takes a second thought even when its pipes are all in Redo"
 
 test "on a phone, pipes that are laid before the GPU is ready are kept" {
   set_time_limit(6m)
-  tab = open_blank_tab()
-  tab.add_gpu()
-  tab.resize(390, 800)
-  tab.set_frame_rate(5)
-  tab.set_gpu_drawing(false)
-  tab.lose_gpu(missing_for: 1s)
+  tab = tab_with_late_gpu(390, 800)
   tab.visit("/")
   tab.click("Ask the keeper")
   wait(3s)
@@ -329,12 +326,8 @@ fn sign_corners(tab: BrowserTab) -> List<(F64, F64)> {
 
 test "on a phone the town is tall, one finger draws and two only move the view" {
   set_time_limit(6m)
-  tab = open_blank_tab()
-  tab.add_gpu()
+  tab = tab_with_gpu(390, 800)
   tab.add_touch_screen()
-  tab.resize(390, 800)
-  tab.set_frame_rate(5)
-  tab.set_gpu_drawing(false)
   tab.visit("/")
   wait(400ms)
   signs = tab.bounding_boxes(css(".signs li"))

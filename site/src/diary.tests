@@ -1,4 +1,4 @@
-import ./helpers { east_circuit }
+import ./helpers/towns { east_circuit }
 
 test "a parcel's diary tells of each floor that it warms" {
   town = Town(1)

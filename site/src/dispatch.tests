@@ -1,5 +1,5 @@
 import ./grid { cell }
-import ./helpers { east_circuit, near_steam_room, north_pool, south_greenhouse }
+import ./helpers/towns { east_circuit, near_steam_room, north_pool, south_greenhouse }
 import ./town { Town }
 
 // Six parcels are bound for the near steam room: 0 and 1 at (22, 11), 2 and 3 at (21, 11), and 4

@@ -1,4 +1,4 @@
-import ./helpers { keepers_town, verdict_on }
+import ./helpers/towns { keepers_town, verdict_on }
 import ./town { Shape }
 
 test "the keeper's mark is the best that the keeper's pipes do at any fire" {

@@ -1,5 +1,5 @@
 import ./grid { cell }
-import ./helpers { north_circuit, path_through }
+import ./helpers/towns { north_circuit, path_through }
 import ./network { pipes_along }
 import ./workshop { Tool, Workshop }
 

@@ -1,6 +1,9 @@
 // The page in windows of different sizes. test/windows.mjs tries many more, and larger fonts.
-import test_tabs { BoundingBox, BrowserTab, becomes_true, css, open_blank_tab, wait }
-import ./looking { has_verdict, messages, with_marks }
+import test_tabs { BoundingBox, becomes_true, css, open_blank_tab, wait }
+import ./helpers/looking { pixel_of }
+import ./helpers/opening { tab_with_gpu }
+import ./helpers/playing { has_verdict, messages }
+import ./helpers/storing { with_marks }
 
 with test_tabs
 
@@ -18,24 +21,18 @@ fn window_of(width: Int, height: Int) -> BoundingBox {
 test "on a small phone the town can be seen, and a whole trial can be played by touch" {
   set_time_limit(12m)
   (width, height) = each((640, 280), (568, 320), (667, 331), (320, 460))
-  (tab, canvas) = (with_marks(open_blank_tab()), css("canvas"))
-  tab.add_gpu()
+  (tab, canvas) = (with_marks(tab_with_gpu(width, height)), css("canvas"))
   tab.add_touch_screen()
-  tab.resize(width, height)
   tab.set_frame_rate(4)
-  tab.set_gpu_drawing(false)
   tab.visit("/")
   wait(500ms)
   town = tab.bounding_box(canvas)
   expect town.width >= 200 and town.height >= 200 and is_within(town, window_of(width, height))
 
-  // From the furnace to the Poets' Pool, in a plan that's 37.4 cells across with its margin.
-  tab.finger_down(canvas, town.width / 2, town.height / 2)
-  tab.finger_move(
-    canvas,
-    town.width / 2 - min(town.width / 37.4, town.height / 23.4) * 14,
-    town.height / 2,
-  )
+  // From the furnace to the Poets' Pool.
+  (furnace, pool) = (pixel_of(tab, 18, 11), pixel_of(tab, 4, 11))
+  tab.finger_down(canvas, furnace.0, furnace.1)
+  tab.finger_move(canvas, pool.0, pool.1)
   tab.finger_up()
   for label in ["Zoom in", "Zoom out", "Zoom in"] { tab.tap(label) }
   expect tab.is_enabled("Undo") and tab.is_enabled("Show all")

@@ -1,5 +1,5 @@
 import ./grid { cell }
-import ./helpers { east_circuit, near_steam_room, north_circuit, north_pool, path_through }
+import ./helpers/towns { east_circuit, near_steam_room, north_circuit, north_pool, path_through }
 
 fn east_network(town: Town) -> Network { Network(town).with_path(town, east_circuit()) }
 

@@ -1,5 +1,7 @@
 import test_tabs { BoundingBox, BrowserTab, css, wait }
-import ./looking { choose_weather, drag_through, figure, lay_keepers_pipes, open_town, point }
+import ./helpers/looking { drag_through, pixel_of, point }
+import ./helpers/opening { open_town }
+import ./helpers/playing { choose_weather, figure, lay_keepers_pipes }
 import ./town { Town }
 
 with test_tabs
@@ -78,15 +80,9 @@ test "a drag can begin under a named sign" {
   expect tab.is_enabled("Undo")
 }
 
-// The pixel of a place in the first tall town, whose plan is 22 cells by 36.
-fn pixel_in_tall_town(tab: BrowserTab, x: F64, y: F64) -> (F64, F64) {
-  canvas = tab.bounding_box(css("canvas"))
-  scale = min(canvas.width / 23.4, canvas.height / 37.4)
-  (canvas.width / 2 + (x - 11) * scale, canvas.height / 2 + (y - 18) * scale)
-}
-
+// Taps a place in a tall town.
 fn tap(tab: BrowserTab, x: F64, y: F64) {
-  (across, down) = pixel_in_tall_town(tab, x, y)
+  (across, down) = pixel_of(tab, x, y, :tall)
   tab.finger_down(css("canvas"), across, down)
   tab.finger_up()
 }
@@ -135,7 +131,7 @@ test "a tap shows a building's name until the next touch, and changes no pipe" {
   wait(3s)
 
   // This finger slips from one cell of the Lemon House into the next.
-  (x, y) = pixel_in_tall_town(tab, 5, 5.5)
+  (x, y) = pixel_of(tab, 5, 5.5, :tall)
   tab.finger_down(css("canvas"), x - 2, y)
   tab.finger_move(css("canvas"), x + 2, y)
   tab.finger_up()
@@ -162,7 +158,7 @@ test "with Remove in hand, a finger's tap on a building only names it, and a dra
   expect names(tab) == ["Vulcan's Steam Room"]
 
   // These fingers slip off the building, and onto it.
-  (x, y) = pixel_in_tall_town(tab, 17, 18.5)
+  (x, y) = pixel_of(tab, 17, 18.5, :tall)
   for slip in [-2.0, 2.0] {
     tab.finger_down(canvas, x - slip, y)
     tab.finger_move(canvas, x + slip, y)

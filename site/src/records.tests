@@ -1,5 +1,5 @@
 import ./floors { Degrees }
-import ./helpers { improved_town, keepers_town, north_circuit, verdict_on }
+import ./helpers/towns { improved_town, keepers_town, north_circuit, verdict_on }
 import ./network { Network }
 import ./town { Shape }
 import ./workshop { Workshop }

@@ -1,9 +1,8 @@
 import test_tabs { BrowserTab, css, open_blank_tab, wait }
-import ./helpers { first_towns_best, keepers_town, record_of, second_towns_best }
-import ./looking {
-  await_verdict, figure, lay_keepers_pipes, messages, open_town, open_with, put, standing, try_fire,
-  with_marks,
-}
+import ./helpers/opening { open_town, open_with, tab_with_gpu, tab_with_late_gpu }
+import ./helpers/playing { await_verdict, lay_keepers_pipes, messages, standing, try_fire }
+import ./helpers/storing { put, with_marks }
+import ./helpers/towns { first_towns_best, record_of, second_towns_best }
 import ./world { World }
 
 with test_tabs
@@ -94,13 +93,8 @@ test "a verdict comes over the open list, which then has the new best" {
 
 test "on a phone, a record that's chosen before the GPU is ready keeps its shape" {
   set_time_limit(6m)
-  (tab, best) = (with_marks(open_blank_tab()), record_of(World(1), 3, 40_879))
+  (tab, best) = (with_marks(tab_with_late_gpu(390, 800)), record_of(World(1), 3, 40_879))
   put(tab, best)
-  tab.add_gpu()
-  tab.resize(390, 800)
-  tab.set_frame_rate(5)
-  tab.set_gpu_drawing(false)
-  tab.lose_gpu(missing_for: 1s)
   tab.visit("/")
   tab.click("Records")
   tab.click("Town 1, wide")
@@ -145,13 +139,9 @@ fn fits_phone(tab: BrowserTab, selector: Str) -> Bool {
 
 test "on a phone, the verdict, the records and the trial all fit, and leave the town its room" {
   set_time_limit(12m)
-  tab = with_marks(open_blank_tab())
+  tab = with_marks(tab_with_gpu(390, 800))
   for best in [first_towns_best(), second_towns_best()] { put(tab, best) }
-  tab.add_gpu()
   tab.add_touch_screen()
-  tab.resize(390, 800)
-  tab.set_frame_rate(5)
-  tab.set_gpu_drawing(false)
   tab.visit("/")
   wait(400ms)
   stage = tab.bounding_box(css("canvas"))

@@ -1,5 +1,5 @@
 import ./floors { Degrees }
-import ./helpers { east_circuit, keepers_town, north_circuit }
+import ./helpers/towns { east_circuit, keepers_town, north_circuit }
 import ./network { Network }
 import ./waterworks { ticks_per_second }
 import ./workshop { Workshop }

@@ -1,8 +1,11 @@
-import test_tabs { BrowserTab, becomes_true, css, open_blank_tab, wait }
-import ./looking {
-  await_verdict, choose_weather, drag_through, figure, has_verdict, lay_keepers_pipes, messages,
-  open_town, open_with, record_keys, standing, try_fire, weather_shown, with_marks,
+import test_tabs { BrowserTab, becomes_true, css, wait }
+import ./helpers/looking { drag_through }
+import ./helpers/opening { open_town, open_with, tab_with_late_gpu }
+import ./helpers/playing {
+  await_verdict, choose_weather, figure, figures, has_verdict, lay_keepers_pipes, messages,
+  standing, try_fire, weather_shown,
 }
+import ./helpers/storing { record_keys, with_marks }
 
 with test_tabs
 
@@ -17,8 +20,7 @@ test "a trial skips to the sunset, marks the floor that fails, and ends the same
   tab = open_town()
   lay_keepers_pipes(tab)
   for label in ["Undo", "Redo", "Pause", "Face the blizzard"] { tab.click(label) }
-  expect ["added", "held", "delivered", "lost"].map(name => figure(tab, name))
-    == [63_013, 8_241, 47_322, 7_450]
+  expect figures(tab) == [63_013, 8_241, 47_322, 7_450]
   expect tab.is_visible("Twilight, day 2") and progress(tab) == ["1:35 left", "12 of 12 hold"]
   expect tab.attribute("Play", "aria-pressed") == "true" and tab.is_enabled("Undo")
 
@@ -148,12 +150,7 @@ test "a trial can be begun and given up from the keyboard, which keeps its place
 
 test "on a phone, a trial that's begun before the GPU is ready goes on" {
   set_time_limit(24m)
-  tab = with_marks(open_blank_tab())
-  tab.add_gpu()
-  tab.resize(390, 800)
-  tab.set_frame_rate(5)
-  tab.set_gpu_drawing(false)
-  tab.lose_gpu(missing_for: 1s)
+  tab = with_marks(tab_with_late_gpu(390, 800))
   tab.visit("/")
   tab.click("Face the blizzard")
   wait(10s)

@@ -1,7 +1,8 @@
 import test_tabs { BrowserTab, becomes_true, css, open_blank_tab, open_tab, wait }
-import ./helpers { first_towns_best }
+import ./helpers/playing { messages, standing }
+import ./helpers/storing { put }
+import ./helpers/towns { first_towns_best }
 import ./keepsake { Keepsake }
-import ./looking { messages, put, standing }
 import ./world { World }
 
 with test_tabs

@@ -1,10 +1,10 @@
 import test_tabs { BrowserTab, becomes_true, css, open_blank_tab, wait }
-import ./helpers { first_towns_best, keepers_town, record_of, second_towns_best, verdict_on }
+import ./helpers/looking { drag_through }
+import ./helpers/opening { open_town, open_with }
+import ./helpers/playing { await_verdict, lay_keepers_pipes, messages, standing, try_fire }
+import ./helpers/storing { key_for, put, record_keys, with_marks }
+import ./helpers/towns { first_towns_best, keepers_town, record_of, second_towns_best, verdict_on }
 import ./keepsake { Keepsake }
-import ./looking {
-  await_verdict, drag_through, key_for, lay_keepers_pipes, messages, open_town, open_with, put,
-  record_keys, standing, try_fire, with_marks,
-}
 import ./score { Score }
 import ./world { World }
 

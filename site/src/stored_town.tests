@@ -1,7 +1,9 @@
 import json
 import test_tabs { BrowserTab, css, open_blank_tab, open_tab, wait }
 import ./grid { cell }
-import ./looking { choose_weather, color, drag_through, figure, hurry, is_snow, look, open_town }
+import ./helpers/looking { color, drag_through, is_snow, look }
+import ./helpers/opening { open_town, tab_with_late_gpu }
+import ./helpers/playing { choose_weather, figure, hurry }
 import ./network { Network, Pipe }
 import ./town { Town }
 import ./workshop { Workshop }
@@ -194,12 +196,7 @@ test "of two tabs, the latest change wins, and a deed that changes nothing doesn
 
 test "a tab that's slow to draw its first frame doesn't replace another's work" {
   set_time_limit(6m)
-  (tab, work) = (open_blank_tab(), town_after(2, asks: 1))
-  tab.add_gpu()
-  tab.resize(390, 800)
-  tab.set_frame_rate(5)
-  tab.set_gpu_drawing(false)
-  tab.lose_gpu(missing_for: 1s)
+  (tab, work) = (tab_with_late_gpu(390, 800), town_after(2, asks: 1))
   tab.visit("/")
   tab.store(:local, key, work.text())
   wait(3s)
@@ -223,13 +220,8 @@ test "a browser that keeps nothing is played in as ever, and says so once" {
 
 // A phone in the second before its GPU is ready. With nothing kept, it's a first visit.
 fn open_slow_phone(kept: Keepsake? = none) -> BrowserTab {
-  tab = open_blank_tab()
+  tab = tab_with_late_gpu(390, 800)
   tab.store(:local, key, kept?.text())
-  tab.add_gpu()
-  tab.resize(390, 800)
-  tab.set_frame_rate(5)
-  tab.set_gpu_drawing(false)
-  tab.lose_gpu(missing_for: 1s)
   tab.visit("/")
   tab
 }

@@ -1,4 +1,4 @@
-import ./helpers { east_circuit, near_steam_room, north_pool, path_through }
+import ./helpers/towns { east_circuit, near_steam_room, north_pool, path_through }
 import ./network { pipes_along }
 
 fn drawn(town: Town, network: Network, cells: [Cell]) -> Stroke {

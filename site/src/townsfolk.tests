@@ -1,5 +1,5 @@
 import ./floors { mass }
-import ./helpers { north_pool }
+import ./helpers/towns { north_pool }
 
 fn floors_with_warm(town: Town, warm: Size?) -> List<Floor> {
   List.filled_by(town.buildings.size, index => {

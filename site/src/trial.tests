@@ -1,5 +1,5 @@
 import ./grid { Cell, cell }
-import ./helpers { finish_trial, improved_town, keepers_town, verdict_on }
+import ./helpers/towns { finish_trial, improved_town, keepers_town, verdict_on }
 import ./keepsake { Keepsake }
 import ./town { Shape }
 import ./weather { WeatherChoice }

@@ -1,5 +1,5 @@
 import ./grid { cell }
-import ./helpers {
+import ./helpers/towns {
   east_circuit, near_steam_room, north_circuit, north_pool, path_through, south_greenhouse,
 }
 import ./stroke { Stroke }

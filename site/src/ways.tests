@@ -1,5 +1,5 @@
 import ./grid { cell }
-import ./helpers { east_circuit, north_circuit, path_through }
+import ./helpers/towns { east_circuit, north_circuit, path_through }
 import ./network { pipes_along }
 
 test "the way from a fork is the shorter branch, whichever was laid first" {

@@ -1,36 +1,23 @@
 import test_tabs { BrowserTab, css, open_blank_tab, open_tab, role, wait }
 import ./floors { Degrees }
-import ./helpers { first_towns_best, keepers_town }
+import ./helpers/looking { point }
+import ./helpers/opening { open_with, tab_with_late_gpu }
+import ./helpers/playing { choose_weather, figure, figures, weather_shown }
+import ./helpers/towns { first_towns_best, keepers_town }
 import ./keepsake { Keepsake }
-import ./looking { choose_weather, figure, open_with, point, weather_shown }
 
 with test_tabs
 
 const afresh: List<Text> = ["As it comes", "Twilight, day 1"]
 
-// Its GPU is a second late, so until then the town stays at tick 720.
-fn blank_tab_with_late_gpu(width: Int, height: Int) -> BrowserTab {
-  tab = open_blank_tab()
-  tab.add_gpu()
-  tab.resize(width, height)
-  tab.set_frame_rate(5)
-  tab.set_gpu_drawing(false)
-  tab.lose_gpu(missing_for: 1s)
-  tab
-}
-
 // The first wide town on the keeper's pipes, paused at tick 720.
 fn open_paused(fire: Degrees = 90) -> BrowserTab {
-  tab = blank_tab_with_late_gpu(1000, 760)
+  tab = tab_with_late_gpu(1000, 760)
   tab.store(:local, "town", Keepsake.of(keepers_town(fire)).text())
   tab.visit("/")
   tab.click("Pause")
   wait(3s)
   tab
-}
-
-fn books(tab: BrowserTab) -> List<Int> {
-  ["added", "held", "delivered", "lost"].map(name => figure(tab, name))
 }
 
 // Plays just this many ticks, at 240 a second, and gives the figures.
@@ -39,7 +26,7 @@ fn play(tab: BrowserTab, ticks: Int) -> List<Int> {
   wait(1s * ticks / 240)
   tab.click("Pause")
   wait(600ms)
-  books(tab)
+  figures(tab)
 }
 
 test "the control offers four weathers, and it and the top show the choice at once" {
@@ -99,10 +86,10 @@ fn signs_at_zero(tab: BrowserTab) -> List<Text> {
 test "a choice that's made while paused changes no figure, and the town stays paused" {
   set_time_limit(6m)
   tab = open_paused()
-  at_first = books(tab)
+  at_first = figures(tab)
   choose_weather(tab, "Blizzard")
   wait(2s)
-  expect weather_shown(tab) == ["Blizzard", "Steady blizzard"] and books(tab) == at_first
+  expect weather_shown(tab) == ["Blizzard", "Steady blizzard"] and figures(tab) == at_first
   expect tab.attribute("Pause", "aria-pressed") == "true"
 
   choose_weather(tab, "As it comes")
@@ -162,7 +149,7 @@ test "a record opens in the weather as it comes" {
 
 test "on a phone, a weather that's chosen before the GPU is ready stays, and the town is tall" {
   set_time_limit(6m)
-  tab = blank_tab_with_late_gpu(390, 800)
+  tab = tab_with_late_gpu(390, 800)
   tab.visit("/")
   choose_weather(tab, "Night")
   wait(3s)

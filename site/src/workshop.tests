@@ -1,5 +1,5 @@
 import ./grid { cell }
-import ./helpers { north_pool }
+import ./helpers/towns { north_pool }
 import ./network { pipes_along }
 import ./town { Shape, Town }
 

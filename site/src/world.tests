@@ -1,5 +1,5 @@
 import random
-import ./helpers { keepers_town }
+import ./helpers/towns { keepers_town }
 import ./keepsake { Keepsake }
 
 test "a new town already has warmth arriving in three buildings at most" {

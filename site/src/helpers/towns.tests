@@ -1,12 +1,12 @@
 // Paths and trials for the tests to share. Town(1)'s furnace covers (16, 9) to (19, 12).
-import ./floors { Degrees }
-import ./grid { Cell, cell }
-import ./keepsake { Keepsake }
-import ./records { Record }
-import ./town { Shape }
-import ./trial { Verdict }
-import ./workshop { Workshop }
-import ./world { World }
+import ../floors { Degrees }
+import ../grid { Cell, cell }
+import ../keepsake { Keepsake }
+import ../records { Record }
+import ../town { Shape }
+import ../trial { Verdict }
+import ../workshop { Workshop }
+import ../world { World }
 
 pub const near_steam_room = 0    // It covers (24, 9) to (27, 12).
 pub const north_pool = 6         // It covers (15, 2) to (19, 5).

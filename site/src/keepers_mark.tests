@@ -1,3 +1,4 @@
+import ./helpers/storing { mark_text }
 import ./helpers/towns { keepers_town, verdict_on }
 import ./town { Shape }
 
@@ -34,13 +35,13 @@ test "the mark is worked out on the pipes that asking the keeper lays, in the sa
 }
 
 test "a kept mark is read back unless it's damaged or impossible" {
-  good = `{"edition":2,"score":{"floors":12,"fire":91,"added":92090}}`
+  good = mark_text(12, 91, 92_090)
   expect read(good) == Score { floors: 12, fire: 91, added: 92_090 }
   (was, now) = each((":12", ":13"), (":12", ":0"), (":91", ":29"), (":92", ":-92"), ("}", ""))
   expect read(good.replace(was, now)) is none
 }
 
 test "a mark of another edition isn't read, and nor is one from before there were editions" {
-  score = `{"floors":12,"fire":91,"added":92252}`
-  expect read(each(Text(score), `{"edition":3,"score":` + score + `}`)) is none
+  first = Text(`{"floors":12,"fire":91,"added":92252}`)
+  expect read(each(first, mark_text(12, 91, 92_252, edition: edition + 1))) is none
 }

@@ -1,7 +1,7 @@
 import test_tabs { BrowserTab, css, open_blank_tab, wait }
 import ./helpers/opening { open_town, open_with, tab_with_gpu, tab_with_late_gpu }
 import ./helpers/playing { await_verdict, lay_keepers_pipes, messages, standing, try_fire }
-import ./helpers/storing { put, with_marks }
+import ./helpers/storing { mark_text, put, with_marks }
 import ./helpers/towns { first_towns_best, record_of, second_towns_best }
 import ./world { World }
 
@@ -110,11 +110,7 @@ test "the last of forty records can be reached by keyboard, on a phone too" {
   tab.resize(width, height)
   for seed in 1..=40 {
     put(tab, record_of(World(u32(seed)), 1, 40_000))
-    tab.store(
-      :local,
-      "mark/{seed}/wide",
-      `{"edition":2,"score":{"floors":12,"fire":90,"added":90000}}`,
-    )
+    tab.store(:local, "mark/{seed}/wide", mark_text(12, 90, 90_000))
   }
 
   tab.visit("/")

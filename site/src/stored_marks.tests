@@ -1,6 +1,6 @@
 import test_tabs { BrowserTab, becomes_true, css, open_blank_tab, open_tab, wait }
 import ./helpers/playing { messages, standing }
-import ./helpers/storing { put }
+import ./helpers/storing { mark_text, put }
 import ./helpers/towns { first_towns_best }
 import ./keepsake { Keepsake }
 import ./world { World }
@@ -35,13 +35,12 @@ test "a mark that's missing or damaged is worked out and kept, with no message" 
   expect becomes_true(1m, () => mark_shown(tab) == ["Keeper's mark: 12 floors at 91°"])
   expect messages(tab) == []
   expect standing(tab).ends_with("Laurel")
-  expect tab.stored(:local, mark_key)
-    == `{"edition":2,"score":{"floors":12,"fire":91,"added":92090}}`
+  expect tab.stored(:local, mark_key) == mark_text(12, 91, 92_090)
 }
 
 test "a mark that's kept isn't worked out again, and less heat alone earns no laurel" {
   set_time_limit(3m)
-  tab = open_with_mark(`{"edition":2,"score":{"floors":12,"fire":88,"added":99999}}`)
+  tab = open_with_mark(mark_text(12, 88, 99_999))
   expect mark_shown(tab) == ["Keeper's mark: 12 floors at 88°"]
   expect standing(tab) == "Town 1 · Best: 12 floors at 88°, 90,792 added"
 

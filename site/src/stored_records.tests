@@ -2,7 +2,7 @@ import test_tabs { BrowserTab, becomes_true, css, open_blank_tab, wait }
 import ./helpers/looking { drag_through }
 import ./helpers/opening { open_town, open_with }
 import ./helpers/playing { await_verdict, lay_keepers_pipes, messages, standing, try_fire }
-import ./helpers/storing { key_for, put, record_keys, with_marks }
+import ./helpers/storing { key_for, mark_text, put, record_keys, with_marks }
 import ./helpers/towns { first_towns_best, keepers_town, record_of, second_towns_best, verdict_on }
 import ./keepsake { Keepsake }
 import ./score { Score }
@@ -170,8 +170,7 @@ test "a best and a mark from before take the figures that they now give, and nev
   expect tab.stored(:local, "town") == Keepsake.of(ninth).text()
   expect Keepsake.of(ninth).pipes.size == 122 and record_keys(tab) == ["best/9/tall/11-86-93463"]
   expect verdict_on(ninth).score == Score { floors: 11, fire: 86, added: 93_463 }
-  expect tab.stored(:local, "mark/9/tall")
-    == `{"edition":2,"score":{"floors":12,"fire":87,"added":93851}}`
+  expect tab.stored(:local, "mark/9/tall") == mark_text(12, 87, 93_851)
 }
 
 test "a best from before is tried again just once, and goes without a word if it holds no floor" {
@@ -231,9 +230,8 @@ test "a verdict that beats a best which an older tab has just stored is the only
 
 test "a best from a later edition is tried again too" {
   set_time_limit(6m)
-  (tab, later) = (with_marks(open_blank_tab()), record_of(keepers_town(95), 1, 50_000))
-  tab.store(:local, key_for(later), later.text().replace(`"edition":2`, `"edition":3`))
-  tab.visit("/")
+  later = record_of(keepers_town(95), 1, 50_000, edition: trial.edition + 1)
+  tab = open_with([later])
   expect standing(tab) == "Town 1 · Best: 12 floors at 95°, 93,491 added" and messages(tab) == []
   expect later.town.pipes.size == 94 and record_keys(tab) == ["best/1/wide/12-95-93491"]
 }

@@ -1,13 +1,19 @@
 // Helpers for what's in a tab's storage.
+import json
 import test_tabs { BrowserTab }
 import ../records { Record }
+import ../trial
+
+pub fn mark_text(floors: Int, fire: Int, added: Int, edition: Int = trial.edition) -> Text {
+  json.fill(`{"edition":?,"score":{"floors":?,"fire":?,"added":?}}`, edition, floors, fire, added)
+}
 
 // A test's worker takes many seconds over a mark, so most tests begin with the marks that they
 // need.
 pub fn with_marks(tab: BrowserTab) -> BrowserTab {
-  tab.store(:local, "mark/1/wide", `{"edition":2,"score":{"floors":12,"fire":91,"added":92090}}`)
-  tab.store(:local, "mark/1/tall", `{"edition":2,"score":{"floors":12,"fire":86,"added":93164}}`)
-  tab.store(:local, "mark/2/wide", `{"edition":2,"score":{"floors":11,"fire":88,"added":92607}}`)
+  tab.store(:local, "mark/1/wide", mark_text(12, 91, 92_090))
+  tab.store(:local, "mark/1/tall", mark_text(12, 86, 93_164))
+  tab.store(:local, "mark/2/wide", mark_text(11, 88, 92_607))
   tab
 }
 

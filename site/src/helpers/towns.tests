@@ -63,9 +63,9 @@ pub fn verdict_on(take world: World) -> Verdict {
 }
 
 // A record with these figures, which is quicker to make than by a trial.
-pub fn record_of(world: World, floors: Int, added: Int) -> Record {
-  text =
-    "\{\"town\":{Keepsake.of(world).text()},\"floors\":{floors},\"added\":{added},\"edition\":2}"
+pub fn record_of(world: World, floors: Int, added: Int, edition: Int = trial.edition) -> Record {
+  town = Keepsake.of(world).text()
+  text = "\{\"town\":{town},\"floors\":{floors},\"added\":{added},\"edition\":{edition}}"
   Record.read(text) else panic("those figures are impossible")
 }
 

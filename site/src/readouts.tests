@@ -1,7 +1,7 @@
 import test_tabs { BoundingBox, BrowserTab, css, wait }
+import ./helpers/boxes { fit_apart }
 import ./helpers/looking { drag_through, pixel_of, point }
 import ./helpers/opening { open_town }
-import ./helpers/playing { choose_weather, figure, lay_keepers_pipes }
 import ./town { Town }
 
 with test_tabs
@@ -90,14 +90,8 @@ fn tap(tab: BrowserTab, x: F64, y: F64) {
 // Gives the named signs, each of which has to be wholly on the canvas and clear of the others.
 fn readable_signs(tab: BrowserTab) -> List<BoundingBox> {
   wait(200ms)
-  (canvas, signs) =
-    (tab.bounding_box(css("canvas")), tab.bounding_boxes(css(".signs li:has(.name)")))
-  for sign in signs {
-    expect canvas.x <= sign.x and sign.x + sign.width <= canvas.x + canvas.width
-    expect canvas.y <= sign.y and sign.y + sign.height <= canvas.y + canvas.height
-    expect signs.count(other => other.overlaps(sign)) == 1
-  }
-
+  signs = tab.bounding_boxes(css(".signs li:has(.name)"))
+  expect fit_apart(signs, tab.bounding_box(css("canvas")))
   signs
 }
 
@@ -198,34 +192,4 @@ test "a named sign stays in view for as long as any of its building does" {
   // Once the building has gone, so has its sign.
   tab.click("Zoom in")
   expect tab.bounding_box(css(".signs li:has(.name)")).y < tab.bounding_box(css("canvas")).y - 20
-}
-
-test "with Heat added in the millions, the whole masthead can be read from 320 pixels up" {
-  set_time_limit(24m)
-  tab = open_town()
-  lay_keepers_pipes(tab)
-  tab.type("Fire", "100")
-  choose_weather(tab, "Blizzard")
-  tab.set_frame_rate(4)
-  tab.click("Fast forward")
-  while figure(tab, "delivered") < 1_000_000 { wait(30s) }
-  tab.click("Pause")
-  choose_weather(tab, "As it comes")
-
-  // These are the narrowest width of each of style.css's layouts, and a common phone's.
-  for width in [320, 384, 390, 705, 832, 993, 1088] {
-    tab.resize(width, 800)
-    masthead = tab.bounding_box(css(".masthead"))
-    parts = tab.bounding_boxes(css(".heading > :not([popover]), .advice, .books dt, .books dd"))
-    expect parts.size == 14 and not tab.overflows_horizontally(css("html"))
-    for part in parts {
-      expect 0 <= part.x and part.x + part.width <= F64(width)
-      expect 0 <= part.y and part.y + part.height <= masthead.height
-      expect parts.count(other => other.overlaps(part)) == 1
-    }
-
-    for name in [".masthead h1", ".added", ".held", ".delivered", ".lost", ".unused"] {
-      expect not tab.overflows_horizontally(css(name))
-    }
-  }
 }

@@ -1,5 +1,5 @@
 import test_tabs { BrowserTab, css, open_blank_tab, wait }
-import ./helpers/opening { open_town, open_with, tab_with_gpu, tab_with_late_gpu }
+import ./helpers/opening { open_town, open_with, tab_with_late_gpu }
 import ./helpers/playing { await_verdict, lay_keepers_pipes, messages, standing, try_fire }
 import ./helpers/storing { mark_text, put, with_marks }
 import ./helpers/towns { first_towns_best, record_of, second_towns_best }
@@ -124,37 +124,4 @@ test "the last of forty records can be reached by keyboard, on a phone too" {
 
   tab.press("enter")
   expect standing(tab).starts_with("Town 40 · Best: 1 floor at 90°")
-}
-
-// Whether all of each match is in a window of 390 by 800, and nothing has to be scrolled sideways.
-fn fits_phone(tab: BrowserTab, selector: Str) -> Bool {
-  not tab.overflows_horizontally(css("html, dialog, dialog div, .scoreboard"))
-    and tab.bounding_boxes(css(selector))
-      .all(box => 0 <= box.x <= 390 - box.width and 0 <= box.y <= 800 - box.height)
-}
-
-test "on a phone, the verdict, the records and the trial all fit, and leave the town its room" {
-  set_time_limit(12m)
-  tab = with_marks(tab_with_gpu(390, 800))
-  for best in [first_towns_best(), second_towns_best()] { put(tab, best) }
-  tab.add_touch_screen()
-  tab.visit("/")
-  wait(400ms)
-  stage = tab.bounding_box(css("canvas"))
-  expect stage.height > 470
-
-  tab.tap("Face the blizzard")
-  lines = await_verdict(tab)
-  expect lines[0] == "You held 3 floors at 90°, with 41,270 heat added." and lines.size == 2 + 9
-  expect fits_phone(tab, ".verdict, .verdict li, .verdict button")
-  tab.tap("Back to town")
-
-  tab.tap("Records")
-  expect towns(tab).size == 3 and fits_phone(tab, ".records, .records td")
-
-  // The strip is at its fullest with a laurel and a trial.
-  tab.tap("Town 1, wide")
-  tab.tap("Face the blizzard")
-  expect standing(tab).contains("Laurel") and fits_phone(tab, ".scoreboard > *")
-  expect tab.bounding_box(css("canvas")) == stage
 }

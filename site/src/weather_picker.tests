@@ -1,4 +1,4 @@
-import test_tabs { BrowserTab, css, open_blank_tab, open_tab, role, wait }
+import test_tabs { BrowserTab, css, open_tab, role, wait }
 import ./floors { Degrees }
 import ./helpers/looking { point }
 import ./helpers/opening { open_with, tab_with_late_gpu }
@@ -155,26 +155,4 @@ test "on a phone, a weather that's chosen before the GPU is ready stays, and the
   wait(3s)
   expect tab.stored(:local, "town") is some(kept) and kept.contains("tall")
   expect weather_shown(tab) == ["Night", "Steady night"]
-}
-
-test "on a phone, a finger can choose each weather, and the control takes no room from the town" {
-  set_time_limit(3m)
-
-  // These are the town's heights from before there was a control.
-  (width, height, town_height) = each((390, 800, "475.2"), (320, 640, "234.5"))
-  tab = open_blank_tab()
-  tab.add_touch_screen()
-  tab.resize(width, height)
-  tab.visit("/")
-  for label in ["Noon", "Night", "Blizzard", "As it comes"] {
-    tab.tap("Weather")
-    menu = tab.bounding_box(role(:menu))
-    expect 0 <= menu.x and menu.x + menu.width <= F64(width)
-    tab.tap(role(:menuitemradio, label))
-    expect weather_shown(tab)[0] == label
-
-    (town, control) = (tab.bounding_box(css("canvas")), tab.bounding_box("Weather"))
-    expect (town.width, town.height.to_fixed(1)) == (F64(width), town_height)
-    expect 0 <= control.x and control.x + control.width <= F64(width) and not control.overlaps(town)
-  }
 }

@@ -1,15 +1,6 @@
 import ./town { Shape }
 import ./waterworks { Waterworks, ticks_per_second }
 
-fn fully_piped(town: Town) -> Network {
-  var network = Network(town)
-  for _ in town.buildings {
-    network = network.with_path(town, next_circuit(town, network) else [])
-  }
-
-  network
-}
-
 test "the first circuit goes from a steam room to a pool to a greenhouse" {
   town = Town(1)
   network = Network(town).with_path(town, next_circuit(town, Network(town)) else [])
@@ -27,7 +18,13 @@ test "the first circuit goes from a steam room to a pool to a greenhouse" {
 test "the keeper reaches every building of any town, and then stops" (seed: u32, shape: Shape) {
   set_time_limit(120s)
   town = Town(seed, shape)
-  network = fully_piped(town)
+
+  // It never takes more circuits than there are buildings.
+  var network = Network(town)
+  for _ in town.buildings {
+    network = network.with_path(town, next_circuit(town, network) else [])
+  }
+
   expect town.buildings.all(building => network.reaches(building.lot.middle()))
   expect next_circuit(town, network) is none
 }
@@ -35,7 +32,7 @@ test "the keeper reaches every building of any town, and then stops" (seed: u32,
 test "the keeper's circuits warm the whole of the first town in ordinary weather" {
   town = Town(1)
   var works = Waterworks(town)
-  works.relay(fully_piped(town))
+  works.relay(all_circuits(town))
   for _ in 0..180 * ticks_per_second { _ = works.tick(town, 95, 100) }
   expect works.ledger.floors.all(floor => floor.is_warm())
 }

@@ -1,4 +1,6 @@
 import ./grid { cell }
+import ./helpers/dragging { drag }
+import ./helpers/inputs { Fire, Spot, cell_in }
 import ./helpers/towns { north_circuit, path_through }
 import ./network { pipes_along }
 import ./workshop { Tool, Workshop }
@@ -100,8 +102,6 @@ test "pipes that couldn't have been laid are refused, and not mended" {
   expect reopen(north_text().replace("wide", "tall")) is none
 }
 
-type Spot = Int where 0 <= it < 36
-type Fire = Int where 30 <= it <= 100
 type Deed = drag(Tool, [(Spot, Spot); 3]) | keeper | undo | redo | stoke(Fire)
 
 test "whatever a player leaves is opened just as it was" (
@@ -114,12 +114,9 @@ test "whatever a player leaves is opened just as it was" (
   for deed in deeds {
     match deed {
       :drag(tool, spots) => {
-        cells =
-          spots.map(((x, y)) => cell(x % world.town.bounds.width, y % world.town.bounds.height))
         workshop.pick_up(tool)
-        workshop.press(world, cells[0])
-        for at in cells { workshop.move(world, at) }
-        _ = workshop.release(edit world)
+        cells = spots.map(((x, y)) => cell_in(world.town, x, y))
+        _ = drag(edit workshop, edit world, cells)
       }
       :keeper => _ = workshop.ask_keeper(edit world)
       :undo => workshop.undo(edit world)

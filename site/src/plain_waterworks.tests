@@ -1,7 +1,8 @@
 // A slow and obvious waterworks, to run beside the real one. It has its own numbers, search and
 // valves, and only shares the town's plan and the list of pipes. Don't make it share more.
 import ./floors { Degrees }
-import ./grid { Cell, cell }
+import ./grid { Cell }
+import ./helpers/inputs { Spot, cell_in }
 import ./keeper
 import ./network { Pipe }
 import ./stroke { Stroke }
@@ -216,7 +217,6 @@ test "a whole town agrees with a plain model, from frozen to warm and through a 
   run_both(edit works, edit plain, 1800, fire: 60, cold: 165)
 }
 
-type Spot = Int where 0 <= it < 36
 type Change = keep | keeper | draw(from_pipe: u8, x: Spot, y: Spot) | cut(pipe: u8)
 data Turn { change: Change, fire: Degrees, cold: Cold }
 
@@ -227,7 +227,7 @@ fn apply(edit works: Waterworks, town: Town, change: Change) {
     :keep => {}
     :draw(k, x, y) if not pipes.is_empty() => {
       var stroke = Stroke.start(town, pipes[k % pipes.size].to) else return
-      stroke.extend(town, works.network, cell(x % town.bounds.width, y % town.bounds.height))
+      stroke.extend(town, works.network, cell_in(town, x, y))
       works.relay(works.network.with_path(town, stroke.closed(town, works.network) else []))
     }
     :cut(k) if not pipes.is_empty() =>

@@ -1,8 +1,8 @@
 import ./floors { Degrees }
-import ./helpers/towns { improved_town, keepers_town, north_circuit, verdict_on }
+import ./helpers/inputs { Asks, Fire }
+import ./helpers/towns { asked_town, improved_town, keepers_town, north_circuit, verdict_on }
 import ./network { Network }
 import ./town { Shape }
-import ./workshop { Workshop }
 import ./world { World }
 
 fn record(floors: Int, fire: Degrees, added: Int, seed: u32 = 1, shape: Shape = :wide) -> Record {
@@ -91,9 +91,6 @@ test "damaged text, impossible pipes and impossible figures are refused" {
   ) is none
 }
 
-type Fire = Int where 30 <= it <= 100
-type Asks = Int where 0 <= it <= 4
-
 test "no best that a trial sets is ever taken for impossible" (
   seed: u32,
   shape: Shape,
@@ -101,8 +98,7 @@ test "no best that a trial sets is ever taken for impossible" (
   fire: Fire,
 ) {
   set_time_limit(20m)
-  var world = World(seed, shape), workshop = Workshop()
-  for _ in 0..asks { _ = workshop.ask_keeper(edit world) }
+  var world = asked_town(asks, seed, shape)
   world.stoke(fire)
   best = Record.of(verdict_on(world))
   expect Record.read(best.text()) == if best.floors > 0 { some(best) } else { none }

@@ -1,3 +1,4 @@
+import ./helpers/inputs { Column, Row }
 import ./helpers/towns { east_circuit, near_steam_room, north_pool, path_through }
 import ./network { pipes_along }
 
@@ -63,9 +64,6 @@ test "a stroke that turns back sharply never meets itself head on" {
   pipes = pipes_along(drawn(town, Network(town), [cell(0, 0), cell(11, 20), cell(0, 0)]).path)
   expect pipes.size > 60 and not pipes.any(pipe => pipes.has(pipe.reversed()))
 }
-
-type Column = Int where -1 <= it <= 36
-type Row = Int where -1 <= it <= 22
 
 test "every pipe of a closed stroke is laid, wherever the pointer went" (
   seed: u32,

@@ -1,4 +1,5 @@
 import ./grid { Cell, cell }
+import ./helpers/dragging { drag, hold }
 import ./helpers/towns { finish_trial, improved_town, keepers_town, verdict_on }
 import ./keepsake { Keepsake }
 import ./town { Shape }
@@ -112,12 +113,10 @@ test "a deed that changes nothing leaves a trial going" {
   world.choose_weather(:as_it_comes)
   workshop.undo(edit world)
   workshop.redo(edit world)
-  workshop.press(world, cell(18, 11))
-  workshop.move(world, cell(11, 17))
+  hold(edit workshop, world, [cell(18, 11), cell(11, 17)])
   workshop.cancel()
   workshop.pick_up(:remove)
-  workshop.press(world, cell(0, 0))
-  expect workshop.release(edit world) == :done
+  expect drag(edit workshop, edit world, [cell(0, 0)]) == :done
   expect finish_trial(edit world).score == Score { floors: 12, fire: 91, added: 92_090 }
 }
 
@@ -155,8 +154,7 @@ test "the keeper's pipes give the same verdict once one has been removed and put
   first = verdict_on(world)
 
   workshop.pick_up(:remove)
-  workshop.press(world, cut)
-  expect workshop.release(edit world) == :done
+  expect drag(edit workshop, edit world, [cut]) == :done
   for _ in 0..asks { expect workshop.ask_keeper(edit world) }
   second = verdict_on(world)
   expect Set.of(second.pipes) == Set.of(first.pipes) and second.pipes.size == pipe_count

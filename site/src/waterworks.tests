@@ -1,4 +1,5 @@
 import ./grid { cell }
+import ./helpers/inputs { Spot, cell_in }
 import ./helpers/towns {
   east_circuit, near_steam_room, north_circuit, north_pool, path_through, south_greenhouse,
 }
@@ -186,14 +187,12 @@ test "water that was bound for a building is sent home once the pipe to it is cu
   expect not events.any(event => event is :entered(pipe, _, false) and pipe.to == cell(22, 12))
 }
 
-type Column = Int where 0 <= it < 36
-type Row = Int where 0 <= it < 22
-type Turn = draw(Column, Row, Column, Row) | cut(u8) | stoke(Degrees)
+type Turn = draw(Spot, Spot, Spot, Spot) | cut(u8) | stoke(Degrees)
 
 fn play(edit works: Waterworks, town: Town, turn: Turn) {
   if turn is :draw(x, y, to_x, to_y) {
-    var stroke = Stroke.start(town, cell(x, y)) else return
-    stroke.extend(town, works.network, cell(to_x, to_y))
+    var stroke = Stroke.start(town, cell_in(town, x, y)) else return
+    stroke.extend(town, works.network, cell_in(town, to_x, to_y))
     works.relay(works.network.with_path(town, stroke.closed(town, works.network) else []))
   }
 

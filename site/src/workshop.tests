@@ -1,44 +1,42 @@
 import ./grid { cell }
-import ./helpers/towns { north_pool }
+import ./helpers/dragging { drag, hold }
+import ./helpers/inputs { Asks, Column, Row }
+import ./helpers/towns { asked_town }
 import ./network { pipes_along }
 import ./town { Shape, Town }
 
-fn drag(edit workshop: Workshop, edit world: World, cells: [Cell]) -> Outcome {
-  workshop.press(world, cells[0])
-  for at in cells { workshop.move(world, at) }
-  workshop.release(edit world)
-}
-
-fn has_pipes(world: World, building: Size) -> Bool {
-  world.works.network.reaches(world.town.buildings[building].lot.middle())
+// The names of the buildings that have pipes.
+fn piped(world: World) -> Set<Text> {
+  reached = world.town.buildings.filter(it => world.works.network.reaches(it.lot.middle()))
+  Set.of(reached.map(it => it.name))
 }
 
 test "a drag lays a circuit, which can be undone and redone" {
   var world = World(1), workshop = Workshop()
   expect drag(edit workshop, edit world, [cell(16, 9), cell(16, 4)]) == :done
-  expect has_pipes(world, north_pool)
+  expect piped(world).has("The Sailors' Pool")
   workshop.undo(edit world)
-  expect not has_pipes(world, north_pool) and not workshop.history.can_undo()
+  expect not piped(world).has("The Sailors' Pool") and not workshop.history.can_undo()
   workshop.redo(edit world)
-  expect has_pipes(world, north_pool)
+  expect piped(world).has("The Sailors' Pool")
 }
 
 test "a quick drag pipes a building that the pointer jumped over" {
   var world = World(1), workshop = Workshop()
   _ = drag(edit workshop, edit world, [cell(14, 5), cell(20, 5)])
-  expect has_pipes(world, north_pool)
+  expect piped(world).has("The Sailors' Pool")
 }
 
 test "a flick from a building to beyond the town's wall lays pipe as far as the wall" {
   var world = World(1), workshop = Workshop()
   expect drag(edit workshop, edit world, [cell(16, 2), cell(16, -3)]) == :done
-  expect has_pipes(world, north_pool) and world.works.network.reaches(cell(16, 0))
+  expect piped(world).has("The Sailors' Pool") and world.works.network.reaches(cell(16, 0))
 }
 
 test "a flick from a building around a house and onto a pipe isn't taken for a tap" {
   var world = World(14, :tall), workshop = Workshop()
   expect drag(edit workshop, edit world, [cell(9, 8), cell(8, 18)]) == :done
-  expect has_pipes(world, 3)
+  expect piped(world).has("Neptune's Pool")
 }
 
 test "a pointer that grazes a building and steps back onto its own chalk keeps that building" {
@@ -60,8 +58,7 @@ test "a tap, a canceled drag and a drag that's taken back lay nothing" {
   var world = World(1), workshop = Workshop()
   expect drag(edit workshop, edit world, [cell(16, 4)]) == :tapped
   expect drag(edit workshop, edit world, [cell(12, 5), cell(12, 6), cell(12, 5)]) == :tapped
-  workshop.press(world, cell(16, 9))
-  workshop.move(world, cell(16, 4))
+  hold(edit workshop, world, [cell(16, 9), cell(16, 4)])
   workshop.cancel()
   expect workshop.release(edit world) == :done and not workshop.history.can_undo()
 }
@@ -91,7 +88,7 @@ test "a quick sweep of the eraser cuts a pipe that it jumped over, but hovering 
   workshop.pick_up(:remove)
   workshop.move(world, cell(20, 14))
   workshop.move(world, cell(20, 9))
-  expect workshop.draft.doomed.is_empty() and has_pipes(world, 0)
+  expect workshop.draft.doomed.is_empty() and piped(world).has("Vulcan's Steam Room")
 
   _ = drag(edit workshop, edit world, [cell(20, 9), cell(20, 14)])
   expect world.works.network.pipes.is_empty()
@@ -102,7 +99,7 @@ test "letting go over a pipe cuts nothing if the press was elsewhere" {
   workshop.pick_up(:remove)
   workshop.move(world, cell(22, 11))
   expect not workshop.draft.doomed.is_empty()
-  expect workshop.release(edit world) == :done and has_pipes(world, 0)
+  expect workshop.release(edit world) == :done and piped(world).has("Vulcan's Steam Room")
 }
 
 test "one Undo puts back all that one sweep of the eraser took" {
@@ -142,8 +139,6 @@ test "Undo goes back 100 steps and no more, and Redo retraces them" {
   expect redone == 100 and world.works.network.pipes.is_empty()
 }
 
-type Column = Int where -1 <= it <= 36
-type Row = Int where -1 <= it <= 22
 type Places = [(Column, Row); 3]
 
 type Deed =
@@ -156,20 +151,12 @@ type Deed =
   | undo
   | redo
 
-fn piped_buildings(world: World) -> Int {
-  world.town.buildings.count(building => world.works.network.reaches(building.lot.middle()))
-}
-
-// Drags a tool through these places without letting go.
-fn hold(edit workshop: Workshop, world: World, tool: Tool, places: Places) {
-  workshop.pick_up(tool)
-  workshop.press(world, cell(places[0].0, places[0].1))
-  for (x, y) in places { workshop.move(world, cell(x, y)) }
-}
+fn cells_at(places: Places) -> List<Cell> { places.map(((x, y)) => cell(x, y)) }
 
 // Draws through these places, and expects to get the old pipes and those that were chalked out.
 fn lay(edit workshop: Workshop, edit world: World, places: Places) {
-  hold(edit workshop, world, :lay, places)
+  workshop.pick_up(:lay)
+  hold(edit workshop, world, cells_at(places))
   chalked = pipes_along(workshop.draft.circuit else [])
     .filter(pipe => world.town.junction_of(pipe.from) != world.town.junction_of(pipe.to))
   expected = Set.of(world.works.network.pipes.keys() + chalked)
@@ -189,7 +176,7 @@ fn erase(edit workshop: Workshop, edit world: World, at: Cell) {
 // Sweeps the eraser through these places, and expects to lose the pipes that were shown in red,
 // which are those that a click on each cell of the way would have taken.
 fn sweep(edit workshop: Workshop, edit world: World, places: Places) {
-  cells = places.map(((x, y)) => cell(x, y))
+  cells = cells_at(places)
   var expected = copy world.works.network
   for at in cells[0].line_to(cells[1]) + cells[1].line_to(cells[2]) {
     if expected.pipes.any(pipe => pipe.from == at or pipe.to == at) {
@@ -197,7 +184,8 @@ fn sweep(edit workshop: Workshop, edit world: World, places: Places) {
     }
   }
 
-  hold(edit workshop, world, :remove, places)
+  workshop.pick_up(:remove)
+  hold(edit workshop, world, cells)
   expect world.works.network.pipes.difference(workshop.draft.doomed) == expected.pipes
   _ = workshop.release(edit world)
   expect world.works.network.pipes == expected.pipes
@@ -218,14 +206,15 @@ test "whatever the player does, they get what was chalked, and Undo and Redo ret
       }
       :sweep(places) => sweep(edit workshop, edit world, places)
       :drop(tool, places) => {
-        hold(edit workshop, world, tool, places)
+        workshop.pick_up(tool)
+        hold(edit workshop, world, cells_at(places))
         workshop.cancel()
         _ = workshop.release(edit world)
         expect world.works.network.pipes == versions[now]
       }
       :keeper => {
-        before = piped_buildings(world)
-        expect workshop.ask_keeper(edit world) == (piped_buildings(world) > before)
+        before = piped(world).size
+        expect workshop.ask_keeper(edit world) == (piped(world).size > before)
       }
       :clear => workshop.clear(edit world)
       :undo => {
@@ -295,11 +284,6 @@ fn slowly(corners: [Cell]) -> List<Cell> {
   passed
 }
 
-fn piped_names(world: World) -> Set<Text> {
-  piped = world.town.buildings.filter(it => world.works.network.reaches(it.lot.middle()))
-  Set.of(piped.map(it => it.name))
-}
-
 test "a drag that turns sharply in a building gives it pipes, and one Undo takes them back" {
   cases: List<(u32, Shape, List<(Int, Int)>, List<Text>)> = [
     (1, :wide, [(18, 11), (12, 2), (17, 4)], ["The Rose House", "The Sailors' Pool"]),
@@ -316,10 +300,10 @@ test "a drag that turns sharply in a building gives it pipes, and one Undo takes
 
   (seed, shape, corners, names) = cases[each(0..5)]
   var world = World(seed, shape), workshop = Workshop()
-  expect not piped_names(world).has_any(Set.of(names))
+  expect not piped(world).has_any(Set.of(names))
   expect drag(edit workshop, edit world, each(cells_of(corners), slowly(cells_of(corners))))
     == :done
-  expect piped_names(world).has_all(Set.of(names))
+  expect piped(world).has_all(Set.of(names))
   workshop.undo(edit world)
   expect world.has_founding_pipes() and not workshop.history.can_undo()
 }
@@ -330,9 +314,6 @@ test "a drag that goes into no building and comes straight back lays nothing" {
   expect drag(edit workshop, edit world, each(corners, slowly(corners))) == :tapped
   expect world.has_founding_pipes()
 }
-
-// The keeper's pipes are there to be crossed, shared and run against.
-type Asks = Int where 0 <= it <= 4
 
 // A stop is anywhere, or in a building, or back where the drag came from.
 type Stop = anywhere(Column, Row) | indoors(building: u8, spot: u8) | back
@@ -362,17 +343,19 @@ test "each building that a drag goes into gets pipes, wherever it goes from ther
   is_slow: Bool,
 ) {
   set_time_limit(120s)
-  var world = World(seed, shape), workshop = Workshop()
-  for _ in 0..asks { _ = workshop.ask_keeper(edit world) }
+
+  // The keeper's pipes are there to be crossed, shared and run against.
+  var world = asked_town(asks, seed, shape), workshop = Workshop()
   (town, pipes) = (copy world.town, world.works.network.pipes.keys())
   start = if from_pipe is some(k) { pipes[k % pipes.size].to } else { town.furnace.middle() }
   corners = corners_of(town, start, stops)
   moves = if is_slow { slowly(corners) } else { corners }
   expect drag(edit workshop, edit world, moves) != :no_way_home
 
+  reached = piped(world)
   for k in 1..moves.size {
     for at in moves[k - 1].line_to(moves[k]) {
-      if town.ground_at(at) is :building(index) { expect has_pipes(world, index) }
+      if town.name_at(at) is some(name) { expect reached.has(name) }
     }
   }
 }

@@ -19,27 +19,16 @@ test "plants bloom in a warm greenhouse, and wither once its pipes are gone" {
   expect world.growth[lily_house] == 0
 }
 
-// The first town, with all that the keeper would add before any time has passed.
-fn fully_piped(fire: Degrees) -> World {
-  var world = World(1)
-  while keeper.next_circuit(world.town, world.works.network) is some(circuit) {
-    world.relay(world.works.network.with_path(world.town, circuit))
-  }
-
-  world.stoke(fire)
-  world
-}
-
 fn warm_count(world: World) -> Int { world.works.ledger.floors.count(floor => floor.is_warm()) }
 
 test "a fire of 60° warms most of the keeper's town" {
-  var world = fully_piped(60)
+  var world = keepers_town(60)
   for _ in 0..150 * ticks_per_second { world.step() }
   expect warm_count(world) >= 7
 }
 
 test "a fire of 100° warms all of the keeper's town, and keeps it so through the first blizzard" {
-  var world = fully_piped(100), has_stormed = false
+  var world = keepers_town(100), has_stormed = false
   for _ in 0..150 * ticks_per_second { world.step() }
   while not has_stormed or world.weather().storm > 0 {
     expect warm_count(world) == 12

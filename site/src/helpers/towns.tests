@@ -1,4 +1,5 @@
-// Paths and trials for the tests to share. Town(1)'s furnace covers (16, 9) to (19, 12).
+// Paths, towns, trials and records for the tests to share. Town(1)'s furnace covers (16, 9) to (19,
+// 12).
 import ../floors { Degrees }
 import ../grid { Cell, cell }
 import ../keepsake { Keepsake }
@@ -7,6 +8,8 @@ import ../town { Shape }
 import ../trial { Verdict }
 import ../workshop { Workshop }
 import ../world { World }
+import ./dragging { drag }
+import ./inputs { Asks }
 
 pub const near_steam_room = 0    // It covers (24, 9) to (27, 12).
 pub const north_pool = 6         // It covers (15, 2) to (19, 5).
@@ -33,6 +36,13 @@ pub fn east_circuit() -> List<Cell> {
 // Through the north pool.
 pub fn north_circuit() -> List<Cell> { path_through([(16, 9), (16, 5), (17, 5), (17, 9)]) }
 
+// A new town once the keeper has been asked so many times.
+pub fn asked_town(asks: Asks, seed: u32, shape: Shape) -> World {
+  var world = World(seed, shape), workshop = Workshop()
+  for _ in 0..asks { _ = workshop.ask_keeper(edit world) }
+  world
+}
+
 // A new town once the keeper has been asked until there's nothing to add.
 pub fn keepers_town(fire: Degrees, seed: u32 = 1, shape: Shape = :wide) -> World {
   var world = World(seed, shape), workshop = Workshop()
@@ -44,9 +54,7 @@ pub fn keepers_town(fire: Degrees, seed: u32 = 1, shape: Shape = :wide) -> World
 // The first town on the keeper's pipes, and one drag through the Salamander and the Orange House.
 pub fn improved_town(fire: Degrees) -> World {
   var world = keepers_town(fire), workshop = Workshop()
-  workshop.press(world, cell(18, 11))
-  for at in [cell(11, 17), cell(19, 17)] { workshop.move(world, at) }
-  expect workshop.release(edit world) == :done
+  expect drag(edit workshop, edit world, [cell(18, 11), cell(11, 17), cell(19, 17)]) == :done
   world
 }
 

@@ -15,13 +15,44 @@ const windows = [
   ]),
 ];
 
-// The smallest window of each of style.css's layouts.
+// These are from the top of style.css. The town's are in pixels, and the rest in rems.
+const leastTown = 200;
+const beside = { panelWidth: 14, townWidth: 280 };
+
+// The least width of each roomy layout, and where it stops being crowded or its bars get shorter.
+// `bars` is the height that it allows for the masthead and the toolbar together.
+const roomy = [
+  { layout: "narrow", width: 20, bars: 25.5 },
+  { layout: "narrow", width: 23, bars: 20.5 },
+  { layout: "narrow", width: 24, bars: 20.5 },
+  { layout: "medium", width: 44.1, bars: 17.5 },
+  { layout: "medium", width: 52, bars: 17.5 },
+  { layout: "wide", width: 62.1, bars: 13.25 },
+  { layout: "wide", width: 68, bars: 13.25 },
+];
+
+// The smallest windows of each layout, as [width, height, layout].
 function tightest(font) {
-  const roomy = [[20, 25.5], [23, 20.5], [24, 20.5], [44.1, 17.5], [52, 17.5], [62.1, 13.25], [68, 13.25]];
+  const pixels = (rems) => Math.ceil(rems * font);
   return [
-    [14 * font + 280, 280],
-    ...roomy.map(([across, down]) => [Math.ceil(across * font), Math.ceil(down * font) + 200]),
+    [pixels(beside.panelWidth) + beside.townWidth, 280, "beside"],
+    ...roomy.map(({ layout, width, bars }) => [pixels(width), pixels(bars) + leastTown, layout]),
   ];
+}
+
+// Each of those has just its own layout, and one that's a pixel smaller has just a panel.
+async function checkLayouts(tab, font) {
+  async function expect(width, height, layouts) {
+    await tab.resize(width, height);
+    const found = await tab.evaluate("layoutsInUse()");
+    if (!layouts.includes(found)) throw new Error(`${width} by ${height}, font ${font}: the layout is "${found}"`);
+  }
+
+  for (const [width, height, layout] of tightest(font)) {
+    await expect(width, height, [layout]);
+    if (layout === "beside") await expect(width - 1, height, ["below"]);
+    else await expect(width, height - 1, ["beside", "below"]);
+  }
 }
 
 for (const font of [16, 20, 24]) {
@@ -42,6 +73,7 @@ for (const font of [16, 20, 24]) {
         }
       }
 
+      await checkLayouts(tab, font);
       await check("townFaults()");
       await tab.evaluate("press('Face the blizzard')");
       await check("townFaults()");

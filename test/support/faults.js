@@ -51,6 +51,12 @@ function unreachable(within) {
     .map((control) => `"${nameOf(control)}" can't be reached`);
 }
 
+// Each of style.css's layouts names itself.
+function layoutsInUse() {
+  const style = getComputedStyle(all("main")[0]);
+  return style.getPropertyValue("--roomy-layout") + style.getPropertyValue("--panel-layout");
+}
+
 // These are the longest that the page has to say.
 const advice = [
   "Drag from the furnace through cold buildings, hottest first. The circuit closes itself.",

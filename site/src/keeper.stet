@@ -6,7 +6,8 @@ import ./router { Survey }
 import ./town { Town }
 
 // A circuit through the nearest steam room, pool and greenhouse that have no pipes yet, in that
-// order, so that each uses what the last one left. It's none once every building has pipes.
+// order, so that each uses what the last one left. It's none once every building has pipes, or if
+// there's no way through.
 pub fn next_circuit(town: Town, network: Network) -> List<Cell>? {
   furnace = town.furnace.middle()
   var stops = List<Cell>()

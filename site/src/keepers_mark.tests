@@ -25,10 +25,7 @@ test "the third tall town's keeper holds fewer floors at 100° than at the mark'
     == Score { floors: 11, fire: 90, added: 91_891 }
 }
 
-test "the mark is worked out on the pipes that asking the keeper lays, in the same order" (
-  seed: u32,
-  shape: Shape,
-) {
+test "the mark is worked out on the pipes that asking the keeper lays" (seed: u32, shape: Shape) {
   set_time_limit(120s)
   expect keeper.all_circuits(Town(seed, shape)).pipes.keys()
     == keepers_town(90, seed, shape).works.network.pipes.keys()

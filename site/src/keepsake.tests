@@ -5,7 +5,8 @@ import ./helpers/towns { north_circuit, path_through }
 import ./network { pipes_along }
 import ./workshop { Tool, Workshop }
 
-// The north pool's circuit in the first town, as the first version to keep anything wrote it.
+// The north pool's circuit in the first town, with its pipes in the order of laying, as a browser
+// may still have them.
 fn north_text() -> Text {
   steps = [
     (16, 9, 8), (16, 8, 7), (16, 7, 6), (16, 6, 5), (17, 5, 6), (17, 6, 7), (17, 7, 8), (17, 8, 9),

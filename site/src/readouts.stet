@@ -1,4 +1,4 @@
-// The figures and the weather above the town, and the signs on its buildings.
+// The masthead, with the figures and the weather, and the signs on the town's buildings.
 import browser
 import icons { Icon }
 import shading { Vec2 }

@@ -88,7 +88,7 @@ test "the advice names the fire that a cold floor takes, until the fire is that 
   expect Report.of(world).advice == advice
 }
 
-test "at 60°, the advice is about the steam room that the other floors no longer wait for" {
+test "at 60°, the pool and the greenhouse are warm, and the advice is about the steam room" {
   var world = World(1)
   world.relay(Network(world.town))
   while world.works.ledger.floors.any(floor => floor.degrees() > 0) { world.step() }

@@ -1,4 +1,4 @@
-// The strip under the town, where a trial is begun and followed, and the verdict that ends one.
+// The top row of the toolbar, where a trial is begun and followed, and the verdict that ends one.
 import icons { Icon }
 import widgets/dialog
 import ./game

@@ -1,4 +1,4 @@
-// The row of controls under the town.
+// The scoreboard and the controls, under the town or beside it.
 import icons { Icon }
 import widgets/dialog
 import ./clock { Pace }

@@ -46,7 +46,6 @@ pub fn Traces.follow(edit self, events: [Event]) {
         if is_returning { trace.unused += F32(water) / memory }
       }
       :came_home(water) => @home.add(water)
-      :warmed(_, _) => {}
     }
   }
 

@@ -38,10 +38,7 @@ pub data Parcel { leg: Leg? = none, chill: Int = 0 }
 
 // What happened during a tick, for whoever shows it. A parcel `is_returning` once it has no errand
 // and no building left to pass.
-pub type Event =
-  | entered(pipe: Pipe, water: Degrees, is_returning: Bool)
-  | warmed(building: Size, gift: Int)
-  | came_home(water: Degrees)
+pub type Event = entered(pipe: Pipe, water: Degrees, is_returning: Bool) | came_home(water: Degrees)
 
 pub type Waterworks {
   pub readonly ledger: Ledger,
@@ -205,7 +202,7 @@ fn Waterworks.enter(
   events.push(:entered(pipe, @ledger.water[id], errand is none and @network.runs_home(town, pipe)))
   leg: Leg? = match town.ground_at(pipe.to) {
     :street => @cross_street(id, pipe, errand)
-    :building(index) => @cross_building(town, id, pipe, index, edit events)
+    :building(index) => @cross_building(town, id, pipe, index)
     :furnace => {
       events.push(:came_home(@ledger.water[id]))
       none
@@ -274,7 +271,6 @@ fn Waterworks.cross_building(
   id: ParcelId,
   entrance: Pipe,
   building: Size,
-  edit events: List<Event>,
 ) -> Leg {
   proved require identical(town, @network.town) and @network.pipes.has(entrance)
   proved require town.ground_at(entrance.to) == :building(building)
@@ -298,10 +294,7 @@ fn Waterworks.cross_building(
 
   junction = town.junction_of(entrance.to)
   before = @ledger.water[id]
-  if choose_errand(self, id, junction, here: building) == building {
-    @ledger.deliver(id, building)
-    events.push(:warmed(building, before - @ledger.water[id]))
-  }
+  if choose_errand(self, id, junction, here: building) == building { @ledger.deliver(id, building) }
 
   gift = before - @ledger.water[id]
   errand = choose_errand(self, id, junction)

@@ -77,7 +77,7 @@ test "a steam room that never fills doesn't starve a pool on another circuit" {
 test "a parcel that's 2° hotter than the floor that it's crossing gives it a unit" {
   (water, gift) = each((Degrees(62), 1), (61, 0))
   town = Town(1)
-  var works = piped(town, [east_circuit()]), events = List<Event>()
+  var works = piped(town, [east_circuit()])
   for id in 1..=80 {
     works.ledger.heat(id, 100)
     works.ledger.deliver(id, near_steam_room)
@@ -86,7 +86,7 @@ test "a parcel that's 2° hotter than the floor that it's crossing gives it a un
   expect works.ledger.floors[near_steam_room].heat == 1920
   works.ledger.heat(0, water)
   door = Pipe { from: cell(23, 11), to: cell(24, 11) }
-  expect works.cross_building(town, 0, door, near_steam_room, edit events).gift == gift
+  expect works.cross_building(town, 0, door, near_steam_room).gift == gift
 }
 
 test "a fork's valve sends water that can help nobody home by the short cut" {
@@ -108,7 +108,7 @@ test "water that can help nobody goes around each circuit in turn" {
     if event is :entered(pipe, _, _) and town.furnace.has(pipe.from) { pipe.to } else { none }
   })
 
-  // The north pipe has the even beats, though it was laid second, and the first beat is odd.
+  // The north pipe has the even beats, since it leads farther north, and the first beat is odd.
   (east, north) = (cell(20, 11), cell(16, 8))
   expect sent == [east, north, east, north, east, north] and works.ledger.delivered == 0
 }
@@ -122,10 +122,16 @@ test "more heat comes home unused once the floors are warm" {
   expect 0 < while_cold and while_cold * 4 < unused_heat(run(edit works, town, 5)) * 3
 }
 
-test "the events tell of all the heat that's given, and of what comes home unused" {
+test "the legs tell of all the heat that's given, and the events of what comes home unused" {
   town = Town(1)
-  var works = piped(town, [east_circuit()]), events = List<Event>()
-  for _ in 0..700 { events.append(works.tick(town, 90, 0)) }
+  var works = piped(town, [east_circuit()]), events = List<Event>(), given = 0
+  for _ in 0..700 {
+    events.append(works.tick(town, 90, 0))
+    given += works.parcels
+      .filter_map(it => it.leg)
+      .filter(leg => leg.elapsed == 0)
+      .sum(leg => leg.gift)
+  }
 
   // The first parcel gives 24 units to the steam room and 24 to the greenhouse, and has 42 left.
   var told = List<(Int, Bool)>(), seen = Set<Pipe>()
@@ -138,8 +144,7 @@ test "the events tell of all the heat that's given, and of what comes home unuse
   expect told
     == List.filled(5, (90, false)) + List.filled(3, (66, false)) + List.filled(8, (42, true))
   expect events.first_where(event => event is :came_home(_)) == Event.came_home(42)
-  expect events.sum(event => if event is :warmed(_, gift) { gift } else { 0 })
-    == works.ledger.delivered
+  expect given == works.ledger.delivered
 }
 
 test "a parcel loses heat in step with the cold, all the way up to a blizzard's" {

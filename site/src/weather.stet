@@ -3,7 +3,7 @@ import math { tau }
 import shading { cos, smoothstep }
 import ./waterworks { Cold, ticks_per_second }
 
-pub const day_seconds = 200.0
+const day_seconds = 200.0
 
 // A new town has been running for this long, so that there's something to see at once.
 pub const head_start_seconds = 12

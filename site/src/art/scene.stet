@@ -3,9 +3,8 @@ import browser
 import gpu
 import graphics as g
 import shading { Camera2d, Quad, Rgb, Rgba, Vec2, black, exp, transparent }
-import ../grid { Lot }
 import ../places { Footprint }
-import ../town { Town }
+import ../town { Town, TownId }
 import ../workshop { Draft }
 import ../world { World }
 import ./air { Flake }
@@ -27,8 +26,7 @@ const clock_period = 3600.0
 
 // The parts of a town that never change, which stay on the GPU.
 pub type Scene {
-  seed: u32,
-  bounds: Lot,
+  town: TownId,
   houses: gpu.Buffer<House>,
   firs: gpu.Buffer<Fir>,
   flakes: gpu.Buffer<Flake>,
@@ -36,15 +34,14 @@ pub type Scene {
 
 pub fn Scene.new(town: Town) -> Scene {
   Scene {
-    seed: town.seed,
-    bounds: town.bounds,
+    town: town.id(),
     houses: gpu.Buffer.of(scenery.houses(town)),
     firs: gpu.Buffer.of(scenery.firs(town)),
     flakes: gpu.Buffer.of(air.flakes()),
   }
 }
 
-pub fn Scene.is_of(self, town: Town) -> Bool { @seed == town.seed and @bounds == town.bounds }
+pub fn Scene.is_of(self, town: Town) -> Bool { @town == town.id() }
 
 pub fn Scene.draw(self, canvas: HTMLCanvasElement, world: World, draft: Draft, view: Camera2d) {
   var frame = g.Frame.new(canvas)

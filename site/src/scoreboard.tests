@@ -15,6 +15,25 @@ fn progress(tab: BrowserTab) -> List<Text> { tab.texts(css(".progress > *")) }
 
 fn is_on_trial(tab: BrowserTab) -> Bool { tab.count(css(".progress")) == 1 }
 
+test "README.md's first town plays just as it says" {
+  set_time_limit(12m)
+  tab = with_marks(open_town(1280, 800))
+  expect tab.is_visible("Town 1") and tab.is_visible("Fire 90°")
+  for _ in 0..4 { tab.click("Ask the keeper") }
+  tab.click("Face the blizzard")
+  expect tab.count(css(".signs .unpiped")) == 0 and progress(tab)[0] == "1:35 left"
+  expect await_verdict(tab) == [
+    "You held 11 floors at 90°, with 91,699 heat added.",
+    "It's a new best.",
+    "The Orange House 17°",
+  ]
+
+  tab.click("Back to town")
+  expect try_fire(tab, 91)
+    == ["You held 12 floors at 91°, with 92,090 heat added.", "It's a new best."]
+  expect tab.is_visible("Keeper's mark: 12 floors at 91°")
+}
+
 test "a trial skips to the sunset, marks the floor that fails, and ends the same at any pace" {
   set_time_limit(48m)
   tab = open_town()

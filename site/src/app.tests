@@ -11,8 +11,7 @@ import ./helpers/looking {
 }
 import ./helpers/opening { open_town, tab_with_gpu, tab_with_late_gpu }
 import ./helpers/playing { choose_weather, figure, hurry, messages }
-import ./helpers/towns { north_pool }
-import ./keepsake
+import ./helpers/towns { north_pool, reopen }
 import ./town { Town }
 
 with test_tabs
@@ -427,7 +426,7 @@ test "the help explains the choice of weather, and what it does to a trial" {
 }
 
 fn pipe_count(tab: BrowserTab) -> Int? {
-  keepsake.reopen(try tab.stored(:local, "town"))?.works.network.pipes.size
+  reopen(try tab.stored(:local, "town"))?.works.network.pipes.size
 }
 
 test "Space twice only brings a hint, and the keys follow a parcel, ask the keeper, undo and redo" {

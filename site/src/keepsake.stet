@@ -24,34 +24,28 @@ pub fn Keepsake.text(self) -> Text {
   json.encode(self)
 }
 
-// It's none if the text is damaged, or tells of pipes or a fire that no player could have left.
-pub fn reopen(text: Str) -> World? {
-  // Nothing is patched up. What opens is just the town, the pipes and the fire that the text names.
-  claim if result is some(world) and json.try_decode<Keepsake>(text) is some(kept) {
-    world.town.seed == kept.seed
-      and world.town.shape == kept.shape
-      and world.works.network.pipes.keys() == in_order(kept.pipes)
-      and world.fire == kept.fire
-  }
+// It's none if the text is damaged. Whether its pipes and its fire are possible is up to `open`.
+pub fn Keepsake.read(text: Str) -> Keepsake? {
+  claim result == json.try_decode<Keepsake>(text)
 
-  claim if json.try_decode<Keepsake>(text) is none { result is none }
-
-  (try json.try_decode<Keepsake>(text)).open()
+  json.try_decode<Keepsake>(text)
 }
 
-// Whether the text names just this world's town, pipes and fire. It's far quicker than `reopen`.
-pub fn tells_of(text: Str, world: World) -> Bool {
-  kept = json.try_decode<Keepsake>(text) else return false
-  Keepsake { ..kept, pipes: in_order(kept.pipes) } == Keepsake.of(world)
-}
-
+// It's none if no player could have left these pipes and this fire.
 pub fn Keepsake.open(self) -> World? {
+  // Nothing is patched up. What opens is just the town, the pipes and the fire that were kept.
   claim if result is some(world) {
     Keepsake.of(world) == Keepsake { ..self, pipes: in_order(@pipes) } and world.trial is none
   }
 
   town = Town(@seed, @shape)
   World.start(town, try @network_in(town), @fire)
+}
+
+// Whether it has just this world's town, pipes and fire. It's far quicker than `open`.
+pub fn Keepsake.tells_of(self, world: World) -> Bool {
+  @pipes.size == world.works.network.pipes.size
+    and Keepsake { ..self, pipes: in_order(@pipes) } == Keepsake.of(world)
 }
 
 // It's none if no player could have left these pipes and this fire there.
@@ -62,7 +56,7 @@ pub fn Keepsake.network_in(self, town: Town) -> Network? {
 
 // A town that opens is the one that was left, with the same pipes and the same fire.
 pub proof fn reopens_as_it_was_left(left: World) {
-  claim if reopen(Keepsake.of(left).text()) is some(world) {
+  claim if Keepsake.read(Keepsake.of(left).text()) is some(kept) and kept.open() is some(world) {
     world.town.seed == left.town.seed
       and world.town.shape == left.town.shape
       and world.works.network.pipes.keys() == left.works.network.pipes.keys()

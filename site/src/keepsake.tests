@@ -1,7 +1,7 @@
 import ./grid { cell }
 import ./helpers/dragging { drag }
 import ./helpers/inputs { Fire, Spot, cell_in }
-import ./helpers/towns { north_circuit, path_through }
+import ./helpers/towns { north_circuit, path_through, reopen }
 import ./network { pipes_along }
 import ./workshop { Tool, Workshop }
 
@@ -37,12 +37,13 @@ test "a town opens the same whatever order its pipes were kept in" {
   expect reopen(with_pipes(north_pipes().reversed()))?.works.network.pipes.keys() == north_pipes()
 }
 
-test "text tells of the world that it opens, and of no other" {
-  text = with_pipes(north_pipes().reversed())
-  var world = reopen(text) else panic("it was refused")
-  expect tells_of(text, world) and not tells_of("nonsense", world) and not tells_of(text, World(1))
-  world.stoke(78)
-  expect not tells_of(text, world)
+test "a keepsake tells of the world that it opens, and of no other" {
+  kept = Keepsake { seed: 1, shape: :wide, pipes: north_pipes().reversed(), fire: 77 }
+  world = kept.open() else panic("it was refused")
+  backward = kept.pipes.map(pipe => pipe.reversed())
+  expect kept.tells_of(world) and not kept.tells_of(World(1))
+  expect not each(Keepsake { ..kept, fire: 78 }, Keepsake { ..kept, pipes: backward })
+    .tells_of(world)
 }
 
 test "a town that was left as it was founded begins just as a new one does" {

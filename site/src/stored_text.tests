@@ -2,6 +2,7 @@
 // after raising it, change it here.
 import test_tabs { open_blank_tab, wait }
 import ./helpers/playing { messages, standing }
+import ./helpers/towns { reopen }
 import ./keepers_mark
 import ./keepsake { Keepsake }
 import ./records { Record }
@@ -20,7 +21,7 @@ const best_text = `{"town":` + town_text + `,"floors":1,"added":20000,"edition":
 const keepers_text = `{"edition":2,"score":{"floors":7,"fire":55,"added":44444}}`
 
 test "a town, a best and a mark are written just as they were read" {
-  expect keepsake.reopen(town_text).map(world => Keepsake.of(world).text()) == town_text
+  expect reopen(town_text).map(world => Keepsake.of(world).text()) == town_text
   expect Record.read(best_text)?.text() == best_text
   expect keepers_mark.text_of(Score { floors: 7, fire: 55, added: 44_444 }) == keepers_text
 }

@@ -1,4 +1,3 @@
-import json
 import test_tabs { BrowserTab, css, open_blank_tab, open_tab, wait }
 import ./grid { cell }
 import ./helpers/looking { color, drag_through, is_snow, look }
@@ -13,7 +12,7 @@ with test_tabs
 const damaged = "The kept town couldn't be opened."
 const refused = "This browser won't store anything, so the town won't be kept."
 
-fn kept_by(tab: BrowserTab) -> Keepsake? { json.try_decode<Keepsake>(try tab.stored(:local, key)) }
+fn kept_by(tab: BrowserTab) -> Keepsake? { Keepsake.read(try tab.stored(:local, key)) }
 
 // What a wide town is like once the keeper has been asked so many times.
 fn town_after(seed: u32, asks: Int, fire: Int = 90) -> Keepsake {

@@ -12,7 +12,7 @@ import ./workshop { Workshop }
 import ./world { World }
 
 // Whether the page opened on the town that an earlier visit left.
-var was_reopened = stored_town.holds(game.world)
+var was_reopened = stored_town.held(game.world)
 
 // A kept town and a record's come with their shape, while a new town takes the canvas's.
 var came_with_shape = @was_reopened

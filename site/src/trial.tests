@@ -1,6 +1,6 @@
 import ./grid { Cell, cell }
 import ./helpers/dragging { drag, hold }
-import ./helpers/towns { finish_trial, improved_town, keepers_town, verdict_on }
+import ./helpers/towns { finish_trial, improved_town, keepers_town, reopen, verdict_on }
 import ./keepsake { Keepsake }
 import ./town { Shape }
 import ./weather { WeatherChoice }
@@ -72,7 +72,7 @@ test "a trial is just what someone would see who reloaded the town and watched i
 
   for _ in 0..777 { tried.step() }
   tried.followed = 3
-  var watched = keepsake.reopen(Keepsake.of(tried).text()) else panic("it was refused")
+  var watched = reopen(Keepsake.of(tried).text()) else panic("it was refused")
   tried.face_blizzard()
   while watched.works.ticks < 12_720 { watched.step() }
 

@@ -58,6 +58,9 @@ pub fn improved_town(fire: Degrees) -> World {
   world
 }
 
+// The town that a page would open on, if its browser had kept this text.
+pub fn reopen(text: Str) -> World? { (try Keepsake.read(text)).open() }
+
 pub fn finish_trial(edit world: World) -> Verdict {
   loop {
     expect world.trial is not none
